@@ -1,0 +1,147 @@
+// The locks that are in memory. Other modules decide which locks to ask for, and this one refuses
+// whatever would break the rules.
+import ./spans { Mode, Row, Span }
+
+// Transactions are numbered in the order that they begin.
+pub type TransactionId = Int
+pub type Budget = Int where it >= 1
+
+pub data Lock { owner: TransactionId, span: Span, mode: Mode }
+
+// One transaction's need to read or write one row.
+pub data Access { owner: TransactionId, row: Row, mode: Mode }
+
+data Key { owner: TransactionId, span: Span }
+
+pub type LockTable {
+  pub readonly budget: Budget,
+  locks: Map<Key, Mode> = Map(),
+  // The transactions whose keys are worth looking up in `locks`.
+  pub readonly owners: Set<TransactionId> = Set(),
+}
+  claim @locks.size <= @budget
+  claim every key, _ in @locks { @owners.has(key.owner) }
+  claim every key, mode in @locks {
+    every other, other_mode in @locks {
+      not lock_at(key, mode).conflicts_with(lock_at(other, other_mode))
+    }
+  }
+
+fn lock_at(key: Key, mode: Mode) -> Lock { Lock { owner: key.owner, span: key.span, mode } }
+
+fn Lock.key(self) -> Key { Key { owner: @owner, span: @span } }
+
+pub fn Access.row_lock(self) -> Lock { Lock { owner: @owner, span: :row(@row), mode: @mode } }
+
+pub fn Lock.conflicts_with(self, other: Lock) -> Bool {
+  @owner != other.owner and @span.overlaps(other.span) and @mode.conflicts_with(other.mode)
+}
+
+// Whether this lock protects all that `other` does.
+pub fn Lock.covers(self, other: Lock) -> Bool {
+  @owner == other.owner and @span.contains(other.span) and @mode.allows(other.mode)
+}
+
+pub fn LockTable.new(budget: Budget) -> LockTable { LockTable { budget } }
+
+pub fn LockTable.used(self) -> Int {
+  claim result == @locks.size and result <= @budget
+
+  @locks.size
+}
+
+pub fn LockTable.free(self) -> Int { @budget - @locks.size }
+
+pub fn LockTable.list(self) -> List<Lock> { @locks.map((key, mode) => lock_at(key, mode)) }
+
+pub fn LockTable.holds(self, lock: Lock) -> Bool { @locks.get(lock.key()) == lock.mode }
+
+fn LockTable.allows(self, owner: TransactionId, span: Span, needed: Mode) -> Bool {
+  @locks.get(Key { owner, span }) is some(mode) and mode.allows(needed)
+}
+
+// Whether the transaction has a lock on the row, its page or its table that permits this access.
+pub fn LockTable.protects(self, access: Access) -> Bool {
+  Access { owner, row, mode } = access
+  @allows(owner, :row(row), mode)
+    or @allows(owner, :page(row.page), mode)
+    or @allows(owner, :whole(row.page.table_id), mode)
+}
+
+// Whatever locks are held, a row that one transaction may write is closed to all the others.
+pub proof fn a_writer_is_alone(locks: LockTable, write: Access, other: Access) {
+  require write.mode is :writing and write.row == other.row and write.owner != other.owner
+
+  claim not (locks.protects(write) and locks.protects(other))
+}
+
+// Every transaction's locks on exactly these spans.
+fn LockTable.held_on(self, spans: [Span]) -> List<Lock> {
+  claim every lock: Lock { result.has(lock) == (@holds(lock) and spans.has(lock.span)) }
+
+  var found = List<Lock>()
+  for at, span in spans {
+    invariant every lock: Lock {
+      found.has(lock) == (@holds(lock) and spans[..at].has(lock.span))
+    }
+
+    for owner in @owners {
+      invariant every lock: Lock {
+        found.has(lock)
+          == (@holds(lock)
+            and (spans[..at].has(lock.span) or (lock.span == span and not _rest.has(lock.owner))))
+      }
+
+      if @locks.get(Key { owner, span }) is some(mode) { found.push(Lock { owner, span, mode }) }
+    }
+  }
+
+  found
+}
+
+// The other transactions' locks that stand in the way of this access.
+pub fn LockTable.blockers(self, access: Access) -> List<Lock> {
+  claim every lock: Lock {
+    result.has(lock) == (@holds(lock) and lock.conflicts_with(access.row_lock()))
+  }
+
+  @held_on(access.row.spans()).filter(lock => lock.conflicts_with(access.row_lock()))
+}
+
+// Whether a lock on this row would fit. Making a row's lock stronger takes no more memory.
+pub fn LockTable.has_room_for(self, access: Access) -> Bool {
+  @locks.size < @budget or @locks.has(access.row_lock().key())
+}
+
+// Locks the row, unless it's protected already. Returns false if it's blocked or there's no room.
+pub fn LockTable.grant(edit self, access: Access) -> Bool {
+  claim result == @protects(access)
+  claim if (old self).has_room_for(access) and (old self).blockers(access).is_empty() { result }
+  claim every other: Access {
+    if (old self).protects(other) { @protects(other) }
+  }
+
+  claim @budget == old @budget
+
+  if @protects(access) { return true }
+  if not @has_room_for(access) or not @blockers(access).is_empty() { return false }
+  prove every key, mode in @locks { not lock_at(key, mode).conflicts_with(access.row_lock()) } by {
+    prove @holds(lock_at(key, mode))
+    prove not @blockers(access).has(lock_at(key, mode))
+  }
+
+  @owners.add(access.owner)
+  @locks[access.row_lock().key()] = access.mode
+  true
+}
+
+pub fn LockTable.release_all(edit self, owner: TransactionId) {
+  claim every lock: Lock {
+    @holds(lock) == ((old self).holds(lock) and lock.owner != owner)
+  }
+
+  claim @budget == old @budget
+
+  @locks.retain((key, _) => key.owner != owner)
+  @owners.swap_remove(owner)
+}
