@@ -1,6 +1,6 @@
 // Short ways to name the rows of a table whose pages have four rows each.
-import ./lock_table { Access }
-import ./spans { Page, Row }
+import ./lock_table { Access, Lock }
+import ./spans { Mode, Page, Row }
 
 pub fn page(number: u32) -> Page {
   Page { table_id: 0, first: number * 4 - 3, last: number * 4 }
@@ -15,3 +15,9 @@ pub fn reads(owner: Int, number: u32) -> Access {
 pub fn writes(owner: Int, number: u32) -> Access {
   Access { owner, row: row(number), mode: :writing }
 }
+
+pub fn page_lock(owner: Int, number: u32, mode: Mode) -> Lock {
+  Lock { owner, span: :page(page(number)), mode }
+}
+
+pub fn table_lock(owner: Int, mode: Mode) -> Lock { Lock { owner, span: :whole(0), mode } }

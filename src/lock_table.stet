@@ -52,7 +52,11 @@ pub fn LockTable.used(self) -> Int {
 
 pub fn LockTable.free(self) -> Int { @budget - @locks.size }
 
-pub fn LockTable.list(self) -> List<Lock> { @locks.map((key, mode) => lock_at(key, mode)) }
+pub fn LockTable.list(self) -> List<Lock> {
+  claim every lock: Lock { result.has(lock) == @holds(lock) }
+
+  @locks.map((key, mode) => lock_at(key, mode))
+}
 
 pub fn LockTable.holds(self, lock: Lock) -> Bool { @locks.get(lock.key()) == lock.mode }
 
@@ -99,6 +103,20 @@ fn LockTable.held_on(self, spans: [Span]) -> List<Lock> {
   found
 }
 
+// Every transaction's locks on any part of the span.
+fn LockTable.overlapping(self, span: Span) -> List<Lock> {
+  claim every lock: Lock {
+    result.has(lock) == (@holds(lock) and lock.span.overlaps(span))
+  }
+
+  // It's quicker to look up a page's rows than to read a full lock table.
+  if span is :page(page) and page.size() * @owners.size < @locks.size {
+    return @held_on(page.overlapping_spans())
+  }
+
+  @list().filter(lock => lock.span.overlaps(span))
+}
+
 // The other transactions' locks that stand in the way of this access.
 pub fn LockTable.blockers(self, access: Access) -> List<Lock> {
   claim every lock: Lock {
@@ -133,6 +151,61 @@ pub fn LockTable.grant(edit self, access: Access) -> Bool {
   @owners.add(access.owner)
   @locks[access.row_lock().key()] = access.mode
   true
+}
+
+// Trades all the locks that `broad` covers for that one, and returns them. It refuses if there are
+// none, if the owner has such a lock already, or if another transaction's lock conflicts.
+pub fn LockTable.fold(edit self, broad: Lock) -> List<Lock>? {
+  claim every access: Access {
+    if (old self).protects(access) { @protects(access) }
+  }
+
+  claim if result is some(folded) {
+    @holds(broad) and every lock: Lock {
+      folded.has(lock) == ((old self).holds(lock) and broad.covers(lock))
+        and (lock == broad or @holds(lock) == ((old self).holds(lock) and not broad.covers(lock)))
+    }
+  }
+
+  claim if result is none { identical(self, old self) }
+  claim @budget == old @budget
+
+  if @allows(broad.owner, broad.span, broad.mode) { return none }
+  nearby = @overlapping(broad.span)
+  if nearby.any(lock => lock.conflicts_with(broad)) { return none }
+  folded = nearby.filter(lock => broad.covers(lock))
+  if folded.is_empty() { return none }
+
+  prove every key, mode in @locks { not lock_at(key, mode).conflicts_with(broad) } by {
+    prove @holds(lock_at(key, mode))
+    prove if key.span.overlaps(broad.span) { nearby.has(lock_at(key, mode)) }
+  }
+
+  prove folded.has(folded[0]) and nearby.has(folded[0]) and @holds(folded[0])
+  remove_all(edit @locks, folded)
+  @locks[broad.key()] = broad.mode
+  folded
+}
+
+fn remove_all(edit locks: Map<Key, Mode>, removed: [Lock]) {
+  claim every key: Key {
+    locks.get(key)
+      == if removed.any(lock => lock.key() == key) { none } else { (old locks).get(key) }
+  }
+
+  claim if removed.size > 0 and (old locks).has(removed[0].key()) { locks.size < old locks.size }
+
+  for at, lock in removed {
+    invariant every key: Key {
+      locks.get(key)
+        == if removed[..at].any(done => done.key() == key) { none } else { (old locks).get(key) }
+    }
+
+    invariant locks.size <= old locks.size
+    invariant if at > 0 and (old locks).has(removed[0].key()) { locks.size < old locks.size }
+
+    locks.swap_remove(lock.key())
+  }
 }
 
 pub fn LockTable.release_all(edit self, owner: TransactionId) {

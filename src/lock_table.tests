@@ -1,4 +1,4 @@
-import ./fixtures { reads, writes }
+import ./fixtures { page_lock, reads, table_lock, writes }
 
 fn table_with(budget: Budget, accesses: [Access]) -> LockTable {
   var locks = LockTable(budget)
@@ -26,4 +26,33 @@ test "a transaction that ends frees its own locks and no others" {
   locks.release_all(1)
   expect locks.list() == [writes(2, 2).row_lock()] and locks.free() == 2
   expect locks.grant(writes(2, 1))
+}
+
+test "row locks fold into a page lock, and those into a table lock" {
+  var locks = table_with(3, [writes(1, 1), reads(1, 2), reads(1, 5)])
+  expect locks.fold(page_lock(1, 1, :writing))?.size == 2
+  expect locks.used() == 2 and locks.protects(writes(1, 4))
+  expect locks.blockers(reads(2, 4)) == [page_lock(1, 1, :writing)]
+
+  expect locks.fold(table_lock(1, :writing))?.size == 2
+  expect locks.list() == [table_lock(1, :writing)]
+}
+
+test "a fold is refused over another transaction's row lock, unless both only read" {
+  var locks = table_with(9, [reads(1, 1), reads(1, 2), writes(1, 3), reads(2, 4)])
+  expect locks.fold(page_lock(1, 1, :writing)) is none
+  expect locks.fold(table_lock(1, :writing)) is none
+  expect locks.fold(page_lock(2, 1, :reading)) is none
+
+  expect locks.fold(page_lock(1, 1, :reading))?.size == 2
+  expect locks.holds(writes(1, 3).row_lock())
+}
+
+test "a fold never weakens a lock, and never takes new memory" {
+  var locks = table_with(2, [writes(1, 1)])
+  expect locks.fold(page_lock(1, 2, :writing)) is none
+  expect locks.fold(page_lock(1, 1, :reading)) is none
+  expect locks.fold(page_lock(1, 1, :writing))?.size == 1
+  expect locks.fold(page_lock(1, 1, :reading)) is none
+  expect locks.list() == [page_lock(1, 1, :writing)]
 }

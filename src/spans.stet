@@ -42,3 +42,22 @@ pub table Mode | letter: Str {
 pub fn Mode.allows(self, needed: Mode) -> Bool { self is :writing or needed is :reading }
 
 pub fn Mode.conflicts_with(self, other: Mode) -> Bool { self is :writing or other is :writing }
+
+pub fn Page.size(self) -> Int { Int(@last) - @first + 1 }
+
+// The page, its table and each of its rows.
+pub fn Page.overlapping_spans(self) -> List<Span> {
+  claim every span: Span { result.has(span) == span.overlaps(:page(self)) }
+
+  var spans: List<Span> = [:page(self), :whole(@table_id)]
+  for number in Int(@first)..Int(@last) + 1 {
+    invariant every span: Span {
+      spans.has(span)
+        == (span.overlaps(:page(self)) and not (span is :row(row) and row.number >= number))
+    }
+
+    spans.push(:row(Row { page: self, number: u32(number) }))
+  }
+
+  spans
+}
