@@ -72,6 +72,14 @@ pub fn LockTable.protects(self, access: Access) -> Bool {
     or @allows(owner, :whole(row.page.table_id), mode)
 }
 
+// Whether the access would still be protected if the lock `gone` were taken away.
+pub fn LockTable.protects_without(self, gone: Lock, access: Access) -> Bool {
+  Access { owner, row, mode } = access
+  (gone.span != :row(row) and @allows(owner, :row(row), mode))
+    or (gone.span != :page(row.page) and @allows(owner, :page(row.page), mode))
+    or (gone.span != :whole(row.page.table_id) and @allows(owner, :whole(row.page.table_id), mode))
+}
+
 // Whatever locks are held, a row that one transaction may write is closed to all the others.
 pub proof fn a_writer_is_alone(locks: LockTable, write: Access, other: Access) {
   require write.mode is :writing and write.row == other.row and write.owner != other.owner
@@ -205,6 +213,58 @@ fn remove_all(edit locks: Map<Key, Mode>, removed: [Lock]) {
     invariant if at > 0 and (old locks).has(removed[0].key()) { locks.size < old locks.size }
 
     locks.swap_remove(lock.key())
+  }
+}
+
+// Trades a lock for narrower ones. They lie inside it, so they can't conflict with anybody.
+pub fn LockTable.split(edit self, broad: Lock, pieces: [Lock]) {
+  require @holds(broad) and pieces.size <= @free() + 1
+  proved require every piece in pieces { broad.covers(piece) and piece.span != broad.span }
+
+  claim not @holds(broad)
+  claim every piece in pieces { @allows(piece.owner, piece.span, piece.mode) }
+  claim every lock: Lock {
+    if (old self).holds(lock) and lock != broad { @allows(lock.owner, lock.span, lock.mode) }
+  }
+
+  claim every lock: Lock {
+    if @holds(lock) { (old self).holds(lock) or pieces.has(lock) }
+  }
+
+  claim @budget == old @budget
+
+  prove every key, mode in @locks { not lock_at(key, mode).conflicts_with(broad) }
+  @locks.swap_remove(broad.key())
+  add_all(edit @locks, pieces)
+}
+
+// A lock that's there already is only replaced by a stronger one.
+fn add_all(edit locks: Map<Key, Mode>, added: [Lock]) {
+  claim locks.size <= old locks.size + added.size
+  claim every lock in added {
+    locks.get(lock.key()) is some(mode) and mode.allows(lock.mode)
+  }
+
+  claim every key, before in old locks { locks.get(key) is some(mode) and mode.allows(before) }
+  claim every key, mode in locks {
+    (old locks).get(key) == mode or added.has(lock_at(key, mode))
+  }
+
+  for at, lock in added {
+    invariant locks.size <= old locks.size + at
+    invariant every done in added[..at] {
+      locks.get(done.key()) is some(mode) and mode.allows(done.mode)
+    }
+
+    invariant every key, before in old locks {
+      locks.get(key) is some(mode) and mode.allows(before)
+    }
+
+    invariant every key, mode in locks {
+      (old locks).get(key) == mode or added.has(lock_at(key, mode))
+    }
+
+    if locks.get(lock.key()) != Mode.writing { locks[lock.key()] = lock.mode }
   }
 }
 

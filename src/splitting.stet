@@ -1,0 +1,66 @@
+// Works out the narrow locks that can take a broad one's place.
+import ./lock_table { Access, Lock, LockTable }
+import ./spans { Mode, Page, Span }
+
+// Which touched rows get a lock of their own. The others get one for their page.
+pub type Detail = every_row | rows_of(Page)
+
+// A split that's being prepared. It's built up a touched row at a time, so that the record of those
+// rows never has to be in memory.
+pub type Plan { pub readonly broad: Lock, detail: Detail, pieces: Map<Span, Mode> = Map() }
+  claim @detail.is_finer_than(@broad.span)
+  claim every span, mode in @pieces {
+    @broad.span.contains(span) and span != @broad.span and @broad.mode.allows(mode)
+  }
+
+fn Detail.is_finer_than(self, span: Span) -> Bool {
+  span is :whole(_) or (span is :page(_) and self is :every_row)
+}
+
+pub fn Plan.new(broad: Lock, detail: Detail) -> Plan {
+  require detail.is_finer_than(broad.span)
+
+  Plan { broad, detail }
+}
+
+pub fn Plan.size(self) -> Int { @pieces.size }
+
+pub fn Plan.locks(self) -> List<Lock> {
+  @pieces.map((span, mode) => Lock { owner: @broad.owner, span, mode })
+}
+
+// Whether the access owes nothing to the broad lock that the pieces don't make up for.
+pub spec fn Plan.keeps(self, locks: LockTable, access: Access) -> Bool {
+  not @broad.covers(access.row_lock())
+    or locks.protects_without(@broad, access)
+    or (@pieces.get(:row(access.row)) is some(mode) and mode.allows(access.mode))
+    or (@pieces.get(:page(access.row.page)) is some(mode) and mode.allows(access.mode))
+}
+
+pub fn Plan.add(edit self, locks: LockTable, touch: Access) {
+  claim @keeps(locks, touch)
+  claim every earlier: Access {
+    if (old self).keeps(locks, earlier) { @keeps(locks, earlier) }
+  }
+
+  claim @broad == old @broad
+
+  if not @broad.covers(touch.row_lock()) or locks.protects_without(@broad, touch) { return }
+  span = match @detail {
+    :rows_of(page) if page != touch.row.page => Span.page(touch.row.page)
+    :rows_of(_) | :every_row => Span.row(touch.row)
+  }
+
+  if @pieces.get(span) != Mode.writing { @pieces[span] = touch.mode }
+}
+
+// Every row that was added stays protected, and so does every row outside the broad lock.
+pub fn Plan.carry_out(self, edit locks: LockTable) {
+  claim every access: Access {
+    if (old locks).protects(access) and @keeps(old locks, access) { locks.protects(access) }
+  }
+
+  pieces = @locks()
+  prove every span, mode in @pieces { pieces.has(Lock { owner: @broad.owner, span, mode }) }
+  locks.split(@broad, pieces)
+}
