@@ -1,0 +1,148 @@
+// A file of 4 KB blocks, which change all together or not at all, by way of a redo log.
+//
+// A commit adds the new contents of its blocks to the log, syncs that, and only then writes them in
+// place. So a crash can only tear a block that the log can write again.
+import io
+import ./sealed { Damaged, seal_bytes }
+
+pub const block_bytes = 4096 - seal_bytes
+const frame_header_bytes = 24
+const frame_bytes = frame_header_bytes + block_bytes
+const default_checkpoint_frames = 4096
+
+pub type BlockNumber = Size
+
+// One record of the log. Commits are numbered from 0 in each log, and `left` is how many more
+// frames this one has.
+data Frame { commit: Size, left: Size, block: BlockNumber, contents: List<u8> }
+
+pub type BlockStore {
+  blocks: io.File,
+  log: io.File,
+  log_path: Path,
+  checkpoint_frames: Size,
+  frames: Size = 0,
+  commits: Size = 0,
+}
+
+fn Frame.encode(self) -> List<u8> {
+  var encoded = List<u8>()
+  for number in [@commit, @left, @block] { encoded.put_le64(u64(number)) }
+  encoded.extend(@contents)
+  encoded
+}
+
+fn read_frame(log: io.File, position: Size) -> Frame? {
+  encoded = try sealed.read(log, position, frame_bytes)
+  Frame {
+    commit: try Size.of(encoded.load_le64(0)),
+    left: try Size.of(encoded.load_le64(8)),
+    block: try Size.of(encoded.load_le64(16)),
+    contents: copy encoded[frame_header_bytes..],
+  }
+}
+
+// How many frames at the start of the log belong to whole commits. A crash can only tear the last
+// commit, so a bad frame with a later commit after it means that the file was damaged.
+fn count_committed_frames(log: io.File) -> Size {
+  var committed: Size = 0, commits = 0, is_torn = false
+  for position in 0..log.size() / (frame_bytes + seal_bytes) {
+    frame = read_frame(log, position) else {
+      is_torn = true
+      continue
+    }
+
+    if frame.commit != commits { fail Damaged { file: log.name } }
+    if frame.left == 0 and not is_torn { (committed, commits) = (position + 1, commits + 1) }
+  }
+
+  committed
+}
+
+// Opens the store, and finishes any commits that a crash interrupted. The log is emptied whenever
+// it reaches `checkpoint_frames` blocks.
+pub fn open(folder: Path, checkpoint_frames: Size = default_checkpoint_frames) -> BlockStore {
+  log_path: Path = "{folder}/log"
+  var store = BlockStore {
+    blocks: io.open_to_write("{folder}/blocks"),
+    log: io.open_to_write(log_path),
+    log_path,
+    checkpoint_frames,
+  }
+
+  if store.log.size() > 0 { store.recover() }
+  store
+}
+
+fn BlockStore.recover(edit self) {
+  // If the last run's sync failed, its frames may read back without being on disk, and another sync
+  // wouldn't save them. Only a new copy is safe to rely on.
+  committed = count_committed_frames(@log)
+  @restart_log(committed)
+  @redo(0, committed)
+  @checkpoint()
+}
+
+// Replaces the log with a new file that has just its first frames.
+fn BlockStore.restart_log(edit self, kept_frames: Size) {
+  io.save_with(
+    @log_path,
+    add => @log.read_with(max_bytes: kept_frames * (frame_bytes + seal_bytes), add),
+  )
+  @log = io.open_to_write(@log_path)
+}
+
+fn BlockStore.redo(self, from: Size, to: Size) {
+  for position in from..to {
+    frame = read_frame(@log, position) else fail Damaged { file: @log.name }
+    sealed.write(@blocks, frame.block, frame.contents)
+  }
+}
+
+fn BlockStore.checkpoint(edit self) {
+  @blocks.sync()
+  @restart_log(0)
+  (@frames, @commits) = (0, 0)
+}
+
+// Leaves the next run nothing to recover. Commits are safe without it.
+pub fn BlockStore.close(take self) {
+  if @frames > 0 { @checkpoint() }
+}
+
+pub fn BlockStore.read(self, block: BlockNumber) -> List<u8> {
+  sealed.read(@blocks, block, block_bytes) else fail Damaged { file: @blocks.name }
+}
+
+// Adds `count` copies of a block after the first `in_use`, in place of whatever an interrupted call
+// left there. It needs no log, since nothing refers to the new blocks until it has returned.
+pub fn BlockStore.extend(self, in_use: Size, count: Size, contents: [u8]) {
+  require contents.size == block_bytes
+
+  @blocks.resize(in_use * (block_bytes + seal_bytes))
+  for block in in_use..in_use + count { sealed.write(@blocks, block, contents) }
+  @blocks.sync()
+}
+
+// Passes each of these different blocks to `change`, and saves them all or none. If it fails, only
+// opening the store again will tell which, so don't go on using this one.
+pub fn BlockStore.commit<E>(
+  edit self,
+  blocks: [BlockNumber],
+  change: fn(BlockNumber, edit [u8]) fails E | io.Error | Damaged,
+) {
+  if blocks.is_empty() { return }
+  if @frames >= @checkpoint_frames { @checkpoint() }
+
+  for at, block in blocks {
+    var contents = @read(block)
+    change(block, edit contents)
+    frame = Frame { commit: @commits, left: blocks.size - at - 1, block, contents }
+    sealed.write(@log, @frames + at, frame.encode())
+  }
+
+  @log.sync()
+  @redo(@frames, @frames + blocks.size)
+  @frames += blocks.size
+  @commits += 1
+}

@@ -1,0 +1,78 @@
+import system { FakeDisk }
+
+with Fs, Disk, FileInfo, FileControl = FakeDisk.new()
+
+// A store of three blocks, which are all zeros.
+fn new_store(checkpoint_frames: Size = 99) -> BlockStore {
+  io.make_folders("db")
+  store = open("db", checkpoint_frames)
+  store.extend(0, 3, List.filled(block_bytes, u8(0)))
+  store
+}
+
+fn BlockStore.fill(edit self, blocks: [BlockNumber], byte: u8) {
+  @commit(blocks, (_, edit contents) => contents.fill(byte))
+}
+
+fn first_bytes() -> List<u8> {
+  store = open("db")
+  List.filled_by(3, block => store.read(block)[0])
+}
+
+// Leaves two commits in the log, and none of their changes in the blocks.
+fn lose_the_writes_of_two_commits() {
+  var store = new_store()
+  unchanged = copy Fs.files["db/blocks"]
+  store.fill([0, 1], 1)
+  store.fill([1, 2], 2)
+  Fs.files["db/blocks"] = unchanged
+}
+
+test "closing empties the log and keeps the commits" {
+  var store = new_store()
+  store.fill([0, 2], 7)
+  store.close()
+  expect Fs.files["db/log"].is_empty()
+  expect first_bytes() == [7, 0, 7]
+}
+
+test "opening redoes the commits in the log" {
+  lose_the_writes_of_two_commits()
+  expect first_bytes() == [1, 2, 2]
+}
+
+test "a torn last commit is dropped whole" {
+  lose_the_writes_of_two_commits()
+  frame = each(2, 3)
+  Fs.files["db/log"][frame * 4120 + 100] ^= 1
+  expect first_bytes() == [1, 1, 0]
+}
+
+test "damage before the last commit is reported" {
+  lose_the_writes_of_two_commits()
+  frame = each(0, 1)
+  Fs.files["db/log"][frame * 4120 + 100] ^= 1
+  expect first_bytes() fails Damaged { file: "db/log" }
+}
+
+test "a damaged block is reported" {
+  new_store().close()
+  Fs.files["db/blocks"][5000] ^= 1
+  expect first_bytes() fails Damaged { file: "db/blocks" }
+}
+
+test "a power cut at any point keeps each finished commit, and no part of another" {
+  var store = new_store(checkpoint_frames: 4), finished: u8 = 0
+  Disk.power_loss_after = each(0..45)
+  {
+    for byte in u8(1)..=3 {
+      store.fill([0, 1, 2], byte)
+      finished = byte
+    }
+  } catch _ {}
+
+  _ = take store
+  Disk.restart(each(0..6))
+  [a, b, c] = first_bytes() else panic("there are three blocks")
+  expect a == b and b == c and finished <= a <= finished + 1
+}
