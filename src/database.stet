@@ -1,0 +1,104 @@
+// The committed tables in a folder. A catalog lists them, and their rows are in a block store.
+import bytes { Bytes }
+import io
+import ./block_store { BlockNumber, BlockStore, block_bytes }
+import ./sealed { Damaged }
+import ./spans { RowNumber }
+import ./tables { Definition, Table, block_rows, load_value, store_value }
+
+// Each table's blocks follow those of the one before it.
+data Catalog { definitions: List<Definition> = [] }
+
+Catalog is Bytes { is_saved = true }
+
+data CachedBlock { number: BlockNumber, values: List<u8> }
+
+pub type Database {
+  folder: Path,
+  lock: io.Lock,
+  store: BlockStore,
+  pub readonly tables: List<Table> = [],
+  last_read: CachedBlock? = none,
+}
+
+fn save_catalog(folder: Path, catalog: Catalog) {
+  io.save("{folder}/catalog", sealed.seal(bytes.encode(catalog), 0))
+}
+
+fn load_catalog(folder: Path) -> Catalog {
+  file = io.open("{folder}/catalog")
+  encoded = sealed.unseal(file.read_all(), 0) else fail Damaged { file: file.name }
+  bytes.try_decode<Catalog>(encoded) else fail Damaged { file: file.name }
+}
+
+// Waits until no other run is using the folder.
+pub fn open(folder: Path) -> Database { open_locked(folder, io.lock("{folder}/")) }
+
+pub fn open_or_create(folder: Path) -> Database {
+  io.make_folders(folder)
+  lock = io.lock("{folder}/")
+
+  // The catalog is the first file to be made. If one of the others is there without it, the
+  // catalog was lost or the files are somebody else's, and they mustn't be written over.
+  if not ["catalog", "blocks", "log", "touched"].any(name => io.exists("{folder}/{name}")) {
+    save_catalog(folder, Catalog {})
+  }
+
+  open_locked(folder, lock)
+}
+
+fn open_locked(folder: Path, take lock: io.Lock) -> Database {
+  catalog = load_catalog(folder)
+  var database = Database { folder, lock, store: block_store.open(folder) }
+  for definition in catalog.definitions { database.tables.push(database.next_table(definition)) }
+  database
+}
+
+pub fn Database.close(take self) { (take @store).close() }
+
+fn Database.next_table(self, definition: Definition) -> Table {
+  first_block = if @tables.last() is some(last) { last.first_block + last.blocks() } else { 0 }
+  Table { id: u32(@tables.size), definition, first_block }
+}
+
+pub fn Database.find(self, name: Str) -> Table? {
+  @tables.first_where(found => found.definition.name == name)
+}
+
+// Makes a table with this value in every row.
+pub fn Database.create(edit self, definition: Definition, value: Int) {
+  require @find(definition.name) is none
+
+  var values = [u8(0); block_bytes]
+  for slot in 0..block_rows { store_value(edit values, slot, value) }
+
+  created = @next_table(definition)
+  @store.extend(created.first_block, created.blocks(), values)
+  save_catalog(@folder, Catalog {
+    definitions: @tables.map(each => each.definition) + [definition],
+  })
+
+  @tables.push(created)
+}
+
+pub fn Database.value(edit self, of: Table, number: RowNumber) -> Int {
+  place = of.place(number)
+  if @last_read is some(cached) and cached.number == place.block {
+    return load_value(cached.values, place.slot)
+  }
+
+  values = @store.read(place.block)
+  value = load_value(values, place.slot)
+  @last_read = CachedBlock { number: place.block, values }
+  value
+}
+
+// Lets `change` edit the values in each of these blocks, and saves all of them or none.
+pub fn Database.commit(
+  edit self,
+  blocks: [BlockNumber],
+  change: fn(BlockNumber, edit [u8]) fails io.Error | Damaged,
+) {
+  @last_read = none
+  @store.commit(blocks, change)
+}
