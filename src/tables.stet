@@ -48,6 +48,10 @@ pub fn Table.place(self, number: RowNumber) -> Place {
   Place { block: @first_block + index / block_rows, slot: index % block_rows }
 }
 
+pub fn Table.row_at(self, place: Place) -> Row {
+  @row(u32((place.block - @first_block) * block_rows + place.slot + 1))
+}
+
 pub fn load_value(values: [u8], slot: Size) -> Int {
   Int.wrap(values.load_le64(slot * value_bytes))
 }
@@ -69,6 +73,7 @@ test "the last page and the last block may be short" {
   expect of.blocks() == 2
   expect of.place(511) == Place { block: 7, slot: 510 }
   expect of.place(512) == Place { block: 8, slot: 0 }
+  expect of.row_at(of.place(512)) == of.row(512)
 }
 
 test "a value reads back as it was stored" (value: Int) {

@@ -1,0 +1,69 @@
+import system { FakeDisk }
+import ./database
+import ./tables { Definition }
+
+with Fs, Disk, FileInfo, FileControl = FakeDisk.new()
+
+const numbers = Table {
+  id: 0,
+  definition: Definition { name: "t", rows: 2000, page_rows: 4 },
+  first_block: 0,
+}
+
+fn TouchRecord.list(edit self, owner: TransactionId, first: RowNumber, last: RowNumber) -> Text {
+  var found = List<Text>()
+  _ = @all(owner, numbers, first, last, touch => {
+    found.push("{touch.mode.letter}{touch.row.number}")
+    true
+  })
+
+  found.join(" ")
+}
+
+// Transaction 1 has touched three blocks, and transaction 2 one of the same.
+fn busy_record() -> TouchRecord {
+  io.make_folders("db")
+  var record = open("db")
+  record.note_write(1, numbers.place(512), 7)
+  _ = record.note_read(2, numbers.place(511))
+  _ = record.note_read(1, numbers.place(511))
+  _ = record.note_read(1, numbers.place(2000))
+  record
+}
+
+test "each transaction's touches come back in order, within the range" {
+  var record = busy_record()
+  expect record.list(1, 1, 2000) == "S511 X512 S2000"
+  expect record.list(1, 512, 1999) == "X512"
+  expect record.list(2, 1, 2000) == "S511"
+}
+
+test "only the writer reads its write, and reading doesn't weaken the mark" {
+  var record = busy_record()
+  expect record.note_read(1, numbers.place(512)) == 7
+  expect record.note_read(2, numbers.place(512)) is none
+  expect record.list(1, 512, 512) == "X512"
+}
+
+test "an ended transaction's sheets are used again, with nothing left on them" {
+  var record = busy_record()
+  record.forget(1)
+  size = Fs.files["db/touched"].size
+  _ = record.note_read(3, numbers.place(513))
+  expect record.list(3, 1, 2000) == "S513" and record.list(1, 1, 2000) == ""
+  expect Fs.files["db/touched"].size == size
+}
+
+test "a commit changes the written rows and no others" {
+  var tables = database.open_or_create("db")
+  tables.create(numbers.definition, 1)
+  var record = busy_record()
+  record.commit(1, edit tables)
+  expect [511, 512, 513].map(number => tables.value(numbers, u32(number))) == [1, 7, 1]
+}
+
+test "a damaged sheet is reported" {
+  var record = busy_record()
+  Fs.files["db/touched"][9] ^= 1
+  expect record.list(1, 1, 2000) fails Damaged { file: "db/touched" }
+}
