@@ -61,3 +61,12 @@ pub fn Page.overlapping_spans(self) -> List<Span> {
 
   spans
 }
+
+// A key that sorts spans by their table and first row, with broad ones before what's inside them.
+pub fn Span.position(self) -> (TableId, RowNumber, Int) {
+  match self {
+    :whole(table_id) => (table_id, 0, 0)
+    :page(page) => (page.table_id, page.first, 0)
+    :row(row) => (row.page.table_id, row.number, 1)
+  }
+}
