@@ -2,6 +2,9 @@
 import ./deadlock { Needs }
 import ./folding
 import ./lock_table { Access, Budget, Lock, LockTable, TransactionId }
+import ./splitting { Detail, Plan }
+import ./tables { Table }
+import ./touches { TouchRecord }
 
 // Ranking the folds reads every lock. Freeing this fraction of the budget at once, where page locks
 // can, keeps that from happening every few rows.
@@ -11,10 +14,16 @@ const spare_fraction = 16
 pub type FoldNumber = Int
 
 // `used` is how many locks were in memory just after the trade.
-pub type Trade = fold(number: FoldNumber, Lock, replaced: Int, used: Int)
+pub type Trade =
+  | fold(number: FoldNumber, Lock, replaced: Int, used: Int)
+  | split(undone: FoldNumber, Lock, rows: Int, pages: Int, used: Int)
+
+// If the lock only blocks because it covers more than its owner has touched, `blamed` is the fold
+// that made it so.
+pub data Blocker { lock: Lock, blamed: FoldNumber? }
 
 // A wait with no blockers is for memory.
-pub data Wait { access: Access, blockers: List<Lock> }
+pub data Wait { access: Access, blockers: List<Blocker> }
 
 pub type LockManager {
   pub readonly locks: LockTable,
@@ -22,19 +31,38 @@ pub type LockManager {
   pub readonly waits: Map<TransactionId, Wait> = Map(),
   pub readonly peak: Int = 0,
   pub readonly folds: Int = 0,
+  pub readonly splits: Int = 0,
+  // For each page or table lock, the fold that it came from.
+  origins: Map<Lock, FoldNumber> = Map(),
+}
+
+pub fn Wait.is_needless(self) -> Bool {
+  not @blockers.is_empty() and @blockers.all(blocker => blocker.blamed is not none)
 }
 
 pub fn LockManager.new(budget: Budget) -> LockManager { LockManager { locks: LockTable(budget) } }
 
-// Returns none once the row is protected. After a wait, ask again for the same access.
-pub fn LockManager.acquire(edit self, access: Access, report: fn(Trade)) -> Wait? {
-  claim if result is none { @locks.protects(access) }
+// Returns none once the row is protected, and the caller then has to note its touch in `record`.
+// After a wait, ask again for the same access. `of` is the row's table.
+pub fn LockManager.acquire(
+  edit self,
+  access: Access,
+  of: Table,
+  edit record: TouchRecord,
+  report: fn(Trade),
+) -> Wait? {
+  claim if succeeds and result is none { @locks.protects(access) }
 
   if @locks.protects(access) { return none }
-  blockers = @locks.blockers(access)
-  if blockers.is_empty() and not @can_fit(access) { @make_room(access, report) }
+  for lock in @locks.blockers(access) {
+    if @plan_split(lock, access, of, edit record) is some(plan) { report(@split(plan)) }
+  }
+
+  blocking = @locks.blockers(access)
+  if blocking.is_empty() and not @can_fit(access) { @make_room(access, report) }
 
   if not @locks.grant(access) {
+    blockers = blocking.map(lock => Blocker { lock, blamed: @blame(lock, access, of, edit record) })
     wait = Wait { access, blockers }
     @waits[access.owner] = wait
     return wait
@@ -47,6 +75,7 @@ pub fn LockManager.acquire(edit self, access: Access, report: fn(Trade)) -> Wait
 
 pub fn LockManager.release_all(edit self, owner: TransactionId) {
   @locks.release_all(owner)
+  @origins.retain((lock, _) => lock.owner != owner)
   @stop_waiting(owner)
 }
 
@@ -70,8 +99,67 @@ fn LockManager.make_room(edit self, access: Access, report: fn(Trade)) {
 
     replaced = @locks.fold(broad) else continue
     @folds += 1
+    for lock in replaced { @origins.swap_remove(lock) }
+    @origins[broad] = @folds
     report(:fold(@folds, broad, replaced.size, @locks.used()))
   }
+}
+
+// Reads the owner's touches back from the disk, and returns the narrowest locks for them that fit
+// in memory beside one for `blocked`.
+fn LockManager.plan_split(
+  self,
+  broad: Lock,
+  blocked: Access,
+  of: Table,
+  edit record: TouchRecord,
+) -> Plan? {
+  (first, last, details) = match broad.span {
+    :row(_) => return none
+    :page(page) => (page.first, page.last, List.filled(1, Detail.every_row))
+    :whole(_) =>
+      (u32(1), u32(of.definition.rows), [Detail.every_row, :rows_of(blocked.row.page)].list())
+  }
+
+  // The broad lock's own memory is left for the blocked access, unless that has a row lock already.
+  is_upgrade = @locks.holds(Lock { ..blocked.row_lock(), mode: :reading })
+  room = @locks.free() + if is_upgrade { 1 } else { 0 }
+  for detail in details {
+    var plan = Plan(broad, detail)
+    fits = record.all(broad.owner, of, first, last, touch => {
+      plan.add(@locks, touch)
+      plan.size() <= room
+    })
+
+    if fits { return plan }
+  }
+
+  none
+}
+
+fn LockManager.split(edit self, plan: Plan) -> Trade {
+  plan.carry_out(edit @locks)
+  @splits += 1
+  @peak = max(@peak, @locks.used())
+
+  origin = @origins.swap_remove(plan.broad) else panic("every broad lock came from a fold")
+  pages = plan.locks().filter(piece => piece.span is :page(_))
+  for piece in pages { @origins[piece] = origin }
+  :split(origin, plan.broad, plan.size() - pages.size, pages.size, @locks.used())
+}
+
+fn LockManager.blame(
+  self,
+  lock: Lock,
+  blocked: Access,
+  of: Table,
+  edit record: TouchRecord,
+) -> FoldNumber? {
+  if lock.span is :row(_) { return none }
+  number = blocked.row.number
+  is_needless =
+    record.all(lock.owner, of, number, number, touch => not touch.mode.conflicts_with(blocked.mode))
+  if is_needless { @origins[lock] } else { none }
 }
 
 // Only ask this once every waiting transaction has just tried again in vain.
@@ -79,10 +167,12 @@ pub fn LockManager.deadlock_victim(self) -> TransactionId? {
   deadlock.victim(Map.of_pairs(@waits.map((owner, wait) => (owner, @needs(wait)))))
 }
 
+// A needless wait is a wait for memory too, since any holder that ends may free enough for a split.
 fn LockManager.needs(self, wait: Wait) -> Needs {
-  if wait.blockers.is_empty() {
+  conflicts = wait.blockers.filter(blocker => blocker.blamed is none)
+  if conflicts.is_empty() {
     :any_of(@locks.owners.filter_map(id => if id != wait.access.owner { id } else { none }))
   } else {
-    :all_of(wait.blockers.map(lock => lock.owner))
+    :all_of(conflicts.map(blocker => blocker.lock.owner))
   }
 }

@@ -1,13 +1,35 @@
+import io
+import system { FakeDisk }
 import ./fixtures { page_lock, reads, table_lock, writes }
+import ./tables { Definition }
+import ./touches
 
-type Bench { manager: LockManager, trades: List<Trade> = [] }
+with Fs, Disk, FileInfo, FileControl = FakeDisk.new()
+
+const numbers = Table {
+  id: 0,
+  definition: Definition { name: "t", rows: 400, page_rows: 4 },
+  first_block: 0,
+}
+
+type Bench { manager: LockManager, record: TouchRecord, trades: List<Trade> = [] }
 
 fn Bench.touch(edit self, access: Access) -> Wait? {
-  @manager.acquire(access, trade => @trades.push(trade))
+  wait = @manager.acquire(access, numbers, edit @record, trade => @trades.push(trade))
+  if wait is not none { return wait }
+
+  place = numbers.place(access.row.number)
+  match access.mode {
+    :reading => _ = @record.note_read(access.owner, place)
+    :writing => @record.note_write(access.owner, place, 0)
+  }
+
+  none
 }
 
 fn bench_with(budget: Budget, accesses: [Access]) -> Bench {
-  var bench = Bench { manager: LockManager(budget) }
+  io.make_folders("db")
+  var bench = Bench { manager: LockManager(budget), record: touches.open("db") }
   for access in accesses {
     wait = bench.touch(access)
     expect wait is none
@@ -18,7 +40,8 @@ fn bench_with(budget: Budget, accesses: [Access]) -> Bench {
 
 test "a writer waits until the row's holder ends" {
   var bench = bench_with(9, [reads(1, 1)])
-  expect bench.touch(writes(2, 1))?.blockers == [reads(1, 1).row_lock()]
+  expect bench.touch(writes(2, 1))?.blockers
+    == [Blocker { lock: reads(1, 1).row_lock(), blamed: none }]
   expect bench.manager.deadlock_victim() is none
 
   bench.manager.release_all(1)
@@ -49,4 +72,45 @@ test "a transaction waits for memory if another's row lock rules out every fold"
 
   expect bench.touch(reads(2, 1)) is not none
   expect bench.manager.deadlock_victim() == 2
+}
+
+test "a needless wait ends with a split, as soon as the row locks and one more fit" {
+  var bench = bench_with(4, [writes(1, 1), writes(1, 2), reads(2, 9), reads(3, 13), reads(4, 17)])
+  broad = page_lock(1, 1, :writing)
+  expect bench.touch(reads(5, 3))?.blockers == [Blocker { lock: broad, blamed: 1 }]
+
+  bench.manager.release_all(2)
+  expect bench.touch(reads(5, 3))?.is_needless() == true
+
+  bench.manager.release_all(3)
+  expect bench.touch(reads(5, 3)) is none
+  expect bench.trades[1..] == [:split(1, broad, 2, 0, 3)]
+}
+
+test "a row that was touched under the broad lock gets a row lock too, and still blocks" {
+  var bench = bench_with(4, [
+    writes(1, 1),
+    writes(1, 2),
+    reads(2, 9),
+    reads(2, 13),
+    reads(2, 17),
+    writes(1, 3),
+  ])
+  expect bench.touch(reads(3, 3))?.is_needless() == false
+
+  bench.manager.release_all(2)
+  expect bench.touch(reads(3, 3))?.blockers
+    == [Blocker { lock: writes(1, 3).row_lock(), blamed: none }]
+}
+
+test "a table lock whose row locks don't fit splits into pages, which keep the fold's blame" {
+  var bench = bench_with(4, [reads(1, 1), reads(1, 5), reads(2, 9), reads(3, 13), reads(4, 17)])
+  expect bench.trades == [:fold(1, table_lock(1, :reading), 2, 3)]
+  for number in [2, 3] { expect bench.touch(reads(1, u32(number))) is none }
+  for owner in [2, 3] { bench.manager.release_all(owner) }
+
+  expect bench.touch(writes(5, 6)) is none
+  expect bench.trades[1..] == [:split(1, table_lock(1, :reading), 1, 1, 3)]
+  expect bench.touch(writes(5, 4))?.blockers
+    == [Blocker { lock: page_lock(1, 1, :reading), blamed: 1 }]
 }
