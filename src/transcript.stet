@@ -1,0 +1,173 @@
+// Prints what happens in a run, and counts the waits that each fold causes.
+import ./lock_manager { Blocker, FoldNumber, LockManager, Trade, Wait }
+import ./lock_table { Lock, LockTable, TransactionId }
+import ./script { Sweep }
+import ./spans { Row, Span }
+import ./tables { Table }
+
+pub type Reason = asked | deadlock | no_memory | overflow(Row) | script_ended
+
+// What a sweep has done so far. `sum` is of the values that it has left in its rows.
+pub data Totals { rows: Int = 0, sum: i128 = 0 }
+
+type Cause = conflict | memory | folds(List<FoldNumber>)
+
+// A wait is printed again when its cause changes, but it's only counted once against each fold.
+data OpenWait { cause: Cause? = none, blamed: Set<FoldNumber> = Set() }
+
+pub type Transcript {
+  budget: Int,
+  tables: List<Table>,
+  // The script line that events belong to, or none once the script has ended.
+  pub line: Int? = none,
+  names: Map<TransactionId, Text> = Map(),
+  open_waits: Map<TransactionId, OpenWait> = Map(),
+  commits: Int = 0,
+  rollbacks: Int = 0,
+  waits: Int = 0,
+  needless_waits: Int = 0,
+  waits_by_fold: Map<FoldNumber, Int> = Map(),
+}
+
+pub fn Transcript.new(budget: Int, take tables: List<Table>) -> Transcript {
+  Transcript { budget, tables }
+}
+
+fn Transcript.print(self, event: Str) {
+  label = if @line is some(number) { "{number}" } else { "end" }
+  Console.print("{label.pad_start(4)}  {event}")
+}
+
+fn Transcript.span_text(self, span: Span) -> Text {
+  match span {
+    :row(row) => "{@tables[row.page.table_id].definition.name} row {row.number}"
+    :page(page) => {
+      of = @tables[page.table_id]
+      "{of.definition.name} page {of.page_number(page)} (rows {page.first}..{page.last})"
+    }
+    :whole(table_id) => "table {@tables[table_id].definition.name}"
+  }
+}
+
+fn Transcript.lock_text(self, lock: Lock) -> Text {
+  "{@names[lock.owner]}'s {lock.mode.letter} lock on {@span_text(lock.span)}"
+}
+
+fn Transcript.usage_text(self, used: Int) -> Text { "[{used}/{@budget} locks]" }
+
+pub fn Transcript.created(edit self, take created: Table) {
+  defined = created.definition
+  pages = Int(defined.rows).ceil_div(defined.page_rows)
+  @print(
+    "created {defined.name}: {Int(defined.rows).with_noun("row")} in {pages.with_noun("page")}"
+  )
+  @tables.push(created)
+}
+
+pub fn Transcript.began(edit self, id: TransactionId, name: Str) { @names[id] = name }
+
+pub fn Transcript.swept(self, id: TransactionId, sweep: Sweep, totals: Totals, used: Int) {
+  verb = if sweep.action is :scan { "scanned" } else { "updated" }
+  rows = "{totals.rows.with_noun("row")} of {@tables[sweep.table_id].definition.name}"
+  @print("{@names[id]} {verb} {rows}, sum {totals.sum} {@usage_text(used)}")
+}
+
+pub fn Transcript.traded(self, trade: Trade) {
+  @print(match trade {
+    :fold(number, lock, replaced, used) =>
+      "FOLD #{number}: {replaced.with_noun("lock")} -> {@lock_text(lock)} {@usage_text(used)}"
+    :split(number, lock, rows, pages, used) => {
+      page_locks = if pages > 0 { " and {pages.with_noun("page lock")}" } else { "" }
+      "SPLIT #{number}: {@lock_text(lock)} -> {rows.with_noun("row lock")}{page_locks} {@usage_text(used)}"
+    }
+  })
+}
+
+fn cause_of(wait: Wait) -> Cause {
+  if wait.blockers.is_empty() { return :memory }
+  if not wait.is_needless() { return :conflict }
+  :folds(Set.of(wait.blockers.filter_map(blocker => blocker.blamed)).keys().sorted())
+}
+
+fn Transcript.blockers_text(self, blockers: [Blocker]) -> Text {
+  blockers
+    .sorted_by(blocker => blocker.lock.owner)
+    .map(blocker => {
+      origin = if blocker.blamed is some(number) { " from fold #{number}" } else { "" }
+      @lock_text(blocker.lock) + origin
+    })
+    .join(" and ")
+}
+
+// Call this after each try that fails.
+pub fn Transcript.waited(edit self, wait: Wait) {
+  id = wait.access.owner
+  if not @open_waits.has(id) { @waits += 1 }
+  edit open = @open_waits.get_or_insert(id, OpenWait {})
+  cause = cause_of(wait)
+  if open.cause == cause { return }
+  open.cause = cause
+
+  if cause is :folds(numbers) {
+    if open.blamed.is_empty() { @needless_waits += 1 }
+    for number in numbers {
+      if open.blamed.add(number) { @waits_by_fold.increment(number) }
+    }
+  }
+
+  verb = if wait.access.mode is :reading { "read" } else { "write" }
+  goal = "to {verb} {@span_text(:row(wait.access.row))}"
+  @print(match cause {
+    :memory => "{@names[id]} waits {goal}: lock memory is full, and nothing can be folded"
+    :conflict => "{@names[id]} waits {goal}: blocked by {@blockers_text(wait.blockers)}"
+    :folds(_) => "{@names[id]} waits NEEDLESSLY {goal}: blocked by {@blockers_text(wait.blockers)}"
+  })
+}
+
+pub fn Transcript.resumed(edit self, id: TransactionId) {
+  @open_waits.swap_remove(id)
+  @print("{@names[id]} resumes")
+}
+
+pub fn Transcript.committed(edit self, id: TransactionId) {
+  @commits += 1
+  @print("{@names[id]} committed")
+  @names.swap_remove(id)
+}
+
+pub fn Transcript.rolled_back(edit self, id: TransactionId, reason: Reason) {
+  why = match reason {
+    :asked => "as asked"
+    :deadlock => "to end a deadlock"
+    :no_memory => "because its own locks fill the budget"
+    :overflow(row) => "because {@span_text(:row(row))} would overflow"
+    :script_ended => "because the script ended"
+  }
+
+  @rollbacks += 1
+  @print("{@names[id]} rolled back {why}")
+  @names.swap_remove(id)
+  @open_waits.swap_remove(id)
+}
+
+pub fn Transcript.skipped(self, name: Str) {
+  @print("{name} skips this line of the rolled-back transaction")
+}
+
+pub fn Transcript.show_locks(self, locks: LockTable) {
+  @print("in memory {@usage_text(locks.used())}")
+  for lock in locks.list().sorted_by(held => (held.owner, held.span.position())) {
+    Console.print("        {@lock_text(lock)}")
+  }
+}
+
+pub fn Transcript.summarize(self, manager: LockManager) {
+  Console.print("")
+  Console.print("transactions: {@commits} committed, {@rollbacks} rolled back")
+  Console.print("locks: at most {manager.peak} of {@budget}")
+  Console.print("trades: {manager.folds.with_noun("fold")}, {manager.splits.with_noun("split")}")
+  Console.print("waits: {@waits}, of which {@needless_waits} needless")
+  for number in @waits_by_fold.keys().sorted() {
+    Console.print("  fold #{number} caused {@waits_by_fold[number].with_noun("needless wait")}")
+  }
+}
