@@ -66,7 +66,7 @@ pub fn Database.find(self, name: Str) -> Table? {
 }
 
 // Makes a table with this value in every row.
-pub fn Database.create(edit self, definition: Definition, value: Int) {
+pub fn Database.create(edit self, definition: Definition, value: Int) -> ignorable Table {
   require @find(definition.name) is none
 
   var values = [u8(0); block_bytes]
@@ -79,6 +79,7 @@ pub fn Database.create(edit self, definition: Definition, value: Int) {
   })
 
   @tables.push(created)
+  created
 }
 
 pub fn Database.value(edit self, of: Table, number: RowNumber) -> Int {

@@ -49,6 +49,12 @@ pub fn Action.mode(self) -> Mode {
   if self is :scan { :reading } else { :writing }
 }
 
+// The row that comes once `done` rows have been visited.
+pub fn Sweep.row_after(self, done: Int) -> RowNumber? {
+  number = @first + done * @stride
+  if number <= @last { u32(number) } else { none }
+}
+
 // `existing` is the database's tables, in the order of their ids.
 pub fn parse(source: [u8], existing: [Definition]) -> List<Line> {
   var known = KnownTables(), lines = List<Line>()

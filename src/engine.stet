@@ -1,0 +1,236 @@
+// Runs a script's sessions against a database, a line at a time.
+//
+// Each transaction holds its locks until it ends. When one has to wait, its session's later lines
+// queue up behind it, and the script goes on with the other sessions.
+import ./database { Database }
+import ./lock_manager { LockManager }
+import ./lock_table { Access, Budget, TransactionId }
+import ./script { Action, Line, Statement, Sweep }
+import ./tables { Table }
+import ./touches { TouchRecord }
+import ./transcript { Reason, Totals, Transcript }
+
+data Queued { line: Int, statement: Statement }
+
+data Session {
+  name: Text,
+  transaction: TransactionId? = none,
+  queue: Deque<Queued> = Deque(),
+  // How far the sweep at the front of the queue has got.
+  totals: Totals = Totals {},
+  // After a forced rollback, the rest of that transaction's lines mustn't run as a new one.
+  is_skipping: Bool = false,
+}
+
+type Outcome = done | waiting
+
+type Engine {
+  database: Database,
+  record: TouchRecord,
+  manager: LockManager,
+  transcript: Transcript,
+  sessions: Map<Text, Session> = Map(),
+  // The session that each open transaction belongs to.
+  open: Map<TransactionId, Text> = Map(),
+  transactions_begun: Int = 0,
+  rows_touched: Int = 0,
+}
+
+pub fn run(folder: Path, source: [u8], budget: Budget) {
+  var engine = Engine(folder, budget)
+  for line in engine.parse(source) { engine.run_line(line) }
+  engine.roll_back_unfinished()
+  engine.close()
+}
+
+fn Engine.new(folder: Path, budget: Budget) -> Engine {
+  opened = database.open_or_create(folder)
+  Engine {
+    transcript: Transcript(budget, opened.tables),
+    database: opened,
+    record: touches.open(folder),
+    manager: LockManager(budget),
+  }
+}
+
+fn Engine.parse(self, source: [u8]) -> List<Line> {
+  script.parse(source, @database.tables.map(existing => existing.definition))
+}
+
+fn Engine.close(take self) {
+  @transcript.summarize(@manager)
+  (take @record).close()
+  (take @database).close()
+}
+
+fn Engine.run_line(edit self, line: Line) {
+  @transcript.line = line.number
+  match line.command {
+    :create(definition, value) => @transcript.created(@database.create(definition, value))
+    :show_locks => @transcript.show_locks(@manager.locks)
+    :session(name, statement) => {
+      edit session = @sessions.get_or_insert(name, Session { name })
+      session.queue.push_back(Queued { line: line.number, statement })
+      if session.queue.size == 1 {
+        @advance(name)
+        @settle()
+      }
+    }
+  }
+}
+
+// Lends a session out of the map, and keeps it afterward only if it has something under way.
+fn Engine.with_session<E>(edit self, name: Str, work: fn(edit Engine, edit Session) fails E) {
+  var session = @sessions.swap_remove(name) else panic("a session is kept while it's active")
+  work(edit self, edit session)
+  is_active = session.transaction is not none or not session.queue.is_empty() or session.is_skipping
+  if is_active { @sessions[name] = session }
+}
+
+// Runs the session's queued lines until one has to wait.
+fn Engine.advance(edit self, name: Str) {
+  @with_session(name, (edit engine, edit session) => {
+    while session.queue.first() is some(next) {
+      engine.transcript.line = next.line
+      if engine.execute(edit session, next.statement) is :waiting { return }
+      session.drop_line()
+    }
+  })
+}
+
+fn Session.drop_line(edit self) {
+  _ = @queue.pop_front()
+  @totals = Totals {}
+}
+
+fn Engine.execute(edit self, edit session: Session, statement: Statement) -> Outcome {
+  if session.is_skipping {
+    session.is_skipping = statement is :sweep(_)
+    @transcript.skipped(session.name)
+    return :done
+  }
+
+  id = session.transaction else @begin(edit session)
+  match statement {
+    :sweep(sweep) => return @sweep(edit session, id, sweep)
+    :commit => @commit(edit session, id)
+    :abort => @roll_back(edit session, id, :asked)
+  }
+
+  :done
+}
+
+fn Engine.begin(edit self, edit session: Session) -> TransactionId {
+  @transactions_begun += 1
+  id = @transactions_begun
+  session.transaction = id
+  @open[id] = session.name
+  @transcript.began(id, session.name)
+  id
+}
+
+fn Engine.sweep(edit self, edit session: Session, id: TransactionId, sweep: Sweep) -> Outcome {
+  of = copy @database.tables[sweep.table_id]
+  var was_waiting = @manager.waits.has(id)
+  while sweep.row_after(session.totals.rows) is some(number) {
+    access = Access { owner: id, row: of.row(number), mode: sweep.action.mode() }
+    wait = @manager.acquire(access, of, edit @record, trade => @transcript.traded(trade))
+    if wait is some(blocked) {
+      @transcript.waited(blocked)
+      return :waiting
+    }
+
+    if was_waiting { @transcript.resumed(id) }
+    was_waiting = false
+
+    value = @touch(access, of, sweep.action) else {
+      @roll_back(edit session, id, :overflow(access.row))
+      return :done
+    }
+
+    session.totals.rows += 1
+    session.totals.sum += value
+  }
+
+  @transcript.swept(id, sweep, session.totals, @manager.locks.used())
+  :done
+}
+
+// Reads or writes one row. Returns its value afterward, or none if that would overflow.
+fn Engine.touch(edit self, access: Access, of: Table, action: Action) -> Int? {
+  proved require @manager.locks.protects(access) and access.mode == action.mode()
+
+  @rows_touched += 1
+  place = of.place(access.row.number)
+  before = @record.note_read(access.owner, place) else @database.value(of, access.row.number)
+  after = match action {
+    :scan => return before
+    :add(amount) => try before.checked_add(amount)
+    :set(value) => value
+  }
+
+  @record.note_write(access.owner, place, after)
+  after
+}
+
+fn Engine.commit(edit self, edit session: Session, id: TransactionId) {
+  @record.commit(id, edit @database)
+  @transcript.committed(id)
+  @end(edit session, id)
+}
+
+fn Engine.roll_back(edit self, edit session: Session, id: TransactionId, reason: Reason) {
+  @transcript.rolled_back(id, reason)
+  session.is_skipping = reason is not :asked
+  @end(edit session, id)
+}
+
+fn Engine.end(edit self, edit session: Session, id: TransactionId) {
+  @manager.release_all(id)
+  @record.forget(id)
+  @open.swap_remove(id)
+  session.transaction = none
+}
+
+// Runs the waiting sessions as far as they can go, and breaks any deadlocks among them.
+fn Engine.settle(edit self) {
+  loop {
+    // After any change it starts again from the longest wait, so that one gets the first chance.
+    if @manager.waits.keys().any(id => @retry(id)) { continue }
+    victim = @manager.deadlock_victim() else return
+    @give_up(victim)
+  }
+}
+
+// Returns whether that changed anything.
+fn Engine.retry(edit self, id: TransactionId) -> Bool {
+  before = (@rows_touched, @manager.folds, @manager.splits)
+  @advance(copy @open[id])
+  before != (@rows_touched, @manager.folds, @manager.splits)
+}
+
+fn Engine.give_up(edit self, victim: TransactionId) {
+  is_alone = @manager.locks.owners.all(owner => owner == victim)
+  name = copy @open[victim]
+  @with_session(name, (edit engine, edit session) => {
+    engine.transcript.line = session.queue[0].line
+    engine.roll_back(edit session, victim, if is_alone { :no_memory } else { :deadlock })
+    session.drop_line()
+  })
+
+  @advance(name)
+}
+
+// Rolls back the oldest running transaction first, so that those who wait for it can still commit.
+fn Engine.roll_back_unfinished(edit self) {
+  while not @open.is_empty() {
+    id = @open.keys().filter(open => not @manager.waits.has(open)).min()
+      else panic("if every transaction waited, that would be a deadlock")
+    @transcript.line = none
+    @with_session(
+      copy @open[id],
+      (edit engine, edit session) => engine.roll_back(edit session, id, :script_ended),
+    )
+    @settle()
+  }
+}
