@@ -1,5 +1,6 @@
 import cli
 import io
+import ./database
 import ./engine
 import ./lock_table { Budget }
 import ./script { InvalidLine }
@@ -9,6 +10,7 @@ import ./sealed { Damaged }
 type Command =
   // run a script, and print its transcript
   | run(folder: cli.File, script: cli.FileOrDash, RunOptions)
+  | dump(folder: cli.File)  // print each committed row as TABLE ROW VALUE
 
 data RunOptions {
   budget: Budget = 1000,  // how many locks fit in memory
@@ -17,12 +19,24 @@ data RunOptions {
 Command is cli.Cli
 RunOptions is cli.Cli { budget as "--budget N" }
 
+fn dump(folder: Path) {
+  var opened = database.open(folder)
+  io.with_stdout(print => {
+    for dumped in copy opened.tables {
+      for number in 1..=dumped.definition.rows {
+        print("{dumped.definition.name} {number} {opened.value(dumped, number)}\n")
+      }
+    }
+  })
+}
+
 fn perform(command: Command) {
   match command {
     :run(folder, script, options) => {
       source = io.reader_or_stdin(script.path()).read_all()
       engine.run(folder.path(), source, options.budget)
     }
+    :dump(folder) => dump(folder.path())
   }
 }
 

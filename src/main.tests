@@ -1,5 +1,7 @@
 // These tests run the real main on a simulated machine.
-import server/scenarios { CommandResult, run_command }
+import server/scenarios {
+  CommandResult, check_all_or_nothing, check_concurrent, power_loss, run_command,
+}
 
 const payday: [u8] = embed "../examples/payday.txt"
 const payday_transcript: [u8] = embed "../examples/payday.transcript"
@@ -118,5 +120,69 @@ test "a script with a mistake runs no line at all" with scenarios {
     expect run_command("run db - --budget 0").exit_code == 2
     expect run_command("run db x")
       == CommandResult { exit_code: 1, stderr: "rowlocks: \"x\": no such file or folder\n" }
+  })
+}
+
+test "dump shows what was committed, in every table" with scenarios {
+  scenarios.run(main, autostart: false, () => {
+    expect run_command("dump db")
+      == CommandResult { exit_code: 1, stderr: "rowlocks: \"db/\": no such file or folder\n" }
+    _ = events(9, [
+      "create a rows 2 page 1 value 1",
+      "create b rows 1 page 1 value 2",
+      "x: update a 2 set -7",
+      "y: update b add 1",
+      "x: commit",
+    ])
+    expect run_command("dump db") == CommandResult { stdout: "a 1 1\na 2 -7\nb 1 2\n" }
+  })
+}
+
+// Table t has two blocks, and this transfer changes both of them.
+const transfer = "a: update t 1 add -1\na: update t 512 add 1\na: commit\n"
+
+fn with_two_blocks(scene: fn()) {
+  files: List<(Str, [u8])> = [
+    ("transfer", transfer),
+    ("create", "create u rows 600 page 9 value 3"),
+  ]
+  scenarios.run(main, autostart: false, files: files, () => {
+    expect run_command("run db -", input: "create t rows 512 page 4 value 0").exit_code == 0
+    scene()
+  })
+}
+
+test "whatever fails, a commit or a new table is saved whole or not at all" with scenarios {
+  set_time_limit(120s)
+  with_two_blocks(() => {
+    check_all_or_nothing(
+      each("run db transfer", "run db create"),
+      reads: ["dump db"],
+      ignored_files: ["db/log", "db/touched"],
+    )
+  })
+}
+
+test "whatever fails, each commit that the transcript reports is kept" with scenarios {
+  set_time_limit(120s)
+  with_two_blocks(() => {
+    result = simulate(() => run_command("run db -", input: transfer.repeat(3)))
+    reported = result.stdout.count("a committed")
+    power_loss()
+
+    rows = run_command("dump db").stdout.lines().map(line => line.words().last()?.to_int())
+    [some(taken), ..] = rows else panic("the dump has rows")
+    expect reported <= -taken <= 3 and rows[511] == -taken
+  })
+}
+
+test "two runs at once act as if one came after the other" with scenarios {
+  set_time_limit(120s)
+  with_two_blocks(() => {
+    check_concurrent(
+      "run db transfer",
+      each("run db transfer", "run db create", "dump db"),
+      reads: ["dump db"],
+    )
   })
 }
