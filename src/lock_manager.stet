@@ -53,7 +53,12 @@ pub fn LockManager.acquire(
 ) -> Wait? {
   claim if succeeds and result is none { @locks.protects(access) }
 
-  if @locks.protects(access) { return none }
+  // A wait can end here too, if a fold for somebody else has widened one of the waiter's locks.
+  if @locks.protects(access) {
+    @stop_waiting(access.owner)
+    return none
+  }
+
   for lock in @locks.blockers(access) {
     if @plan_split(lock, access, of, edit record) is some(plan) { report(@split(plan)) }
   }

@@ -114,3 +114,14 @@ test "a table lock whose row locks don't fit splits into pages, which keep the f
   expect bench.touch(writes(5, 4))?.blockers
     == [Blocker { lock: page_lock(1, 1, :reading), blamed: 1 }]
 }
+
+test "a wait ends if somebody else's fold covers the row" {
+  var bench = bench_with(4, [writes(1, 1), writes(1, 2), writes(2, 3), reads(3, 9)])
+  expect bench.touch(writes(1, 3)) is not none
+  bench.manager.release_all(2)
+  for number in [13, 17] { expect bench.touch(reads(3, u32(number))) is none }
+  expect bench.trades == [:fold(1, page_lock(1, 1, :writing), 2, 3)]
+
+  expect bench.touch(writes(1, 3)) is none
+  expect bench.manager.waits.is_empty()
+}

@@ -1,0 +1,242 @@
+// Runs random scripts, and checks their transcripts against a model that knows nothing of trades:
+// it just remembers which rows each transaction has touched, and replays commits one at a time.
+import random
+import system { FakeDisk }
+
+with Fs, Disk, FileInfo, FileControl = FakeDisk.new()
+
+const table_names: List<Text> = ["t", "u"]
+const table_rows = 14
+
+// One line of a script. An `amount` of none makes it a scan.
+data Visit { table_name: Text, rows: List<Int>, amount: Int? }
+
+data Touch { session: Text, table_name: Text, row: Int, writes: Bool }
+
+data ShownLock {
+  session: Text,
+  table_name: Text,
+  first: Int,
+  last: Int,
+  writes: Bool,
+  is_broad: Bool,
+}
+
+type Model {
+  budget: Int,
+  visits: Map<Int, Visit>,
+  committed: Map<(Text, Int), Int> = Map(),
+  // For each open transaction, its finished visits and the sums that the transcript gave.
+  finished: Map<Text, List<(Visit, Int)>> = Map(),
+  touched: Set<Touch> = Set(),
+  wanted: Map<Text, Touch> = Map(),
+}
+
+// Every other line is `locks`. Returns the script, and its visits by line number.
+fn random_script(edit rng: random.Rng) -> (Text, Map<Int, Visit>) {
+  var lines =
+    table_names.map(name => "create {name} rows {table_rows} page {2 + rng.below(3)} value 0")
+  var visits = Map<Int, Visit>()
+  for _ in 0..40 {
+    session = "s{rng.below(4)}"
+    if rng.below(3) == 0 {
+      lines.push(if rng.below(5) == 0 { "{session}: abort" } else { "{session}: commit" })
+    } else {
+      table_name = table_names[rng.below(5) / 4]
+      first = 1 + rng.below(table_rows)
+      last = min(first + rng.below(3) * rng.below(7), table_rows)
+      stride = 1 + rng.below(3)
+      amount = if rng.below(2) == 0 { 1 + rng.below(1000) } else { none }
+      range = "{table_name} {first}..{last} by {stride}"
+      lines.push(
+        if amount is some(n) {
+          "{session}: update {range} add {n}"
+        } else {
+          "{session}: scan {range}"
+        }
+      )
+
+      var rows = List<Int>()
+      for row in first..=last {
+        if (row - first) % stride == 0 { rows.push(row) }
+      }
+
+      visits[lines.size] = Visit { table_name, rows, amount }
+    }
+
+    lines.push("locks")
+  }
+
+  (lines.join("\n"), visits)
+}
+
+fn number(word: Str) -> Int {
+  word.trim_chars(ascii_set("():")).to_int() else panic("not a number: {word}")
+}
+
+fn parse_lock(words: [Str]) -> ShownLock {
+  (table_name, first, last) = match words[4..] {
+    ["table", name] => (name, 1, table_rows)
+    [name, "row", row] => (name, number(row), number(row))
+    [name, "page", _, "(rows", range] => {
+      (start, end) = range.cut_text("..")
+      (name, number(start), number(end else ""))
+    }
+    else => panic("not a lock")
+  }
+
+  ShownLock {
+    session: words[0].trim_suffix("'s"),
+    table_name,
+    first,
+    last,
+    writes: words[1] == "X",
+    is_broad: words[5] != "row",
+  }
+}
+
+fn ShownLock.spans(self, touch: Touch) -> Bool {
+  @table_name == touch.table_name and @first <= touch.row <= @last
+}
+
+fn ShownLock.protects(self, touch: Touch) -> Bool {
+  @session == touch.session and @spans(touch) and (@writes or not touch.writes)
+}
+
+fn ShownLock.blocks(self, touch: Touch) -> Bool {
+  @session != touch.session and @spans(touch) and (@writes or touch.writes)
+}
+
+fn Model.check_locks(self, locks: [ShownLock]) {
+  expect locks.size <= @budget
+  for touch in @touched { expect locks.any(lock => lock.protects(touch)) }
+  for a in locks {
+    for b in locks {
+      overlap = a.table_name == b.table_name and a.first <= b.last and b.first <= a.last
+      expect not (a.session != b.session and overlap and (a.writes or b.writes))
+    }
+  }
+
+  // Nobody is left waiting if the way is clear, or if a split would fit.
+  free = @budget - locks.size
+  for _, want in @wanted {
+    blocking = locks.filter(lock => lock.blocks(want))
+    expect not blocking.is_empty() or free == 0
+    for lock in blocking {
+      expect not lock.is_broad or @touched.count(touch => lock.protects(touch)) > free
+    }
+  }
+}
+
+fn Model.has_conflict(self, want: Touch) -> Bool {
+  @touched.any(
+    touch => touch.session != want.session
+      and (touch.table_name, touch.row) == (want.table_name, want.row)
+      and (touch.writes or want.writes)
+  )
+}
+
+fn Visit.touch(self, session: Str, row: Int) -> Touch {
+  Touch { session, table_name: @table_name, row, writes: @amount is not none }
+}
+
+fn Model.touch_rows_before(edit self, session: Str, visit: Visit, end: Int) {
+  for row in visit.rows.filter(row => row < end) {
+    expect not @has_conflict(visit.touch(session, row))
+    @touched.add(visit.touch(session, row))
+  }
+}
+
+fn Model.commit(edit self, session: Str) {
+  for (visit, reported_sum) in @finished.swap_remove(session) else [] {
+    var sum = 0
+    for row in visit.rows {
+      edit value = @committed.get_or_insert((visit.table_name, row), 0)
+      value += visit.amount else 0
+      sum += value
+    }
+
+    expect sum == reported_sum
+  }
+}
+
+fn Model.end(edit self, session: Str) {
+  @touched.retain(touch => touch.session != session)
+  @finished.swap_remove(session)
+  @wanted.swap_remove(session)
+}
+
+fn Model.follow(edit self, words: [Str]) {
+  match words {
+    [line, session, "scanned" | "updated", count, _, "of", _, "sum", sum, ..] => {
+      visit = copy @visits[number(line)]
+      expect number(count) == visit.rows.size
+      @touch_rows_before(session, visit, table_rows + 1)
+      @finished.get_or_insert(session, []).push((visit, number(sum)))
+    }
+    [line, session, "waits", ..] => {
+      visit = copy @visits[number(line)]
+      row = number(words[(words.find("row") else panic("a wait names its row")) + 1])
+      @touch_rows_before(session, visit, row)
+      @wanted[session] = visit.touch(session, row)
+      is_real = not words.has("NEEDLESSLY") and not words.has("memory")
+      expect is_real == @has_conflict(visit.touch(session, row))
+    }
+    [_, session, "resumes"] => @wanted.swap_remove(session)
+    [_, session, "committed"] => {
+      @commit(session)
+      @end(session)
+    }
+    [_, session, "rolled", ..] => @end(session)
+    else => {}
+  }
+}
+
+// Returns the transcript.
+fn check_random_script(seed: u64) -> Text {
+  var rng = random.new(seed)
+  (source, visits) = random_script(edit rng)
+  var model = Model { budget: 1 + rng.below(14), visits }
+  start = Console.print.calls.size
+  run("db{seed}", source, model.budget)
+
+  transcript = Console.print.calls[start..].map(call => call.args.t)
+  lines = transcript.map(line => line.words().list())
+  for at, words in lines {
+    model.follow(words)
+    if words is [_, "in", "memory", usage, _] {
+      count = number(usage[1..].cut('/').0)
+      model.check_locks(lines[at + 1..at + 1 + count].map(shown => parse_lock(shown)))
+    }
+  }
+
+  expect model.touched.is_empty() and model.wanted.is_empty()
+  for line_number in 1..=source.lines().size {
+    expect lines.any(words => words.first() == "{line_number}"[..])
+  }
+
+  var saved = database.open("db{seed}")
+  for stored in copy saved.tables {
+    for row in 1..=table_rows {
+      expect saved.value(stored, u32(row))
+        == (model.committed.get((stored.definition.name, row)) else 0)
+    }
+  }
+
+  transcript.join("\n")
+}
+
+test "a random script keeps every rule" (seed: u64) {
+  set_time_limit(120s)
+  _ = check_random_script(seed)
+}
+
+test "random scripts reach every kind of trade and wait" {
+  set_time_limit(120s)
+  transcripts = List.filled_by(60, seed => check_random_script(u64(seed))).join("\n")
+  for phrase in [
+    "lock on table", "SPLIT", "page lock", "NEEDLESSLY", "memory is full", "deadlock",
+  ] {
+    expect transcripts.contains(phrase)
+  }
+}
