@@ -2,6 +2,7 @@
 import ./deadlock { Needs }
 import ./folding
 import ./lock_table { Access, Budget, Lock, LockTable, TransactionId }
+import ./spans { Page, Span }
 import ./splitting { Detail, Plan }
 import ./tables { Table }
 import ./touches { TouchRecord }
@@ -34,6 +35,9 @@ pub type LockManager {
   pub readonly splits: Int = 0,
   // For each page or table lock, the fold that it came from.
   origins: Map<Lock, FoldNumber> = Map(),
+  // For each owner, the room that was too little to split one of its locks for a page's sake. More
+  // touches only need more, so that holds until the owner's locks change.
+  failed_splits: Map<TransactionId, Map<(Span, Page), Int>> = Map(),
 }
 
 pub fn Wait.is_needless(self) -> Bool {
@@ -73,7 +77,7 @@ pub fn LockManager.acquire(
     return wait
   }
 
-  @peak = max(@peak, @locks.used())
+  @note_new_locks(access.owner)
   @stop_waiting(access.owner)
   none
 }
@@ -81,7 +85,13 @@ pub fn LockManager.acquire(
 pub fn LockManager.release_all(edit self, owner: TransactionId) {
   @locks.release_all(owner)
   @origins.retain((lock, _) => lock.owner != owner)
+  @failed_splits.swap_remove(owner)
   @stop_waiting(owner)
+}
+
+fn LockManager.note_new_locks(edit self, owner: TransactionId) {
+  @peak = max(@peak, @locks.used())
+  @failed_splits.swap_remove(owner)
 }
 
 fn LockManager.stop_waiting(edit self, owner: TransactionId) {
@@ -104,6 +114,7 @@ fn LockManager.make_room(edit self, access: Access, report: fn(Trade)) {
 
     replaced = @locks.fold(broad) else continue
     @folds += 1
+    @note_new_locks(broad.owner)
     for lock in replaced { @origins.swap_remove(lock) }
     @origins[broad] = @folds
     report(:fold(@folds, broad, replaced.size, @locks.used()))
@@ -113,7 +124,7 @@ fn LockManager.make_room(edit self, access: Access, report: fn(Trade)) {
 // Reads the owner's touches back from the disk, and returns the narrowest locks for them that fit
 // in memory beside one for `blocked`.
 fn LockManager.plan_split(
-  self,
+  edit self,
   broad: Lock,
   blocked: Access,
   of: Table,
@@ -129,6 +140,11 @@ fn LockManager.plan_split(
   // The broad lock's own memory is left for the blocked access, unless that has a row lock already.
   is_upgrade = @locks.holds(Lock { ..blocked.row_lock(), mode: :reading })
   room = @locks.free() + if is_upgrade { 1 } else { 0 }
+  attempt = (broad.span, blocked.row.page)
+  if @failed_splits.get(broad.owner)?.get(attempt) is some(too_little) and room <= too_little {
+    return none
+  }
+
   for detail in details {
     var plan = Plan(broad, detail)
     fits = record.all(broad.owner, of, first, last, touch => {
@@ -139,13 +155,14 @@ fn LockManager.plan_split(
     if fits { return plan }
   }
 
+  @failed_splits.get_or_insert(broad.owner, Map())[attempt] = room
   none
 }
 
 fn LockManager.split(edit self, plan: Plan) -> Trade {
   plan.carry_out(edit @locks)
   @splits += 1
-  @peak = max(@peak, @locks.used())
+  @note_new_locks(plan.broad.owner)
 
   origin = @origins.swap_remove(plan.broad) else panic("every broad lock came from a fold")
   pages = plan.locks().filter(piece => piece.span is :page(_))

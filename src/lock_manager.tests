@@ -125,3 +125,14 @@ test "a wait ends if somebody else's fold covers the row" {
   expect bench.touch(writes(1, 3)) is none
   expect bench.manager.waits.is_empty()
 }
+
+test "a split that didn't fit is tried again once its owner needs fewer pieces" {
+  var bench = bench_with(4, [reads(1, 1), reads(1, 2), reads(2, 9), reads(3, 13), reads(4, 17)])
+  bench.manager.release_all(2)
+  expect bench.touch(writes(5, 3))?.is_needless() == true
+
+  // Row 1 gets its own lock, and there's as much room as before.
+  expect bench.touch(writes(1, 1)) is none
+  bench.manager.release_all(3)
+  expect bench.touch(writes(5, 3)) is none
+}
