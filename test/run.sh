@@ -5,3 +5,14 @@ examples=$(dirname "$0")/../examples
 
 "$PROGRAM" run db "$examples/payday.txt" --budget 6 > out
 diff "$examples/payday.transcript" out
+
+"$PROGRAM" dump db > rows
+printf 'accounts 1 150\naccounts 2 80\naccounts 3 150\n' > expected
+head -n 3 rows | diff expected -
+
+# One changed byte is noticed.
+printf x | dd of=db/blocks bs=1 seek=9 conv=notrunc 2> /dev/null
+code=0
+"$PROGRAM" dump db 2> err || code=$?
+[ "$code" = 1 ]
+grep -q 'db/blocks.* is damaged' err
