@@ -76,3 +76,16 @@ test "a power cut at any point keeps each finished commit, and no part of anothe
   [a, b, c] = first_bytes() else panic("there are three blocks")
   expect a == b and b == c and finished <= a <= finished + 1
 }
+
+test "a commit whose sync failed isn't half redone, even if the power fails during recovery" {
+  var store = new_store()
+  Disk.failing_syncs = 1
+  expect store.fill([0, 1, 2], 1) fails io.Error { .. }
+  _ = take store
+
+  Disk.power_loss_after = each(0..20)
+  _ = first_bytes() catch _ {}
+  Disk.restart(each(0..6))
+  [a, b, c] = first_bytes() else panic("there are three blocks")
+  expect a == b and b == c
+}
