@@ -18,3 +18,26 @@
 5. A commit that the transcript reports survives a crash, and no transaction is ever half saved.
 6. A wait is called needless only if nobody in its way has touched the row in a conflicting way.
 7. Every script ends: nobody waits forever.
+
+## Other rules
+- A page or table lock counts as one lock. Waits take no lock memory.
+- Waiters try again in the order that they began to wait. A new request that conflicts with no held
+  lock goes ahead of them.
+- A wait is printed again when it becomes needless or stops being so, or other folds are to blame,
+  but not when a real conflict passes from one holder to the next. It counts once against each fold.
+- A page lock that comes from splitting a table lock is blamed on the fold that made the table lock.
+- The youngest transaction in a deadlock is rolled back. A needless wait or a wait for memory isn't
+  taken for a deadlock while any other holder of locks could still end.
+- A transaction needs at least one lock for each table that it touches, so it's rolled back if it
+  touches more tables than the budget has locks.
+- An update that would overflow rolls its transaction back.
+- After a forced rollback, the session's lines are skipped through its next `commit` or `abort`. The
+  run still exits with 0.
+- When the script ends, open transactions that aren't waiting are rolled back, oldest first. Those
+  that were waiting for them go on, and may commit.
+- The whole script is checked first, and nothing runs if a line is wrong.
+- `create` is saved at once, outside any transaction, and refuses a name that's taken. A table has 1
+  to 4,294,967,295 rows. Names are ASCII letters, digits and underscores. `#` begins a comment.
+- If a run is killed or its disk fails during a commit, that commit may be saved without having been
+  reported. Damage to the log's last commit looks like a crash, so that commit isn't redone.
+- A run or a dump waits while another is using the folder.
