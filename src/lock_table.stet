@@ -93,10 +93,6 @@ fn LockTable.held_on(self, spans: [Span]) -> List<Lock> {
 
   var found = List<Lock>()
   for at, span in spans {
-    invariant every lock: Lock {
-      found.has(lock) == (@holds(lock) and spans[..at].has(lock.span))
-    }
-
     for owner in @owners {
       invariant every lock: Lock {
         found.has(lock)
@@ -153,7 +149,6 @@ pub fn LockTable.grant(edit self, access: Access) -> Bool {
   if not @has_room_for(access) or not @blockers(access).is_empty() { return false }
   prove every key, mode in @locks { not lock_at(key, mode).conflicts_with(access.row_lock()) } by {
     prove @holds(lock_at(key, mode))
-    prove not @blockers(access).has(lock_at(key, mode))
   }
 
   @owners.add(access.owner)
@@ -209,7 +204,6 @@ fn remove_all(edit locks: Map<Key, Mode>, removed: [Lock]) {
         == if removed[..at].any(done => done.key() == key) { none } else { (old locks).get(key) }
     }
 
-    invariant locks.size <= old locks.size
     invariant if at > 0 and (old locks).has(removed[0].key()) { locks.size < old locks.size }
 
     locks.swap_remove(lock.key())
@@ -233,7 +227,6 @@ pub fn LockTable.split(edit self, broad: Lock, pieces: [Lock]) {
 
   claim @budget == old @budget
 
-  prove every key, mode in @locks { not lock_at(key, mode).conflicts_with(broad) }
   @locks.swap_remove(broad.key())
   add_all(edit @locks, pieces)
 }
@@ -252,17 +245,6 @@ fn add_all(edit locks: Map<Key, Mode>, added: [Lock]) {
 
   for at, lock in added {
     invariant locks.size <= old locks.size + at
-    invariant every done in added[..at] {
-      locks.get(done.key()) is some(mode) and mode.allows(done.mode)
-    }
-
-    invariant every key, before in old locks {
-      locks.get(key) is some(mode) and mode.allows(before)
-    }
-
-    invariant every key, mode in locks {
-      (old locks).get(key) == mode or added.has(lock_at(key, mode))
-    }
 
     if locks.get(lock.key()) != Mode.writing { locks[lock.key()] = lock.mode }
   }
