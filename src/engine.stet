@@ -37,6 +37,11 @@ type Engine {
 }
 
 pub fn run(folder: Path, source: [u8], budget: Budget) {
+  // Once a transaction has ended, no new one begins until the waiters have gone as far as they can.
+  claim before Engine.begin(_, _) {
+    after LockManager.release_all(_, _) returned _ { LockManager.deadlock_victim returned none }
+  }
+
   var engine = Engine(folder, budget)
   for line in engine.parse(source) { engine.run_line(line) }
   engine.roll_back_unfinished()

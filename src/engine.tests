@@ -1,5 +1,6 @@
 // Runs random scripts, and checks their transcripts against a model that knows nothing of trades:
 // it just remembers which rows each transaction has touched, and replays commits one at a time.
+// It also follows each session through its lines, to see that nobody goes out of turn.
 import random
 import system { FakeDisk }
 
@@ -22,14 +23,28 @@ data ShownLock {
   is_broad: Bool,
 }
 
+// The reason that the transcript last gave for a wait.
+type Obstacle = conflict | broad_lock | memory
+
+data Want { touch: Touch, obstacle: Obstacle }
+
+data SessionLine { number: Int, session: Text, ends_transaction: Bool }
+
+type Activity = between_transactions | running | waiting | skipping
+
 type Model {
   budget: Int,
   visits: Map<Int, Visit>,
+  // The sessions' lines that are still to be run or skipped, in the script's order.
+  unreported: List<SessionLine>,
+  lines_read: Int = 0,
+  activities: Map<Text, Activity> = Map(),
   committed: Map<(Text, Int), Int> = Map(),
   // For each open transaction, its finished visits and the sums that the transcript gave.
   finished: Map<Text, List<(Visit, Int)>> = Map(),
   touched: Set<Touch> = Set(),
-  wanted: Map<Text, Touch> = Map(),
+  // Longest wait first.
+  wanted: Map<Text, Want> = Map(),
 }
 
 // Every other line is `locks`. Returns the script, and its visits by line number.
@@ -70,6 +85,17 @@ fn random_script(edit rng: random.Rng) -> (Text, Map<Int, Visit>) {
   (lines.join("\n"), visits)
 }
 
+fn session_lines(source: Str) -> List<SessionLine> {
+  var found = List<SessionLine>()
+  for index, line in source.lines() {
+    (session, some(statement)) = line.cut_text(": ") else continue
+    ends_transaction = statement == "commit" or statement == "abort"
+    found.push(SessionLine { number: index + 1, session, ends_transaction })
+  }
+
+  found
+}
+
 fn number(word: Str) -> Int {
   word.trim_chars(ascii_set("():")).to_int() else panic("not a number: {word}")
 }
@@ -92,6 +118,16 @@ fn parse_lock(words: [Str]) -> ShownLock {
     last,
     writes: words[1] == "X",
     is_broad: words[5] != "row",
+  }
+}
+
+fn parse_obstacle(words: [Str]) -> Obstacle {
+  if words.has("NEEDLESSLY") {
+    :broad_lock
+  } else if words.has("memory") {
+    :memory
+  } else {
+    :conflict
   }
 }
 
@@ -120,7 +156,7 @@ fn Model.check_locks(self, locks: [ShownLock]) {
   // Nobody is left waiting if the way is clear, or if a split would fit.
   free = @budget - locks.size
   for _, want in @wanted {
-    blocking = locks.filter(lock => lock.blocks(want))
+    blocking = locks.filter(lock => lock.blocks(want.touch))
     expect not blocking.is_empty() or free == 0
     for lock in blocking {
       expect not lock.is_broad or @touched.count(touch => lock.protects(touch)) > free
@@ -163,7 +199,96 @@ fn Model.commit(edit self, session: Str) {
 fn Model.end(edit self, session: Str) {
   @touched.retain(touch => touch.session != session)
   @finished.swap_remove(session)
-  @wanted.swap_remove(session)
+  @stop_waiting(session)
+}
+
+fn Model.stop_waiting(edit self, session: Str) { @wanted.retain((waiter, _) => waiter != session) }
+
+// Had this waiter been offered all that's been freed, it would still be waiting, and for this
+// reason.
+fn Model.check_still_waiting(self, want: Want) {
+  expect (want.obstacle is :conflict) == @has_conflict(want.touch)
+
+  // With room for a lock for each touch, every split fits, and so does the waiter's own lock.
+  expect want.obstacle is :conflict or @touched.size >= @budget
+}
+
+// `words` is the first event of a new transaction.
+fn Model.check_waiters_went_first(self, words: [Str]) {
+  for _, want in @wanted {
+    @check_still_waiting(want)
+
+    // Memory can't be both too full for the waiter and free for the newcomer.
+    if want.obstacle is :memory { expect words is not [_, _, "scanned" | "updated", ..] }
+
+    // If every open transaction is waiting, a deadlock has been left unbroken.
+    expect @activities.any((_, activity) => activity is :running)
+  }
+}
+
+fn Model.activity(self, session: Str) -> Activity {
+  @activities.get(session) else :between_transactions
+}
+
+// The lines that have been read, and that no wait keeps from running.
+fn Model.runnable(self) -> List<SessionLine> {
+  @unreported.filter(line => line.number <= @lines_read and @activity(line.session) is not :waiting)
+}
+
+// Checks that it's the session's turn for this event of this line.
+fn Model.check_turn(self, line: SessionLine, words: [Str]) {
+  expect @unreported.first_where(other => other.session == line.session)?.number == line.number
+  activity = @activity(line.session)
+  expect (words[2] == "skips") == (activity is :skipping)
+
+  // A transaction, or the skipping of its lines, goes as far as it can before anything else does.
+  others = @runnable().filter(other => other.session != line.session)
+  expect others.all(other => @activity(other.session) is :between_transactions)
+
+  if activity is :between_transactions {
+    @check_waiters_went_first(words)
+    expect others.all(other => other.number > line.number)
+  }
+
+  if words[2] == "resumes" {
+    for waiter, want in @wanted {
+      if waiter == line.session { break }
+      @check_still_waiting(want)
+    }
+  }
+}
+
+fn Model.finish_line(edit self, line: SessionLine, activity: Activity) {
+  @unreported.retain(other => other.number != line.number)
+  @activities[line.session] = if line.ends_transaction { :between_transactions } else { activity }
+}
+
+fn Model.follow_turns(edit self, words: [Str]) {
+  if words is ["end", session, ..] {
+    expect @runnable().is_empty()
+    @activities[session] = :skipping
+    return
+  }
+
+  line_number = words.first()?.to_int() else return
+  @lines_read = max(@lines_read, line_number)
+  if words[1] == "created" or words[1] == "in" {
+    expect @runnable().is_empty()
+    return
+  }
+
+  line = copy @unreported.first_where(other => other.number == line_number)
+    else panic("line {line_number} was reported twice")
+  @check_turn(line, words)
+  match words[2] {
+    "scanned" | "updated" | "committed" => @finish_line(line, :running)
+    "rolled" | "skips" => @finish_line(line, :skipping)
+    "waits" => @activities[line.session] = :waiting
+    "resumes" => @activities[line.session] = :running
+    else => if @activity(line.session) is :between_transactions {
+      @activities[line.session] = :running
+    }
+  }
 }
 
 fn Model.follow(edit self, words: [Str]) {
@@ -178,11 +303,11 @@ fn Model.follow(edit self, words: [Str]) {
       visit = copy @visits[number(line)]
       row = number(words[(words.find("row") else panic("a wait names its row")) + 1])
       @touch_rows_before(session, visit, row)
-      @wanted[session] = visit.touch(session, row)
-      is_real = not words.has("NEEDLESSLY") and not words.has("memory")
-      expect is_real == @has_conflict(visit.touch(session, row))
+      want = Want { touch: visit.touch(session, row), obstacle: parse_obstacle(words) }
+      expect (want.obstacle is :conflict) == @has_conflict(want.touch)
+      @wanted[session] = want
     }
-    [_, session, "resumes"] => @wanted.swap_remove(session)
+    [_, session, "resumes"] => @stop_waiting(session)
     [_, session, "committed"] => {
       @commit(session)
       @end(session)
@@ -196,13 +321,14 @@ fn Model.follow(edit self, words: [Str]) {
 fn check_random_script(seed: u64) -> Text {
   var rng = random.new(seed)
   (source, visits) = random_script(edit rng)
-  var model = Model { budget: 1 + rng.below(14), visits }
+  var model = Model { budget: 1 + rng.below(14), visits, unreported: session_lines(source) }
   start = Console.print.calls.size
   run("db{seed}", source, model.budget)
 
   transcript = Console.print.calls[start..].map(call => call.args.t)
   lines = transcript.map(line => line.words().list())
   for at, words in lines {
+    model.follow_turns(words)
     model.follow(words)
     if words is [_, "in", "memory", usage, _] {
       count = number(usage[1..].cut('/').0)
@@ -210,7 +336,7 @@ fn check_random_script(seed: u64) -> Text {
     }
   }
 
-  expect model.touched.is_empty() and model.wanted.is_empty()
+  expect model.touched.is_empty() and model.wanted.is_empty() and model.unreported.is_empty()
   for line_number in 1..=source.lines().size {
     expect lines.any(words => words.first() == "{line_number}"[..])
   }
