@@ -17,12 +17,20 @@
    would have if they had run one at a time.
 5. A commit that the transcript reports survives a crash, and no transaction is ever half saved.
 6. A wait is called needless only if nobody in its way has touched the row in a conflicting way.
-7. Every script ends: nobody waits forever.
+7. Every script ends, and each of its lines is run or reported as skipped, in its session's order.
+8. The rows and lock memory that a transaction frees are offered to those already waiting before any
+   new transaction begins.
 
 ## Other rules
 - A page or table lock counts as one lock. Waits take no lock memory.
-- Waiters try again in the order that they began to wait. A new request that conflicts with no held
-  lock goes ahead of them.
+- When a transaction ends, for any reason, its session is held back from beginning another. First the
+  waiters try again, longest wait first, and go as far as they can, and any deadlock among them is
+  broken. A session whose transaction ends meanwhile is held back too.
+- Then the held-back session whose next line is earliest in the script goes on, until it waits, ends
+  that transaction or has no line queued. The waiters try again before the next one goes on. All this
+  happens before another script line is read, and before the next rollback at the script's end.
+- Being held back isn't a wait: it prints nothing and isn't counted. Otherwise, a request that
+  conflicts with no held lock goes ahead of waiters.
 - A wait is printed again when it becomes needless or stops being so, or other folds are to blame,
   but not when a real conflict passes from one holder to the next. It counts once against each fold.
 - A page lock that comes from splitting a table lock is blamed on the fold that made the table lock.
@@ -31,8 +39,8 @@
 - A transaction needs at least one lock for each table that it touches, so it's rolled back if it
   touches more tables than the budget has locks.
 - An update that would overflow rolls its transaction back.
-- After a forced rollback, the session's lines are skipped through its next `commit` or `abort`. The
-  run still exits with 0.
+- After a forced rollback, the session's lines are skipped through its next `commit` or `abort`.
+  Those that are queued are reported at once. The run still exits with 0.
 - When the script ends, open transactions that aren't waiting are rolled back, oldest first. Those
   that were waiting for them go on, and may commit.
 - The whole script is checked first, and nothing runs if a line is wrong.

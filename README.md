@@ -69,7 +69,8 @@ shared lock, and X an exclusive one. A split has the number of the fold that it 
 | `locks` | Lists the locks in memory. |
 
 Locks are taken a row at a time, and held until the transaction ends. While a session waits, its
-later lines queue up and the other sessions go on. NOTES.md has the finer rules.
+later lines queue up and the other sessions go on. What a transaction frees is offered to those who
+are waiting before any new transaction begins. NOTES.md has the finer rules.
 
 ## How it trades
 
@@ -99,13 +100,16 @@ Proved, for all inputs:
   own locks.
 - A split keeps every row that it's told was touched, and every row outside the broad lock,
   protected. Writing the touches to disk and reading them all back is only tested.
+- Once a transaction has ended, no new one begins until the engine has looked at the waiters and
+  found no deadlock among them. That each of them has tried again by then is only tested.
 
 Checked at run time: that a split's pieces fit in the budget, and the checksum of all that's read.
 
 Only tested:
 - Random scripts are compared with a model. Every touched row stays locked, commits give the same
   answers as if they ran one at a time, just the needless waits are called so, nobody waits for a
-  split into rows that would fit, and every script ends.
+  split into rows that would fit, and every script ends. Waiters go before new transactions, and
+  held-back sessions in the script's order. Each line is run or skipped once, in its session's order.
 - Which fold is chosen, and who is rolled back in a deadlock.
 - Through simulated kills, power cuts and failing disks, a reported commit is kept, and no commit or
   new table is half saved. Two runs on one folder take turns.

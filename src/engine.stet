@@ -1,7 +1,8 @@
 // Runs a script's sessions against a database, a line at a time.
 //
 // Each transaction holds its locks until it ends. When one has to wait, its session's later lines
-// queue up behind it, and the script goes on with the other sessions.
+// queue up behind it, and the script goes on with the other sessions. When one ends, its session is
+// held back until the waiters have tried again, or it could take back what it has just freed.
 import ./database { Database }
 import ./lock_manager { LockManager }
 import ./lock_table { Access, Budget, TransactionId }
@@ -22,6 +23,9 @@ data Session {
   is_skipping: Bool = false,
 }
 
+// A session whose next line would begin a transaction.
+data HeldBack { line: Int, name: Text }
+
 type Outcome = done | waiting
 
 type Engine {
@@ -32,6 +36,7 @@ type Engine {
   sessions: Map<Text, Session> = Map(),
   // The session that each open transaction belongs to.
   open: Map<TransactionId, Text> = Map(),
+  held_back: Heap<HeldBack> = Heap(),
   transactions_begun: Int = 0,
   rows_touched: Int = 0,
 }
@@ -77,31 +82,52 @@ fn Engine.run_line(edit self, line: Line) {
       edit session = @sessions.get_or_insert(name, Session { name })
       session.queue.push_back(Queued { line: line.number, statement })
       if session.queue.size == 1 {
-        @advance(name)
-        @settle()
+        @take_turn(name)
+        @run_held_back()
       }
     }
   }
 }
 
+// Lets a session go on, in a new transaction if it needs one, and then the waiters.
+fn Engine.take_turn(edit self, name: Str) {
+  if @sessions[name].is_between_transactions() { @begin(name) }
+  @advance(name)
+  @settle()
+}
+
+// Only call this once the waiters have settled.
+fn Engine.run_held_back(edit self) {
+  while @held_back.pop(is_earlier) is some(next) { @take_turn(next.name) }
+}
+
+fn is_earlier(a: HeldBack, b: HeldBack) -> Bool { a.line < b.line }
+
 // Lends a session out of the map, and keeps it afterward only if it has something under way.
 fn Engine.with_session<E>(edit self, name: Str, work: fn(edit Engine, edit Session) fails E) {
   var session = @sessions.swap_remove(name) else panic("a session is kept while it's active")
   work(edit self, edit session)
-  is_active = session.transaction is not none or not session.queue.is_empty() or session.is_skipping
+  is_active = not session.is_between_transactions() or not session.queue.is_empty()
   if is_active { @sessions[name] = session }
 }
 
-// Runs the session's queued lines until one has to wait.
+// Runs the session's queued lines until one has to wait, or would begin a new transaction.
 fn Engine.advance(edit self, name: Str) {
   @with_session(name, (edit engine, edit session) => {
     while session.queue.first() is some(next) {
+      if session.is_between_transactions() {
+        engine.held_back.push(HeldBack { line: next.line, name }, is_earlier)
+        return
+      }
+
       engine.transcript.line = next.line
       if engine.execute(edit session, next.statement) is :waiting { return }
       session.drop_line()
     }
   })
 }
+
+fn Session.is_between_transactions(self) -> Bool { @transaction is none and not @is_skipping }
 
 fn Session.drop_line(edit self) {
   _ = @queue.pop_front()
@@ -115,7 +141,7 @@ fn Engine.execute(edit self, edit session: Session, statement: Statement) -> Out
     return :done
   }
 
-  id = session.transaction else @begin(edit session)
+  id = session.transaction else panic("a session is held back between transactions")
   match statement {
     :sweep(sweep) => return @sweep(edit session, id, sweep)
     :commit => @commit(edit session, id)
@@ -125,13 +151,12 @@ fn Engine.execute(edit self, edit session: Session, statement: Statement) -> Out
   :done
 }
 
-fn Engine.begin(edit self, edit session: Session) -> TransactionId {
+fn Engine.begin(edit self, name: Str) {
   @transactions_begun += 1
   id = @transactions_begun
-  session.transaction = id
-  @open[id] = session.name
-  @transcript.began(id, session.name)
-  id
+  @sessions[name].transaction = id
+  @open[id] = name
+  @transcript.began(id, name)
 }
 
 fn Engine.sweep(edit self, edit session: Session, id: TransactionId, sweep: Sweep) -> Outcome {
@@ -237,5 +262,6 @@ fn Engine.roll_back_unfinished(edit self) {
       (edit engine, edit session) => engine.roll_back(edit session, id, :script_ended),
     )
     @settle()
+    @run_held_back()
   }
 }
