@@ -1,12 +1,7 @@
 # Notes
 
 ## Open questions about the spec
-- **Is a broad lock split even if the row lock under it would block too?** Taken as yes, since the
-  spec says to split when it "blocks someone and memory allows". The wait then goes on.
-- **What if memory is full and nothing can be folded?** The spec doesn't say. The transaction waits
-  for memory, and is rolled back if nobody is left who could free any.
-- **Does memory "allow" a split if other folds could make room for it?** Taken as no. The narrow
-  locks, and one for the blocked transaction, have to fit in what's free.
+None.
 
 ## Rules that must always hold
 1. The number of locks in memory never exceeds the budget.
@@ -23,6 +18,12 @@
 
 ## Other rules
 - A page or table lock counts as one lock. Waits take no lock memory.
+- A broad lock that blocks someone is split whenever memory allows, even if the row lock under it
+  would block too. The wait then goes on.
+- Memory allows a split only if the narrow locks, and one for the blocked transaction, fit in what's
+  free. Nothing is folded to make room for a split.
+- If memory is full and nothing can be folded, the transaction waits for memory. It's rolled back if
+  nobody is left who could free any.
 - When a transaction ends, for any reason, its session is held back from beginning another. First the
   waiters try again, longest wait first, and go as far as they can, and any deadlock among them is
   broken. A session whose transaction ends meanwhile is held back too.
