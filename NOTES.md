@@ -24,12 +24,12 @@ None.
   free. Nothing is folded to make room for a split.
 - If memory is full and nothing can be folded, the transaction waits for memory. It's rolled back if
   nobody is left who could free any.
-- When a transaction ends, for any reason, its session is held back from beginning another. First the
-  waiters try again, longest wait first, and go as far as they can, and any deadlock among them is
-  broken. A session whose transaction ends meanwhile is held back too.
+- When a transaction ends, for any reason, its session is held back from beginning another. First
+  the waiters try again, longest wait first, and go as far as they can, and any deadlock among them
+  is broken. A session whose transaction ends meanwhile is held back too.
 - Then the held-back session whose next line is earliest in the script goes on, until it waits, ends
-  that transaction or has no line queued. The waiters try again before the next one goes on. All this
-  happens before another script line is read, and before the next rollback at the script's end.
+  that transaction or has no line queued. The waiters try again before the next one goes on. All
+  this happens before another script line is read, and before the next rollback at the script's end.
 - Being held back isn't a wait: it prints nothing and isn't counted. Otherwise, a request that
   conflicts with no held lock goes ahead of waiters.
 - A wait is printed again when it becomes needless or stops being so, or other folds are to blame,

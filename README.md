@@ -100,8 +100,8 @@ Proved, for all inputs:
   own locks.
 - A split keeps every row that it's told was touched, and every row outside the broad lock,
   protected. Writing the touches to disk and reading them all back is only tested.
-- Once a transaction has ended, no new one begins until the engine has looked at the waiters and
-  found no deadlock among them. That each of them has tried again by then is only tested.
+- Once a transaction has freed its locks, no new one begins until a search of the waiters has found
+  no deadlock. That each waiter has tried again by then, and the search itself, are only tested.
 
 Checked at run time: that a split's pieces fit in the budget, and the checksum of all that's read.
 
@@ -109,7 +109,7 @@ Only tested:
 - Random scripts are compared with a model. Every touched row stays locked, commits give the same
   answers as if they ran one at a time, just the needless waits are called so, nobody waits for a
   split into rows that would fit, and every script ends. Waiters go before new transactions, and
-  held-back sessions in the script's order. Each line is run or skipped once, in its session's order.
+  held-back sessions in the script's order. Each line is run or skipped once, and in order.
 - Which fold is chosen, and who is rolled back in a deadlock.
 - Through simulated kills, power cuts and failing disks, a reported commit is kept, and no commit or
   new table is half saved. Two runs on one folder take turns.
