@@ -1,6 +1,7 @@
 #!/bin/sh
 # Updates five million rows within 1,000 locks, and then kills a run while it's committing.
 set -e
+. "$(dirname "$0")/checks.sh"
 
 "$PROGRAM" run db - > out <<END
 create t rows 10000000 page 64 value 1
@@ -10,9 +11,9 @@ small: commit
 big: commit
 check: scan t
 END
-grep -q 'small waits NEEDLESSLY to write t row 2' out
-grep -q 'check scanned 10,000,000 rows of t, sum 15000005 ' out
-grep -qx 'locks: at most 1000 of 1000' out
+expect_line 'small waits NEEDLESSLY to write t row 2' out
+expect_line 'check scanned 10,000,000 rows of t, sum 15000005 ' out
+expect_line '^locks: at most 1000 of 1000$' out
 
 printf 'big: update t add 1\nbig: commit\n' > update
 "$PROGRAM" run db update > out &
@@ -27,4 +28,4 @@ wait "$run" 2> /dev/null || true
 
 # The update is there in every row or in none.
 echo 'check: scan t' | "$PROGRAM" run db - > out
-grep -qE 'check scanned 10,000,000 rows of t, sum (15000005|25000005) ' out
+expect_line 'check scanned 10,000,000 rows of t, sum (15000005|25000005) ' out

@@ -1,6 +1,7 @@
 #!/bin/sh
 # 200 tellers queue 500 transactions each, and the first of each deadlocks with a batch job.
 set -e
+. "$(dirname "$0")/checks.sh"
 
 awk 'BEGIN {
   print "create t rows 201 page 8 value 0"
@@ -17,4 +18,4 @@ awk 'BEGIN {
 }' | "$PROGRAM" run db - > out
 
 # Each deadlock costs one transaction.
-grep -qx 'transactions: 99801 committed, 200 rolled back' out
+expect_line '^transactions: 99801 committed, 200 rolled back$' out

@@ -1,6 +1,7 @@
 #!/bin/sh
 # Runs the built program, $PROGRAM, on real files. It starts in an empty folder.
 set -e
+. "$(dirname "$0")/checks.sh"
 examples=$(dirname "$0")/../examples
 
 "$PROGRAM" run db "$examples/payday.txt" --budget 6 > out
@@ -14,5 +15,6 @@ head -n 3 rows | diff expected -
 printf x | dd of=db/blocks bs=1 seek=9 conv=notrunc 2> /dev/null
 code=0
 "$PROGRAM" dump db 2> err || code=$?
-[ "$code" = 1 ]
-grep -q 'db/blocks.* is damaged' err
+echo "exit code $code" >> err
+expect_line '^exit code 1$' err
+expect_line 'db/blocks.* is damaged' err
