@@ -7,7 +7,14 @@ import system { FakeDisk }
 with Fs, Disk, FileInfo, FileControl = FakeDisk.new()
 
 const table_names: List<Text> = ["t", "u"]
-const table_rows = 14
+const busy_rows = 14
+
+// Scripts keep mostly to a few runs of `busy_rows` rows, so that their sessions meet. In a table of
+// three blocks, the later runs lie across the ends of the 511-row blocks.
+table Layout   | rows: Int | busy_starts: [Int] | page_sizes: [Int] | max_budget: Int {
+  one_block    | 14        | [1]                | [2, 3, 4]         | 14
+  three_blocks | 1029      | [1, 505, 1016]     | [2, 3, 4, 600]    | 20
+}
 
 // One line of a script. An `amount` of none makes it a scan.
 data Visit { table_name: Text, rows: List<Int>, amount: Int? }
@@ -34,6 +41,7 @@ type Activity = between_transactions | running | waiting | skipping
 
 type Model {
   budget: Int,
+  table_rows: Int,
   visits: Map<Int, Visit>,
   // The sessions' lines that are still to be run or skipped, in the script's order.
   unreported: List<SessionLine>,
@@ -47,20 +55,33 @@ type Model {
   wanted: Map<Text, Want> = Map(),
 }
 
+// Returns the first row, the last and the stride.
+fn random_range(edit rng: random.Rng, layout: Layout) -> (Int, Int, Int) {
+  start = layout.busy_starts[rng.below(layout.busy_starts.size)]
+  first = start + rng.below(busy_rows)
+  if layout is :three_blocks and rng.below(5) == 0 {
+    return (first, layout.rows, [73, 504, 511][rng.below(3)])
+  }
+
+  (first, min(first + rng.below(3) * rng.below(7), start + busy_rows - 1), 1 + rng.below(3))
+}
+
 // Every other line is `locks`. Returns the script, and its visits by line number.
-fn random_script(edit rng: random.Rng) -> (Text, Map<Int, Visit>) {
-  var lines =
-    table_names.map(name => "create {name} rows {table_rows} page {2 + rng.below(3)} value 0")
+fn random_script(edit rng: random.Rng, layout: Layout) -> (Text, Map<Int, Visit>) {
+  var lines = table_names.map(name => {
+    page_rows = layout.page_sizes[rng.below(layout.page_sizes.size)]
+    "create {name} rows {layout.rows} page {page_rows} value 0"
+  })
+
   var visits = Map<Int, Visit>()
+  busiest = rng.below(2)
   for _ in 0..40 {
     session = "s{rng.below(4)}"
     if rng.below(3) == 0 {
       lines.push(if rng.below(5) == 0 { "{session}: abort" } else { "{session}: commit" })
     } else {
-      table_name = table_names[rng.below(5) / 4]
-      first = 1 + rng.below(table_rows)
-      last = min(first + rng.below(3) * rng.below(7), table_rows)
-      stride = 1 + rng.below(3)
+      table_name = table_names[if rng.below(5) == 0 { 1 - busiest } else { busiest }]
+      (first, last, stride) = random_range(edit rng, layout)
       amount = if rng.below(2) == 0 { 1 + rng.below(1000) } else { none }
       range = "{table_name} {first}..{last} by {stride}"
       lines.push(
@@ -71,11 +92,7 @@ fn random_script(edit rng: random.Rng) -> (Text, Map<Int, Visit>) {
         }
       )
 
-      var rows = List<Int>()
-      for row in first..=last {
-        if (row - first) % stride == 0 { rows.push(row) }
-      }
-
+      rows = List.filled_by((last - first) / stride + 1, at => first + at * stride)
       visits[lines.size] = Visit { table_name, rows, amount }
     }
 
@@ -100,7 +117,7 @@ fn number(word: Str) -> Int {
   word.trim_chars(ascii_set("():")).to_int() else panic("not a number: {word}")
 }
 
-fn parse_lock(words: [Str]) -> ShownLock {
+fn parse_lock(words: [Str], table_rows: Int) -> ShownLock {
   (table_name, first, last) = match words[4..] {
     ["table", name] => (name, 1, table_rows)
     [name, "row", row] => (name, number(row), number(row))
@@ -296,7 +313,7 @@ fn Model.follow(edit self, words: [Str]) {
     [line, session, "scanned" | "updated", count, _, "of", _, "sum", sum, ..] => {
       visit = copy @visits[number(line)]
       expect number(count) == visit.rows.size
-      @touch_rows_before(session, visit, table_rows + 1)
+      @touch_rows_before(session, visit, @table_rows + 1)
       @finished.get_or_insert(session, []).push((visit, number(sum)))
     }
     [line, session, "waits", ..] => {
@@ -318,10 +335,16 @@ fn Model.follow(edit self, words: [Str]) {
 }
 
 // Returns the transcript.
-fn check_random_script(seed: u64) -> Text {
+fn check_random_script(seed: u64, layout: Layout) -> Text {
   var rng = random.new(seed)
-  (source, visits) = random_script(edit rng)
-  var model = Model { budget: 1 + rng.below(14), visits, unreported: session_lines(source) }
+  (source, visits) = random_script(edit rng, layout)
+  var model = Model {
+    budget: 1 + rng.below(layout.max_budget),
+    table_rows: layout.rows,
+    visits,
+    unreported: session_lines(source),
+  }
+
   start = Console.print.calls.size
   run("db{seed}", source, model.budget)
 
@@ -332,7 +355,7 @@ fn check_random_script(seed: u64) -> Text {
     model.follow(words)
     if words is [_, "in", "memory", usage, _] {
       count = number(usage[1..].cut('/').0)
-      model.check_locks(lines[at + 1..at + 1 + count].map(shown => parse_lock(shown)))
+      model.check_locks(lines[at + 1..at + 1 + count].map(shown => parse_lock(shown, layout.rows)))
     }
   }
 
@@ -343,7 +366,7 @@ fn check_random_script(seed: u64) -> Text {
 
   var saved = database.open("db{seed}")
   for stored in copy saved.tables {
-    for row in 1..=table_rows {
+    for row in 1..=layout.rows {
       expect saved.value(stored, u32(row))
         == (model.committed.get((stored.definition.name, row)) else 0)
     }
@@ -354,12 +377,18 @@ fn check_random_script(seed: u64) -> Text {
 
 test "a random script keeps every rule" (seed: u64) {
   set_time_limit(120s)
-  _ = check_random_script(seed)
+  _ = check_random_script(seed, :one_block)
+}
+
+test "a random script keeps every rule across blocks" (seed: u64) {
+  set_time_limit(120s)
+  _ = check_random_script(seed, :three_blocks)
 }
 
 test "random scripts reach every kind of trade and wait" {
   set_time_limit(120s)
-  transcripts = List.filled_by(60, seed => check_random_script(u64(seed))).join("\n")
+  layout = each(Layout.all)
+  transcripts = List.filled_by(60, seed => check_random_script(u64(seed), layout)).join("\n")
   for phrase in [
     "lock on table", "SPLIT", "page lock", "NEEDLESSLY", "memory is full", "deadlock",
   ] {

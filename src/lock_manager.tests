@@ -8,7 +8,7 @@ with Fs, Disk, FileInfo, FileControl = FakeDisk.new()
 
 const numbers = Table {
   id: 0,
-  definition: Definition { name: "t", rows: 400, page_rows: 4 },
+  definition: Definition { name: "t", rows: 1600, page_rows: 4 },
   first_block: 0,
 }
 
@@ -135,4 +135,15 @@ test "a split that didn't fit is tried again once its owner needs fewer pieces" 
   expect bench.touch(writes(1, 1)) is none
   bench.manager.release_all(3)
   expect bench.touch(writes(5, 3)) is none
+}
+
+test "a table lock's split finds the touched rows in every block" {
+  touched = [1, 511, 513, 1022, 1600].map(number => reads(1, u32(number)))
+  var bench = bench_with(6, [reads(2, 9), reads(3, 13)] + touched)
+  expect bench.trades == [:fold(1, table_lock(1, :reading), 4, 3)]
+  for owner in [2, 3] { bench.manager.release_all(owner) }
+
+  expect bench.touch(writes(4, 2)) is none
+  expect Set.of(bench.manager.locks.list())
+    == Set.of((touched + [writes(4, 2)]).map(access => access.row_lock()))
 }
