@@ -7,6 +7,7 @@ import system { FakeDisk }
 with Fs, Disk, FileInfo, FileControl = FakeDisk.new()
 
 const table_names: List<Text> = ["t", "u"]
+const first_value = 7
 const busy_rows = 14
 
 // Scripts keep mostly to a few runs of `busy_rows` rows, so that their sessions meet. In a table of
@@ -16,8 +17,11 @@ table Layout   | rows: Int | busy_starts: [Int] | page_sizes: [Int] | max_budget
   three_blocks | 1029      | [1, 505, 1016]     | [2, 3, 4, 600]    | 20
 }
 
-// One line of a script. An `amount` of none makes it a scan.
-data Visit { table_name: Text, rows: List<Int>, amount: Int? }
+// One line of a script.
+data Visit { table_name: Text, rows: List<Int>, action: Action }
+
+// The rows that have been written, by table and number. They're wide enough to show an overflow.
+type Values = Map<(Text, Int), i128>
 
 data Touch { session: Text, table_name: Text, row: Int, writes: Bool }
 
@@ -47,9 +51,9 @@ type Model {
   unreported: List<SessionLine>,
   lines_read: Int = 0,
   activities: Map<Text, Activity> = Map(),
-  committed: Map<(Text, Int), Int> = Map(),
+  committed: Values = Map(),
   // For each open transaction, its finished visits and the sums that the transcript gave.
-  finished: Map<Text, List<(Visit, Int)>> = Map(),
+  finished: Map<Text, List<(Visit, Text)>> = Map(),
   touched: Set<Touch> = Set(),
   // Longest wait first.
   wanted: Map<Text, Want> = Map(),
@@ -66,11 +70,24 @@ fn random_range(edit rng: random.Rng, layout: Layout) -> (Int, Int, Int) {
   (first, min(first + rng.below(3) * rng.below(7), start + busy_rows - 1), 1 + rng.below(3))
 }
 
+// Now and then the number is so large that an update overflows.
+fn random_action(edit rng: random.Rng) -> Action {
+  small = rng.between(-1000, 1000)
+  huge = if small < 0 { Int.min_value() - small } else { Int.max_value() - small }
+  match rng.below(20) {
+    0..=9 => :scan
+    10..=14 => :add(small)
+    15 => :add(huge)
+    16 => :set(huge)
+    else => :set(small / 500)
+  }
+}
+
 // Every other line is `locks`. Returns the script, and its visits by line number.
 fn random_script(edit rng: random.Rng, layout: Layout) -> (Text, Map<Int, Visit>) {
   var lines = table_names.map(name => {
     page_rows = layout.page_sizes[rng.below(layout.page_sizes.size)]
-    "create {name} rows {layout.rows} page {page_rows} value 0"
+    "create {name} rows {layout.rows} page {page_rows} value {first_value}"
   })
 
   var visits = Map<Int, Visit>()
@@ -82,18 +99,16 @@ fn random_script(edit rng: random.Rng, layout: Layout) -> (Text, Map<Int, Visit>
     } else {
       table_name = table_names[if rng.below(5) == 0 { 1 - busiest } else { busiest }]
       (first, last, stride) = random_range(edit rng, layout)
-      amount = if rng.below(2) == 0 { 1 + rng.below(1000) } else { none }
+      action = random_action(edit rng)
       range = "{table_name} {first}..{last} by {stride}"
-      lines.push(
-        if amount is some(n) {
-          "{session}: update {range} add {n}"
-        } else {
-          "{session}: scan {range}"
-        }
-      )
+      lines.push(match action {
+        :scan => "{session}: scan {range}"
+        :add(amount) => "{session}: update {range} add {amount}"
+        :set(value) => "{session}: update {range} set {value}"
+      })
 
       rows = List.filled_by((last - first) / stride + 1, at => first + at * stride)
-      visits[lines.size] = Visit { table_name, rows, amount }
+      visits[lines.size] = Visit { table_name, rows, action }
     }
 
     lines.push("locks")
@@ -190,7 +205,7 @@ fn Model.has_conflict(self, want: Touch) -> Bool {
 }
 
 fn Visit.touch(self, session: Str, row: Int) -> Touch {
-  Touch { session, table_name: @table_name, row, writes: @amount is not none }
+  Touch { session, table_name: @table_name, row, writes: @action is not :scan }
 }
 
 fn Model.touch_rows_before(edit self, session: Str, visit: Visit, end: Int) {
@@ -200,17 +215,36 @@ fn Model.touch_rows_before(edit self, session: Str, visit: Visit, end: Int) {
   }
 }
 
-fn Model.commit(edit self, session: Str) {
-  for (visit, reported_sum) in @finished.swap_remove(session) else [] {
-    var sum = 0
+fn Visit.value_after(self, values: Values, row: Int) -> i128 {
+  before = values.get((@table_name, row)) else first_value
+  match @action {
+    :scan => before
+    :add(amount) => before + amount
+    :set(value) => value
+  }
+}
+
+fn Visit.first_overflow(self, values: Values) -> Int? {
+  @rows.first_where(row => Int.of(@value_after(values, row)) is none)
+}
+
+// Runs the transaction's finished visits on what's committed, as if it were alone, and checks the
+// sums that the transcript gave.
+fn Model.replay(self, session: Str) -> Values {
+  var values = copy @committed
+  for (visit, reported_sum) in @finished.get(session) else [] {
+    expect visit.first_overflow(values) is none
+    var sum: i128 = 0
     for row in visit.rows {
-      edit value = @committed.get_or_insert((visit.table_name, row), 0)
-      value += visit.amount else 0
+      value = visit.value_after(values, row)
+      values[(visit.table_name, row)] = value
       sum += value
     }
 
-    expect sum == reported_sum
+    expect "{sum}" == reported_sum
   }
+
+  values
 }
 
 fn Model.end(edit self, session: Str) {
@@ -314,7 +348,7 @@ fn Model.follow(edit self, words: [Str]) {
       visit = copy @visits[number(line)]
       expect number(count) == visit.rows.size
       @touch_rows_before(session, visit, @table_rows + 1)
-      @finished.get_or_insert(session, []).push((visit, number(sum)))
+      @finished.get_or_insert(session, []).push((visit, sum))
     }
     [line, session, "waits", ..] => {
       visit = copy @visits[number(line)]
@@ -326,10 +360,18 @@ fn Model.follow(edit self, words: [Str]) {
     }
     [_, session, "resumes"] => @stop_waiting(session)
     [_, session, "committed"] => {
-      @commit(session)
+      @committed = @replay(session)
       @end(session)
     }
-    [_, session, "rolled", ..] => @end(session)
+    [line, session, "rolled", ..] => {
+      // A transaction that's rolled back mustn't have seen anything uncommitted either.
+      values = @replay(session)
+      if words is [.., "row", row, "would", "overflow"] {
+        expect @visits[number(line)].first_overflow(values) == number(row)
+      }
+
+      @end(session)
+    }
     else => {}
   }
 }
@@ -367,8 +409,8 @@ fn check_random_script(seed: u64, layout: Layout) -> Text {
   var saved = database.open("db{seed}")
   for stored in copy saved.tables {
     for row in 1..=layout.rows {
-      expect saved.value(stored, u32(row))
-        == (model.committed.get((stored.definition.name, row)) else 0)
+      expect i128(saved.value(stored, u32(row)))
+        == (model.committed.get((stored.definition.name, row)) else first_value)
     }
   }
 
@@ -390,7 +432,7 @@ test "random scripts reach every kind of trade and wait" {
   layout = each(Layout.all)
   transcripts = List.filled_by(60, seed => check_random_script(u64(seed), layout)).join("\n")
   for phrase in [
-    "lock on table", "SPLIT", "page lock", "NEEDLESSLY", "memory is full", "deadlock",
+    "lock on table", "SPLIT", "page lock", "NEEDLESSLY", "memory is full", "deadlock", "overflow",
   ] {
     expect transcripts.contains(phrase)
   }
