@@ -51,6 +51,8 @@ type Model {
   unreported: List<SessionLine>,
   lines_read: Int = 0,
   activities: Map<Text, Activity> = Map(),
+  // A session for each transaction so far, oldest first.
+  ages: List<Text> = [],
   committed: Values = Map(),
   // For each open transaction, its finished visits and the sums that the transcript gave.
   finished: Map<Text, List<(Visit, Text)>> = Map(),
@@ -185,6 +187,8 @@ fn Model.check_locks(self, locks: [ShownLock]) {
     }
   }
 
+  expect @stuck().is_empty()
+
   // Nobody is left waiting if the way is clear, or if a split would fit.
   free = @budget - locks.size
   for _, want in @wanted {
@@ -196,12 +200,61 @@ fn Model.check_locks(self, locks: [ShownLock]) {
   }
 }
 
-fn Model.has_conflict(self, want: Touch) -> Bool {
-  @touched.any(
-    touch => touch.session != want.session
+// The sessions that have touched the row in a conflicting way.
+fn Model.rivals(self, want: Touch) -> List<Text> {
+  @touched.filter_map(touch => {
+    conflicts = touch.session != want.session
       and (touch.table_name, touch.row) == (want.table_name, want.row)
       and (touch.writes or want.writes)
-  )
+    if conflicts { touch.session } else { none }
+  })
+}
+
+fn Model.has_conflict(self, want: Touch) -> Bool { not @rivals(want).is_empty() }
+
+fn Model.other_holders(self, session: Str) -> List<Text> {
+  Set.of(@touched.map(touch => touch.session)).keys().filter(holder => holder != session)
+}
+
+// The waiters that would be left if everybody who could go on did so, and ended. A waiter can go on
+// once its rivals have ended. If it has none, the memory of any other holder may be enough.
+fn Model.stuck(self) -> List<Text> {
+  var left = @wanted.keys()
+  while left.find_where(waiter => @could_go_on(waiter, left)) is some(at) { left.remove(at) }
+  left
+}
+
+fn Model.could_go_on(self, waiter: Str, left: [Text]) -> Bool {
+  rivals = @rivals(@wanted[waiter].touch)
+  if rivals.is_empty() {
+    @other_holders(waiter).any(holder => not left.has(holder))
+  } else {
+    rivals.all(rival => not left.has(rival))
+  }
+}
+
+// The stuck sessions that this one waits for, directly or not, and itself.
+fn Model.awaited_by(self, session: Str) -> Set<Text> {
+  stuck = @stuck()
+  var awaited = Set<Text>()
+  awaited.add(session)
+  for _ in stuck {
+    for waiter in awaited.keys() {
+      rivals = @rivals(@wanted[waiter].touch)
+      next = if rivals.is_empty() { @other_holders(waiter) } else { rivals }
+      awaited.extend(next.filter(other => stuck.has(other)))
+    }
+  }
+
+  awaited
+}
+
+// Only the youngest member of a deadlock may be given up, and not somebody who waits behind one.
+fn Model.check_victim(self, victim: Str) {
+  expect @stuck().has(victim)
+  members = @awaited_by(victim)
+  expect members.all(member => @awaited_by(member).has(victim))
+  expect @ages.last_where(session => members.has(session)) == victim
 }
 
 fn Visit.touch(self, session: Str, row: Int) -> Touch {
@@ -266,6 +319,7 @@ fn Model.check_still_waiting(self, want: Want) {
 
 // `words` is the first event of a new transaction.
 fn Model.check_waiters_went_first(self, words: [Str]) {
+  expect @stuck().is_empty()
   for _, want in @wanted {
     @check_still_waiting(want)
 
@@ -316,7 +370,12 @@ fn Model.finish_line(edit self, line: SessionLine, activity: Activity) {
 
 fn Model.follow_turns(edit self, words: [Str]) {
   if words is ["end", session, ..] {
-    expect @runnable().is_empty()
+    expect @runnable().is_empty() and @stuck().is_empty()
+    running =
+      @activities.filter_map((name, activity) => if activity is :running { name } else { none })
+    expect running.min_by(
+      name => @ages.find_last_where(other => other == name) else panic("it has begun")
+    ) == session
     @activities[session] = :skipping
     return
   }
@@ -331,6 +390,7 @@ fn Model.follow_turns(edit self, words: [Str]) {
   line = copy @unreported.first_where(other => other.number == line_number)
     else panic("line {line_number} was reported twice")
   @check_turn(line, words)
+  if @activity(line.session) is :between_transactions { @ages.push(line.session) }
   match words[2] {
     "scanned" | "updated" | "committed" => @finish_line(line, :running)
     "rolled" | "skips" => @finish_line(line, :skipping)
@@ -366,8 +426,15 @@ fn Model.follow(edit self, words: [Str]) {
     [line, session, "rolled", ..] => {
       // A transaction that's rolled back mustn't have seen anything uncommitted either.
       values = @replay(session)
-      if words is [.., "row", row, "would", "overflow"] {
-        expect @visits[number(line)].first_overflow(values) == number(row)
+      match words {
+        [.., "row", row, "would", "overflow"] => {
+          expect @visits[number(line)].first_overflow(values) == number(row)
+        }
+        [.., "deadlock" | "budget"] => {
+          @check_victim(session)
+          expect (words.last() == "budget") == @other_holders(session).is_empty()
+        }
+        else => expect words is [.., "as", "asked"] | ["end", ..]
       }
 
       @end(session)

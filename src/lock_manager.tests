@@ -147,3 +147,16 @@ test "a table lock's split finds the touched rows in every block" {
   expect Set.of(bench.manager.locks.list())
     == Set.of((touched + [writes(4, 2)]).map(access => access.row_lock()))
 }
+
+test "a needless wait is no deadlock while another holder could still end" {
+  var bench = bench_with(4, [writes(1, 1), writes(1, 2), writes(2, 9), reads(3, 13), reads(4, 17)])
+  expect bench.touch(reads(2, 3))?.is_needless() == true
+  expect bench.touch(reads(1, 9))?.is_needless() == false
+  expect bench.manager.deadlock_victim() is none
+
+  // It's one only once the last of the others is stuck too.
+  expect bench.touch(reads(3, 9)) is not none
+  expect bench.manager.deadlock_victim() is none
+  expect bench.touch(reads(4, 9)) is not none
+  expect bench.manager.deadlock_victim() == 4
+}
