@@ -46,6 +46,7 @@ type Activity = between_transactions | running | waiting | skipping
 type Model {
   budget: Int,
   table_rows: Int,
+  page_rows: Map<Text, Int>,
   visits: Map<Int, Visit>,
   // The sessions' lines that are still to be run or skipped, in the script's order.
   unreported: List<SessionLine>,
@@ -57,6 +58,8 @@ type Model {
   // For each open transaction, its finished visits and the sums that the transcript gave.
   finished: Map<Text, List<(Visit, Text)>> = Map(),
   touched: Set<Touch> = Set(),
+  // The locks that open transactions have got from folds, by the fold's number.
+  folded: Map<Int, ShownLock> = Map(),
   // Longest wait first.
   wanted: Map<Text, Want> = Map(),
 }
@@ -86,12 +89,14 @@ fn random_action(edit rng: random.Rng) -> Action {
 }
 
 // Every other line is `locks`. Returns the script, and its visits by line number.
-fn random_script(edit rng: random.Rng, layout: Layout) -> (Text, Map<Int, Visit>) {
-  var lines = table_names.map(name => {
-    page_rows = layout.page_sizes[rng.below(layout.page_sizes.size)]
-    "create {name} rows {layout.rows} page {page_rows} value {first_value}"
-  })
-
+fn random_script(
+  edit rng: random.Rng,
+  layout: Layout,
+  page_rows: Map<Text, Int>,
+) -> (Text, Map<Int, Visit>) {
+  var lines = page_rows.map(
+    (name, rows) => "create {name} rows {layout.rows} page {rows} value {first_value}"
+  )
   var visits = Map<Int, Visit>()
   busiest = rng.below(2)
   for _ in 0..40 {
@@ -131,14 +136,14 @@ fn session_lines(source: Str) -> List<SessionLine> {
 }
 
 fn number(word: Str) -> Int {
-  word.trim_chars(ascii_set("():")).to_int() else panic("not a number: {word}")
+  word.trim_chars(ascii_set("#():")).to_int() else panic("not a number: {word}")
 }
 
 fn parse_lock(words: [Str], table_rows: Int) -> ShownLock {
   (table_name, first, last) = match words[4..] {
-    ["table", name] => (name, 1, table_rows)
+    ["table", name, ..] => (name, 1, table_rows)
     [name, "row", row] => (name, number(row), number(row))
-    [name, "page", _, "(rows", range] => {
+    [name, "page", _, "(rows", range, ..] => {
       (start, end) = range.cut_text("..")
       (name, number(start), number(end else ""))
     }
@@ -194,10 +199,25 @@ fn Model.check_locks(self, locks: [ShownLock]) {
   for _, want in @wanted {
     blocking = locks.filter(lock => lock.blocks(want.touch))
     expect not blocking.is_empty() or free == 0
-    for lock in blocking {
-      expect not lock.is_broad or @touched.count(touch => lock.protects(touch)) > free
+    has_row_lock =
+      locks.any(lock => not lock.is_broad and lock.protects(Touch { ..want.touch, writes: false }))
+    for lock in blocking.filter(lock => lock.is_broad) {
+      expect @fewest_pieces(lock, want.touch, locks) + (if has_row_lock { 0 } else { 1 }) > free + 1
     }
   }
+}
+
+// How many locks could take the broad one's place: one for each row that needs it on the wanted
+// row's page, and one for each other page that has such a row.
+fn Model.fewest_pieces(self, broad: ShownLock, want: Touch, locks: [ShownLock]) -> Int {
+  page_rows = @page_rows[want.table_name]
+  pieces = @touched.filter_map(touch => {
+    if locks.filter(lock => lock.protects(touch)) != [broad] { return none }
+    page = (touch.row - 1) / page_rows
+    (page, if page == (want.row - 1) / page_rows { touch.row } else { 0 })
+  })
+
+  Set.of(pieces).size
 }
 
 // The sessions that have touched the row in a conflicting way.
@@ -303,6 +323,7 @@ fn Model.replay(self, session: Str) -> Values {
 fn Model.end(edit self, session: Str) {
   @touched.retain(touch => touch.session != session)
   @finished.swap_remove(session)
+  @folded.retain((_, lock) => lock.session != session)
   @stop_waiting(session)
 }
 
@@ -402,8 +423,17 @@ fn Model.follow_turns(edit self, words: [Str]) {
   }
 }
 
+// A broad lock is what the fold that's blamed for it made, or a page of that.
+fn Model.check_origin(self, lock: ShownLock, fold: Int) {
+  expect @folded.get(fold) is some(origin)
+    and (origin.session, origin.table_name) == (lock.session, lock.table_name)
+    and (origin == lock or (origin.first, origin.last) == (1, @table_rows))
+}
+
 fn Model.follow(edit self, words: [Str]) {
   match words {
+    [_, "FOLD", fold, ..] => @folded[number(fold)] = parse_lock(words[6..], @table_rows)
+    [_, "SPLIT", fold, ..] => @check_origin(parse_lock(words[3..], @table_rows), number(fold))
     [line, session, "scanned" | "updated", count, _, "of", _, "sum", sum, ..] => {
       visit = copy @visits[number(line)]
       expect number(count) == visit.rows.size
@@ -417,6 +447,10 @@ fn Model.follow(edit self, words: [Str]) {
       want = Want { touch: visit.touch(session, row), obstacle: parse_obstacle(words) }
       expect (want.obstacle is :conflict) == @has_conflict(want.touch)
       @wanted[session] = want
+      for blocker in words.split_where(word => word == "by" or word == "and") {
+        [.., "from", "fold", fold] = blocker else continue
+        @check_origin(parse_lock(blocker, @table_rows), number(fold))
+      }
     }
     [_, session, "resumes"] => @stop_waiting(session)
     [_, session, "committed"] => {
@@ -443,13 +477,49 @@ fn Model.follow(edit self, words: [Str]) {
   }
 }
 
+// Counts the transcript's events again, for its last lines.
+fn check_summary(transcript: [Text], budget: Int) {
+  var waits = 0, needless = 0, peak = 0, by_fold = Map<Int, Int>()
+  var open_waits = Map<Text, Set<Int>>()  // The folds that each wait has been blamed on so far.
+  end = transcript.find("") else panic("a blank line comes before the summary")
+  events = transcript[..end].map(line => line.words().list())
+  for words in events {
+    if words is [.., usage, "locks]"] { peak = max(peak, number(usage[1..].cut('/').0)) }
+    if words is [_, session, "resumes" | "rolled", ..] { open_waits.swap_remove(session) }
+    [_, session, "waits", ..] = words else continue
+    if not open_waits.has(session) { waits += 1 }
+    edit blamed = open_waits.get_or_insert(session, Set())
+    if not words.has("NEEDLESSLY") { continue }
+    if blamed.is_empty() { needless += 1 }
+    for word in words.filter(word => word.starts_with("#")) {
+      if blamed.add(number(word)) { by_fold.increment(number(word)) }
+    }
+  }
+
+  [commits, rollbacks, folds, splits] = ["committed", "rolled", "FOLD", "SPLIT"].map(
+    word => events.count(words => words.has(word))
+  ) else panic("there are four words")
+  expect transcript[end + 1] == "transactions: {commits} committed, {rollbacks} rolled back"
+  expect transcript[end + 2].words().list() is ["locks:", "at", "most", most, "of", limit]
+    and number(limit) == budget
+    and (if folds > 0 { budget } else { peak }) <= number(most) <= budget
+  expect transcript[end + 3] == "trades: {folds.with_noun("fold")}, {splits.with_noun("split")}"
+  expect transcript[end + 4] == "waits: {waits}, of which {needless} needless"
+  expect transcript[end + 5..] == by_fold.keys()
+    .sorted()
+    .map(fold => "  fold #{fold} caused {by_fold[fold].with_noun("needless wait")}")
+}
+
 // Returns the transcript.
 fn check_random_script(seed: u64, layout: Layout) -> Text {
   var rng = random.new(seed)
-  (source, visits) = random_script(edit rng, layout)
+  page_rows =
+    Map.of(table_names, name => (name, layout.page_sizes[rng.below(layout.page_sizes.size)]))
+  (source, visits) = random_script(edit rng, layout, page_rows)
   var model = Model {
     budget: 1 + rng.below(layout.max_budget),
     table_rows: layout.rows,
+    page_rows,
     visits,
     unreported: session_lines(source),
   }
@@ -472,6 +542,8 @@ fn check_random_script(seed: u64, layout: Layout) -> Text {
   for line_number in 1..=source.lines().size {
     expect lines.any(words => words.first() == "{line_number}"[..])
   }
+
+  check_summary(transcript, model.budget)
 
   var saved = database.open("db{seed}")
   for stored in copy saved.tables {
