@@ -36,6 +36,12 @@ test "closing empties the log and keeps the commits" {
   expect first_bytes() == [7, 0, 7]
 }
 
+test "a full log is emptied before the next commit" {
+  var store = new_store(checkpoint_frames: 4)
+  for byte in u8(1)..=3 { store.fill([0, 1], byte) }
+  expect Fs.files["db/log"].size == 2 * 4120
+}
+
 test "opening redoes the commits in the log" {
   lose_the_writes_of_two_commits()
   expect first_bytes() == [1, 2, 2]

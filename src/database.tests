@@ -37,3 +37,11 @@ test "a folder that has lost its catalog isn't taken for a new one" {
   io.remove("db/catalog")
   expect open_or_create("db") fails io.Error { reason: :missing, .. }
 }
+
+test "somebody else's file isn't written over" {
+  name = each("blocks", "log", "touched")
+  io.make_folders("db")
+  io.save("db/{name}", "theirs")
+  expect open_or_create("db") fails io.Error { reason: :missing, .. }
+  expect io.read_text("db/{name}") == "theirs"
+}

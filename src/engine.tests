@@ -576,3 +576,10 @@ test "random scripts reach every kind of trade and wait" {
     expect transcripts.contains(phrase)
   }
 }
+
+test "an ended transaction's touches take no more disk space" {
+  var engine = Engine("db", 9)
+  source = "create t rows 1 page 1 value 0\n" + "a: update t add 1\na: commit\n".repeat(9)
+  for line in engine.parse(source) { engine.run_line(line) }
+  expect Fs.files["db/touched"].size < 2 * 4096
+}

@@ -160,3 +160,26 @@ test "a needless wait is no deadlock while another holder could still end" {
   expect bench.touch(reads(4, 9)) is not none
   expect bench.manager.deadlock_victim() == 4
 }
+
+test "a split leaves no room for a reader that only wants to write its row" {
+  var bench = bench_with(4, [reads(2, 3), reads(1, 1), reads(1, 2), reads(3, 9), reads(4, 13)])
+  bench.manager.release_all(3)
+  expect bench.touch(writes(2, 3)) is none
+  expect bench.trades[1..] == [:split(1, page_lock(1, 1, :reading), 2, 0, 4)]
+}
+
+test "a split that didn't fit for one page is still tried for another" {
+  var bench = bench_with(4, [reads(1, 1), reads(1, 5), reads(2, 9), reads(3, 13), reads(4, 17)])
+  for number in [2, 3] { expect bench.touch(reads(1, u32(number))) is none }
+  for owner in [2, 3] { bench.manager.release_all(owner) }
+
+  expect bench.touch(writes(5, 4))?.is_needless() == true
+  expect bench.touch(writes(6, 6)) is none
+}
+
+test "the fold that would block a waiter is passed over" {
+  var bench = bench_with(5, [reads(1, 1), reads(1, 2), reads(2, 5), reads(2, 6), reads(3, 3)])
+  expect bench.touch(writes(4, 3)) is not none
+  expect bench.touch(reads(5, 9)) is none
+  expect bench.trades == [:fold(1, page_lock(2, 2, :reading), 2, 4)]
+}

@@ -87,6 +87,28 @@ test "a wait for memory ends when the script does, and the queued commit runs" w
   })
 }
 
+test "a split for one waiter lets an earlier one go on" with scenarios {
+  with_table(() => {
+    expect events(3, [
+      "create u rows 2 page 1 value 0",
+      "big: update t 5 add 1",
+      "x: scan u 1",
+      "y: scan u 2",
+      "big: scan t 1..3",
+      "a: scan t 4",
+      "b: scan t 5",
+      "x: commit",
+      "y: commit",
+    ])[9..13]
+      == [
+        "9 y committed",
+        "7 SPLIT #1: big's X lock on table t -> 1 row lock and 1 page lock [2/3 locks]",
+        "6 a resumes",
+        "6 a scanned 1 row of t, sum 10 [3/3 locks]",
+      ]
+  })
+}
+
 test "a transaction that needs more tables than the budget has locks is rolled back"
     with scenarios {
   with_table(() => {
