@@ -1,5 +1,5 @@
 // Gets a transaction the lock for a row, trading other locks if it has to, or else makes it wait.
-import ./deadlock { Needs }
+import ./deadlock { Needs, Waiters }
 import ./folding
 import ./lock_table { Access, Budget, Lock, LockTable, TransactionId }
 import ./spans { Page, Span }
@@ -184,13 +184,57 @@ fn LockManager.blame(
   if is_needless { @origins[lock] } else { none }
 }
 
+// Whether the wait can't end until a member of the group has. Without a real conflict, that takes
+// every other holder of locks.
+spec fn LockManager.depends_on(self, wait: Wait, group: Set<TransactionId>) -> Bool {
+  if any blocker in wait.blockers { blocker.blamed is none } {
+    any blocker in wait.blockers { blocker.blamed is none and group.has(blocker.lock.owner) }
+  } else {
+    every holder in @locks.owners { holder == wait.access.owner or group.has(holder) }
+  }
+}
+
+// Whether all of these transactions wait, and none of them can be the first to go on.
+pub spec fn LockManager.is_stuck(self, group: Set<TransactionId>) -> Bool {
+  every id in group { @waits.get(id) is some(wait) and @depends_on(wait, group) }
+}
+
 // Only ask this once every waiting transaction has just tried again in vain.
 pub fn LockManager.deadlock_victim(self) -> TransactionId? {
-  deadlock.victim(Map.of_pairs(@waits.map((owner, wait) => (owner, @needs(wait)))))
+  // Nobody is given up who could still finish, and no deadlock is missed.
+  claim if result is some(id) {
+    any group: Set<TransactionId> { @is_stuck(group) and group.has(id) }
+  }
+
+  claim if result is none {
+    every group: Set<TransactionId> {
+      if @is_stuck(group) { group.is_empty() }
+    }
+  }
+
+  deadlock.victim(@waiters())
+}
+
+fn LockManager.waiters(self) -> Waiters {
+  claim every group: Set<TransactionId> { deadlock.is_stuck(group, result) == @is_stuck(group) }
+
+  var waiters = Waiters()
+  for owner, wait in @waits {
+    invariant every id: TransactionId { waiters.has(id) == (@waits.has(id) and not _rest.has(id)) }
+    invariant every id, needs in waiters {
+      every group: Set<TransactionId> { needs.depend_on(group) == @depends_on(@waits[id], group) }
+    }
+
+    waiters[owner] = @needs(wait)
+  }
+
+  waiters
 }
 
 // A needless wait is a wait for memory too, since any holder that ends may free enough for a split.
 fn LockManager.needs(self, wait: Wait) -> Needs {
+  claim every group: Set<TransactionId> { result.depend_on(group) == @depends_on(wait, group) }
+
   conflicts = wait.blockers.filter(blocker => blocker.blamed is none)
   if conflicts.is_empty() {
     :any_of(@locks.owners.filter_map(id => if id != wait.access.owner { id } else { none }))
