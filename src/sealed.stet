@@ -11,28 +11,28 @@ pub Damaged is Shown {
   fn text(self) -> LogLine { "{@file} is damaged" }
 }
 
-// The checksum depends on `position`, so a record that turns up in another's place is caught too.
-pub fn seal(contents: [u8], position: Size) -> List<u8> {
-  concat([contents, xxh.xxh64(contents, u64(position)).le_bytes()])
+// The checksum depends on `label`, so a record that turns up in another's place is caught too.
+pub fn seal(contents: [u8], label: Size) -> List<u8> {
+  concat([contents, xxh.xxh64(contents, u64(label)).le_bytes()])
 }
 
 // Returns the contents, or none if they don't match their checksum.
-pub fn unseal(take record: List<u8>, position: Size) -> List<u8>? {
+pub fn unseal(take record: List<u8>, label: Size) -> List<u8>? {
   size = record.size - seal_bytes
   checksum = try record.le64(size)
   record.truncate(size)
-  if checksum == xxh.xxh64(record, u64(position)) { record } else { none }
+  if checksum == xxh.xxh64(record, u64(label)) { record } else { none }
 }
 
 // Reads from a file of sealed records whose contents are all `size` bytes. Returns none if the
-// record is missing or damaged.
-pub fn read(file: io.File, position: Size, size: Size) -> List<u8>? {
+// record is missing or damaged, or was written with another label. By default, that's its position.
+pub fn read(file: io.File, position: Size, size: Size, label: Size? = none) -> List<u8>? {
   record_bytes = size + seal_bytes
-  unseal(try file.read_exact(position * record_bytes, record_bytes), position)
+  unseal(try file.read_exact(position * record_bytes, record_bytes), label else position)
 }
 
-pub fn write(file: io.File, position: Size, contents: [u8]) {
-  file.write_at(position * (contents.size + seal_bytes), seal(contents, position))
+pub fn write(file: io.File, position: Size, contents: [u8], label: Size? = none) {
+  file.write_at(position * (contents.size + seal_bytes), seal(contents, label else position))
 }
 
 test "any change to a record is caught" {

@@ -19,7 +19,9 @@ const was_written: u8 = 2
 
 data Sheet { owner: TransactionId, block: BlockNumber, contents: List<u8>, is_dirty: Bool = false }
 
-data StoredSheet { position: Size, has_writes: Bool = false }
+// Without a sync, nothing reports a write that the disk has lost. So each write has a serial
+// number, which goes into its checksum, and what was at that position before can't pass for it.
+data StoredSheet { position: Size, serial: Size, has_writes: Bool }
 
 pub type TouchRecord {
   file: io.File,
@@ -27,6 +29,7 @@ pub type TouchRecord {
   current: Sheet? = none,
   free_positions: List<Size> = [],
   file_sheets: Size = 0,
+  sheets_written: Size = 0,
 }
 
 fn Sheet.mark(self, slot: Size) -> edit u8 { @contents[block_bytes + slot] }
@@ -60,10 +63,17 @@ fn TouchRecord.flush(edit self) {
   if not (@current is some(sheet) and sheet.is_dirty) { return }
   var sheet = @current.take() else panic("it was just seen")
   position = @stored.get(sheet.owner)?.get(sheet.block)?.position else @new_position()
-  sealed.write(@file, position, sheet.contents)
+  serial = @sheets_written
+  @sheets_written += 1
+  sealed.write(@file, position, sheet.contents, label: serial)
 
   has_writes = sheet.contents[block_bytes..].has(was_written)
-  @stored.get_or_insert(sheet.owner, Map())[sheet.block] = StoredSheet { position, has_writes }
+  @stored.get_or_insert(sheet.owner, Map())[sheet.block] = StoredSheet {
+    position,
+    serial,
+    has_writes,
+  }
+
   sheet.is_dirty = false
   @current = sheet
 }
@@ -71,7 +81,8 @@ fn TouchRecord.flush(edit self) {
 // Reads what's on disk, so flush first.
 fn TouchRecord.load(self, owner: TransactionId, block: BlockNumber) -> Sheet? {
   stored = try @stored.get(owner)?.get(block)
-  contents = sealed.read(@file, stored.position, sheet_bytes) else fail Damaged { file: @file.name }
+  contents = sealed.read(@file, stored.position, sheet_bytes, label: stored.serial)
+    else fail Damaged { file: @file.name }
   Sheet { owner, block, contents }
 }
 

@@ -67,3 +67,14 @@ test "a damaged sheet is reported" {
   Fs.files["db/touched"][9] ^= 1
   expect record.list(1, 1, 2000) fails Damaged { file: "db/touched" }
 }
+
+test "a sheet whose latest write was lost is reported" {
+  var record = busy_record()
+  expect record.list(1, 511, 512) == "S511 X512"
+  before = copy Fs.files["db/touched"]
+  record.note_write(1, numbers.place(513), 7)
+  expect record.list(1, 511, 513) == "S511 X512 X513"
+
+  Fs.files["db/touched"] = before
+  expect record.list(1, 511, 513) fails Damaged { file: "db/touched" }
+}
