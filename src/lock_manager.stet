@@ -130,11 +130,10 @@ fn LockManager.plan_split(
   of: Table,
   edit record: TouchRecord,
 ) -> Plan? {
-  (first, last, details) = match broad.span {
+  details = match broad.span {
     :row(_) => return none
-    :page(page) => (page.first, page.last, List.filled(1, Detail.every_row))
-    :whole(_) =>
-      (u32(1), u32(of.definition.rows), [Detail.every_row, :rows_of(blocked.row.page)].list())
+    :page(_) => List.filled(1, Detail.every_row)
+    :whole(_) => [Detail.every_row, :rows_of(blocked.row.page)].list()
   }
 
   // The broad lock's own memory is left for the blocked access, unless that has a row lock already.
@@ -147,12 +146,7 @@ fn LockManager.plan_split(
 
   for detail in details {
     var plan = Plan(broad, detail)
-    fits = record.all(broad.owner, of, first, last, touch => {
-      plan.add(@locks, touch)
-      plan.size() <= room
-    })
-
-    if fits { return plan }
+    if plan.add_recorded(@locks, of, edit record, room) { return plan }
   }
 
   @failed_splits.get_or_insert(broad.owner, Map())[attempt] = room
@@ -179,9 +173,8 @@ fn LockManager.blame(
 ) -> FoldNumber? {
   if lock.span is :row(_) { return none }
   number = blocked.row.number
-  is_needless =
-    record.all(lock.owner, of, number, number, touch => not touch.mode.conflicts_with(blocked.mode))
-  if is_needless { @origins[lock] } else { none }
+  touches = record.read_back(lock.owner, of, number, number)
+  if touches.any(touch => touch.mode.conflicts_with(blocked.mode)) { none } else { @origins[lock] }
 }
 
 // Whether the wait can't end until a member of the group has. Without a real conflict, that takes

@@ -1,12 +1,14 @@
 // Works out the narrow locks that can take a broad one's place.
 import ./lock_table { Access, Lock, LockTable }
 import ./spans { Mode, Page, Span }
+import ./tables { Table }
+import ./touches { TouchRecord }
 
 // Which touched rows get a lock of their own. The others get one for their page.
 pub type Detail = every_row | rows_of(Page)
 
-// A split that's being prepared. It's built up a touched row at a time, so that the record of those
-// rows never has to be in memory.
+// A split that's being prepared. It's built up a block of touched rows at a time, so that the
+// record of those rows never has to be in memory.
 pub type Plan { pub readonly broad: Lock, detail: Detail, pieces: Map<Span, Mode> = Map() }
   claim @detail.is_finer_than(@broad.span)
   claim every span, mode in @pieces {
@@ -52,6 +54,34 @@ pub fn Plan.add(edit self, locks: LockTable, touch: Access) {
   }
 
   if @pieces.get(span) != Mode.writing { @pieces[span] = touch.mode }
+}
+
+// Adds all that the owner has touched under the broad lock, which is on the table `of`. Returns
+// false as soon as that takes more than `room` pieces.
+pub fn Plan.add_recorded(
+  edit self,
+  locks: LockTable,
+  of: Table,
+  edit record: TouchRecord,
+  room: Int,
+) -> Bool {
+  (first, last) = if @broad.span is :page(page) {
+    (page.first, page.last)
+  } else {
+    (u32(1), u32(of.definition.rows))
+  }
+
+  var start = first
+  loop {
+    end = min(of.block_end(start), last)
+    for touch in record.read_back(@broad.owner, of, start, end) {
+      @add(locks, touch)
+      if @size() > room { return false }
+    }
+
+    if end == last { return true }
+    start = end + 1
+  }
 }
 
 // Every row that was added stays protected, and so does every row outside the broad lock.

@@ -15,8 +15,10 @@ pub Definition is Bytes
 
 pub data Table { id: TableId, definition: Definition, first_block: BlockNumber }
 
-// A row's block, and its position among the rows of that block.
-pub data Place { block: BlockNumber, slot: Size }
+// A row's position among the rows of its block.
+pub type Slot = Int where 0 <= it < block_rows
+
+pub data Place { block: BlockNumber, slot: Slot }
 
 pub fn Table.blocks(self) -> Size { Int(@definition.rows).ceil_div(block_rows) }
 
@@ -48,8 +50,11 @@ pub fn Table.place(self, number: RowNumber) -> Place {
   Place { block: @first_block + index / block_rows, slot: index % block_rows }
 }
 
-pub fn Table.row_at(self, place: Place) -> Row {
-  @row(u32((place.block - @first_block) * block_rows + place.slot + 1))
+// The last row that shares a block with this one.
+pub fn Table.block_end(self, number: RowNumber) -> RowNumber {
+  require 1 <= number <= @definition.rows
+
+  u32(min(Int(number).round_up(block_rows), @definition.rows))
 }
 
 pub fn load_value(values: [u8], slot: Size) -> Int {
@@ -73,7 +78,7 @@ test "the last page and the last block may be short" {
   expect of.blocks() == 2
   expect of.place(511) == Place { block: 7, slot: 510 }
   expect of.place(512) == Place { block: 8, slot: 0 }
-  expect of.row_at(of.place(512)) == of.row(512)
+  expect of.block_end(1) == 511 and of.block_end(511) == 511 and of.block_end(512) == 512
 }
 
 test "a value reads back as it was stored" (value: Int) {

@@ -115,29 +115,26 @@ pub fn TouchRecord.note_write(edit self, owner: TransactionId, place: Place, val
   sheet.is_dirty = true
 }
 
-// Reads the transaction's touches among these rows back from the disk, in order, for as long as
-// `test` returns true. Returns whether it always did.
-pub fn TouchRecord.all(
+// Reads the transaction's touches among these rows of one block back from the disk, in order.
+pub fn TouchRecord.read_back(
   edit self,
   owner: TransactionId,
   of: Table,
   first: RowNumber,
   last: RowNumber,
-  test: fn(Access) -> Bool,
-) -> Bool {
+) -> List<Access> {
+  require 1 <= first <= last <= of.definition.rows
+  require last <= of.block_end(first)
+
   @flush()
-  (start, end) = (of.place(first), of.place(last))
-  for block in start.block..=end.block {
-    sheet = @load(owner, block) else continue
-    first_slot = if block == start.block { start.slot } else { 0 }
-    last_slot = if block == end.block { end.slot } else { block_rows - 1 }
-    for slot in first_slot..=last_slot {
-      mode = sheet.mode(slot) else continue
-      if not test(Access { owner, row: of.row_at(Place { block, slot }), mode }) { return false }
-    }
+  sheet = @load(owner, of.place(first).block) else return []
+  var found = List<Access>()
+  for number in first..=last {
+    mode = sheet.mode(of.place(number).slot) else continue
+    found.push(Access { owner, row: of.row(number), mode })
   }
 
-  true
+  found
 }
 
 // Saves the transaction's writes to the tables, all or none.

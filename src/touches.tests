@@ -11,11 +11,15 @@ const numbers = Table {
 }
 
 fn TouchRecord.list(edit self, owner: TransactionId, first: RowNumber, last: RowNumber) -> Text {
-  var found = List<Text>()
-  _ = @all(owner, numbers, first, last, touch => {
-    found.push("{touch.mode.letter}{touch.row.number}")
-    true
-  })
+  var found = List<Text>(), start = first
+  while start <= last {
+    end = min(numbers.block_end(start), last)
+    for touch in @read_back(owner, numbers, start, end) {
+      found.push("{touch.mode.letter}{touch.row.number}")
+    }
+
+    start = end + 1
+  }
 
   found.join(" ")
 }
