@@ -33,6 +33,10 @@ pub fn Table.row(self, number: RowNumber) -> Row {
   Row { page: Page { table_id: @id, first, last: u32(last) }, number }
 }
 
+pub spec fn Table.has(self, row: Row) -> Bool {
+  1 <= row.number <= @definition.rows and @row(row.number) == row
+}
+
 // Locks compare pages as a whole, which is only sound if a row is never in two of them.
 pub proof fn pages_never_overlap(of: Table, a: RowNumber, b: RowNumber) {
   require 1 <= a <= of.definition.rows and 1 <= b <= of.definition.rows

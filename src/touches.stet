@@ -10,7 +10,7 @@ import ./database { Database }
 import ./lock_table { Access, TransactionId }
 import ./sealed { Damaged }
 import ./spans { Mode, RowNumber }
-import ./tables { Place, Table, block_rows, load_value, store_value }
+import ./tables { Place, Slot, Table, block_rows, load_value, store_value }
 
 const sheet_bytes = block_bytes + block_rows
 const untouched: u8 = 0
@@ -21,7 +21,7 @@ data Sheet { owner: TransactionId, block: BlockNumber, contents: List<u8>, is_di
 
 // Without a sync, nothing reports a write that the disk has lost. So each write has a serial
 // number, which goes into its checksum, and what was at that position before can't pass for it.
-data StoredSheet { position: Size, serial: Size, has_writes: Bool }
+data StoredSheet { position: Size, serial: Size, has_writes: Bool, contents: ProofOnly<List<u8>> }
 
 pub type TouchRecord {
   file: io.File,
@@ -30,6 +30,56 @@ pub type TouchRecord {
   free_positions: List<Size> = [],
   file_sheets: Size = 0,
   sheets_written: Size = 0,
+  // Whether each sheet that passed its checksum has held what was last written for it. A proof
+  // can't know that of a disk, so the claims about what's read back take it as a condition.
+  pub readonly is_intact: ProofOnly<Bool> = proof_only(true),
+}
+  // A sheet is only dropped from memory unsaved if the disk has the same.
+  claim if @is_intact and @current is some(sheet) and not sheet.is_dirty {
+    every slot: Slot {
+      mode_at(sheet.contents, slot) == @stored_mode(sheet.owner, sheet.block, slot)
+    }
+  }
+
+// What the marks on a sheet mean. The claims use this, and the code uses `Sheet.mode`.
+spec fn mode_at(contents: [u8], slot: Int) -> Mode? {
+  mark = contents.get(block_bytes + slot) else untouched
+  if mark == untouched { none } else if mark == was_read { :reading } else { :writing }
+}
+
+spec fn TouchRecord.stored_mode(
+  self,
+  owner: TransactionId,
+  block: BlockNumber,
+  slot: Int,
+) -> Mode? {
+  stored = try @stored.get(owner)?.get(block)
+  mode_at(stored.contents, slot)
+}
+
+// The strongest way that the transaction has touched this place, wherever its sheet is now.
+pub spec fn TouchRecord.mode(self, owner: TransactionId, place: Place) -> Mode? {
+  if @current is some(sheet) and sheet.owner == owner and sheet.block == place.block {
+    mode_at(sheet.contents, place.slot)
+  } else {
+    @stored_mode(owner, place.block, place.slot)
+  }
+}
+
+// Whether this is the strongest touch on record for its row, which is one of the table's.
+pub spec fn TouchRecord.has(self, of: Table, touch: Access) -> Bool {
+  of.has(touch.row) and @mode(touch.owner, of.place(touch.row.number)) == touch.mode
+}
+
+// Whether no touch has been lost, changed or made up since `before`, unless the disk is to blame.
+pub spec fn TouchRecord.has_touches_of(self, before: TouchRecord) -> Bool {
+  if @is_intact {
+    before.is_intact and every owner: TransactionId, place: Place {
+      @mode(owner, place) == before.mode(owner, place)
+    }
+  } else {
+    true
+  }
 }
 
 fn Sheet.mark(self, slot: Size) -> edit u8 { @contents[block_bytes + slot] }
@@ -60,46 +110,64 @@ fn TouchRecord.new_position(edit self) -> Size {
 }
 
 fn TouchRecord.flush(edit self) {
-  if not (@current is some(sheet) and sheet.is_dirty) { return }
-  var sheet = @current.take() else panic("it was just seen")
-  position = @stored.get(sheet.owner)?.get(sheet.block)?.position else @new_position()
+  claim @has_touches_of(old self)
+  claim if succeeds and @current is some(sheet) { not sheet.is_dirty }
+
+  unsaved = @current else return
+  if not unsaved.is_dirty { return }
+  (owner, block) = (unsaved.owner, unsaved.block)
+  position = @stored.get(owner)?.get(block)?.position else @new_position()
   serial = @sheets_written
   @sheets_written += 1
-  sealed.write(@file, position, sheet.contents, label: serial)
 
-  has_writes = sheet.contents[block_bytes..].has(was_written)
-  @stored.get_or_insert(sheet.owner, Map())[sheet.block] = StoredSheet {
+  edit sheet = @current else panic("it was just seen")
+  sealed.write(@file, position, sheet.contents, label: serial)
+  @stored.get_or_insert(owner, Map())[block] = StoredSheet {
     position,
     serial,
-    has_writes,
+    has_writes: sheet.contents[block_bytes..].has(was_written),
+    contents: proof_only(sheet.contents),
   }
 
   sheet.is_dirty = false
-  @current = sheet
 }
 
 // Reads what's on disk, so flush first.
-fn TouchRecord.load(self, owner: TransactionId, block: BlockNumber) -> Sheet? {
-  stored = try @stored.get(owner)?.get(block)
+fn TouchRecord.load(edit self, owner: TransactionId, block: BlockNumber) -> Sheet? {
+  stored = copy try @stored.get(owner)?.get(block)
   contents = sealed.read(@file, stored.position, sheet_bytes, label: stored.serial)
     else fail Damaged { file: @file.name }
+  @is_intact = proof_only(@is_intact and contents == stored.contents)
   Sheet { owner, block, contents }
 }
 
-fn TouchRecord.sheet(edit self, owner: TransactionId, block: BlockNumber) -> edit Sheet
-    fails Damaged | io.Error {
-  if not (@current is some(sheet) and sheet.owner == owner and sheet.block == block) {
-    @flush()
-    @current = @load(owner, block)
-      else Sheet { owner, block, contents: List.filled(sheet_bytes, untouched) }
+fn TouchRecord.make_current(edit self, owner: TransactionId, block: BlockNumber) {
+  claim @has_touches_of(old self)
+  claim if succeeds {
+    @current is some(sheet) and sheet.owner == owner and sheet.block == block
   }
 
-  @current else panic("it was just loaded")
+  if @current is some(sheet) and sheet.owner == owner and sheet.block == block { return }
+  @flush()
+  @current = @load(owner, block)
+    else Sheet { owner, block, contents: List.filled(sheet_bytes, untouched) }
 }
 
 // Notes the read, and returns the transaction's own value for the row if it has written one.
 pub fn TouchRecord.note_read(edit self, owner: TransactionId, place: Place) -> Int? {
-  edit sheet = @sheet(owner, place.block)
+  claim if @is_intact {
+    old @is_intact and every id: TransactionId, at: Place {
+      @mode(id, at)
+        == if succeeds and id == owner and at == place {
+          (old self).mode(id, at) else :reading
+        } else {
+          (old self).mode(id, at)
+        }
+    }
+  }
+
+  @make_current(owner, place.block)
+  edit sheet = @current else panic("it was just loaded")
   if sheet.mark(place.slot) == untouched {
     sheet.mark(place.slot) = was_read
     sheet.is_dirty = true
@@ -109,7 +177,15 @@ pub fn TouchRecord.note_read(edit self, owner: TransactionId, place: Place) -> I
 }
 
 pub fn TouchRecord.note_write(edit self, owner: TransactionId, place: Place, value: Int) {
-  edit sheet = @sheet(owner, place.block)
+  claim if @is_intact {
+    old @is_intact and every id: TransactionId, at: Place {
+      @mode(id, at)
+        == if succeeds and id == owner and at == place { :writing } else { (old self).mode(id, at) }
+    }
+  }
+
+  @make_current(owner, place.block)
+  edit sheet = @current else panic("it was just loaded")
   sheet.mark(place.slot) = was_written
   store_value(edit sheet.contents, place.slot, value)
   sheet.is_dirty = true
@@ -126,12 +202,27 @@ pub fn TouchRecord.read_back(
   require 1 <= first <= last <= of.definition.rows
   require last <= of.block_end(first)
 
+  claim @has_touches_of(old self)
+  claim if succeeds and @is_intact {
+    every touch: Access {
+      result.has(touch)
+        == (touch.owner == owner and first <= touch.row.number <= last and @has(of, touch))
+    }
+  }
+
   @flush()
   sheet = @load(owner, of.place(first).block) else return []
   var found = List<Access>()
-  for number in first..=last {
-    mode = sheet.mode(of.place(number).slot) else continue
-    found.push(Access { owner, row: of.row(number), mode })
+  for number in Int(first)..Int(last) + 1 {
+    invariant if @is_intact {
+      every touch: Access {
+        found.has(touch)
+          == (touch.owner == owner and first <= touch.row.number < number and @has(of, touch))
+      }
+    }
+
+    mode = sheet.mode(of.place(u32(number)).slot) else continue
+    found.push(Access { owner, row: of.row(u32(number)), mode })
   }
 
   found
@@ -139,6 +230,8 @@ pub fn TouchRecord.read_back(
 
 // Saves the transaction's writes to the tables, all or none.
 pub fn TouchRecord.commit(edit self, owner: TransactionId, edit database: Database) {
+  claim @has_touches_of(old self)
+
   @flush()
   sheets = @stored.get(owner) else return
   blocks = sheets.filter_map((block, stored) => if stored.has_writes { block } else { none })
@@ -151,6 +244,11 @@ pub fn TouchRecord.commit(edit self, owner: TransactionId, edit database: Databa
 }
 
 pub fn TouchRecord.forget(edit self, owner: TransactionId) {
+  claim @is_intact == old @is_intact
+  claim every id: TransactionId, at: Place {
+    @mode(id, at) == if id == owner { none } else { (old self).mode(id, at) }
+  }
+
   if @current?.owner == owner { @current = none }
   sheets = @stored.swap_remove(owner) else return
   for _, stored in sheets { @free_positions.push(stored.position) }
