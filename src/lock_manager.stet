@@ -46,6 +46,15 @@ pub fn Wait.is_needless(self) -> Bool {
 
 pub fn LockManager.new(budget: Budget) -> LockManager { LockManager { locks: LockTable(budget) } }
 
+// Whether all that has lost its protection is rows of this table that aren't on record as touched.
+spec fn keeps_touched(before: LockTable, after: LockTable, of: Table, record: TouchRecord) -> Bool {
+  every touch: Access {
+    if before.protects(touch) and (touch.row.page.table_id != of.id or record.has(of, touch)) {
+      after.protects(touch)
+    }
+  }
+}
+
 // Returns none once the row is protected, and the caller then has to note its touch in `record`.
 // After a wait, ask again for the same access. `of` is the row's table.
 pub fn LockManager.acquire(
@@ -55,7 +64,13 @@ pub fn LockManager.acquire(
   edit record: TouchRecord,
   report: fn(Trade),
 ) -> Wait? {
+  proved require of.has(access.row)
+
   claim if succeeds and result is none { @locks.protects(access) }
+
+  // No trade leaves a touched row open, even if the disk fails partway.
+  claim record.has_touches_of(old record)
+  claim if record.is_intact { keeps_touched(old @locks, @locks, of, record) }
 
   // A wait can end here too, if a fold for somebody else has widened one of the waiter's locks.
   if @locks.protects(access) {
@@ -64,6 +79,9 @@ pub fn LockManager.acquire(
   }
 
   for lock in @locks.blockers(access) {
+    invariant record.has_touches_of(old record)
+    invariant if record.is_intact { keeps_touched(old @locks, @locks, of, record) }
+
     if @plan_split(lock, access, of, edit record) is some(plan) { report(@split(plan)) }
   }
 
@@ -71,7 +89,12 @@ pub fn LockManager.acquire(
   if blocking.is_empty() and not @can_fit(access) { @make_room(access, report) }
 
   if not @locks.grant(access) {
-    blockers = blocking.map(lock => Blocker { lock, blamed: @blame(lock, access, of, edit record) })
+    blockers = blocking.map(lock => {
+      invariant record.has_touches_of(old record)
+
+      Blocker { lock, blamed: @blame(lock, access, of, edit record) }
+    })
+
     wait = Wait { access, blockers }
     @waits[access.owner] = wait
     return wait
@@ -130,6 +153,11 @@ fn LockManager.plan_split(
   of: Table,
   edit record: TouchRecord,
 ) -> Plan? {
+  claim identical(@locks, old @locks) and record.has_touches_of(old record)
+  claim if succeeds and result is some(plan) {
+    plan.broad == broad and plan.keeps_recorded(@locks, of, record)
+  }
+
   details = match broad.span {
     :row(_) => return none
     :page(_) => List.filled(1, Detail.every_row)
@@ -145,6 +173,8 @@ fn LockManager.plan_split(
   }
 
   for detail in details {
+    invariant record.has_touches_of(old record)
+
     var plan = Plan(broad, detail)
     if plan.add_recorded(@locks, of, edit record, room) { return plan }
   }
@@ -154,6 +184,10 @@ fn LockManager.plan_split(
 }
 
 fn LockManager.split(edit self, plan: Plan) -> Trade {
+  claim every access: Access {
+    if (old @locks).protects(access) and plan.keeps(old @locks, access) { @locks.protects(access) }
+  }
+
   plan.carry_out(edit @locks)
   @splits += 1
   @note_new_locks(plan.broad.owner)
@@ -171,6 +205,8 @@ fn LockManager.blame(
   of: Table,
   edit record: TouchRecord,
 ) -> FoldNumber? {
+  claim record.has_touches_of(old record)
+
   if lock.span is :row(_) { return none }
   number = blocked.row.number
   touches = record.read_back(lock.owner, of, number, number)

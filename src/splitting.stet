@@ -39,6 +39,12 @@ pub spec fn Plan.keeps(self, locks: LockTable, access: Access) -> Bool {
     or (@pieces.get(:page(access.row.page)) is some(mode) and mode.allows(access.mode))
 }
 
+pub spec fn Plan.keeps_recorded(self, locks: LockTable, of: Table, record: TouchRecord) -> Bool {
+  every touch: Access {
+    if record.is_intact and record.has(of, touch) { @keeps(locks, touch) }
+  }
+}
+
 pub fn Plan.add(edit self, locks: LockTable, touch: Access) {
   claim @keeps(locks, touch)
   claim every earlier: Access {
@@ -65,6 +71,9 @@ pub fn Plan.add_recorded(
   edit record: TouchRecord,
   room: Int,
 ) -> Bool {
+  claim @broad == old @broad and record.has_touches_of(old record)
+  claim if succeeds and result { @keeps_recorded(locks, of, record) }
+
   (first, last) = if @broad.span is :page(page) {
     (page.first, page.last)
   } else {
@@ -73,8 +82,24 @@ pub fn Plan.add_recorded(
 
   var start = first
   loop {
+    invariant @broad == old @broad and record.has_touches_of(old record)
+    invariant if record.is_intact {
+      every touch: Access {
+        if record.has(of, touch) and touch.row.number < start { @keeps(locks, touch) }
+      }
+    }
+
     end = min(of.block_end(start), last)
-    for touch in record.read_back(@broad.owner, of, start, end) {
+    touches = record.read_back(@broad.owner, of, start, end)
+    for at, touch in touches {
+      invariant @broad == old @broad
+      invariant every done in touches[..at] { @keeps(locks, done) }
+      invariant if record.is_intact {
+        every earlier: Access {
+          if record.has(of, earlier) and earlier.row.number < start { @keeps(locks, earlier) }
+        }
+      }
+
       @add(locks, touch)
       if @size() > room { return false }
     }

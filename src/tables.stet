@@ -13,7 +13,9 @@ pub data Definition { name: Text, rows: RowCount, page_rows: RowCount }
 
 pub Definition is Bytes
 
+// No file could hold as many blocks as the limit, which leaves room to number a table's own.
 pub data Table { id: TableId, definition: Definition, first_block: BlockNumber }
+  where first_block < 1 << 48
 
 // A row's position among the rows of its block.
 pub type Slot = Int where 0 <= it < block_rows
