@@ -3,7 +3,7 @@ import bytes { Bytes }
 import io
 import ./block_store { BlockNumber, BlockStore, block_bytes }
 import ./sealed { Damaged }
-import ./spans { RowNumber }
+import ./spans { Row, RowNumber }
 import ./tables { Definition, Table, block_rows, load_value, store_value }
 
 // Each table's blocks follow those of the one before it.
@@ -20,6 +20,12 @@ pub type Database {
   pub readonly tables: List<Table> = [],
   last_read: CachedBlock? = none,
 }
+  claim every at, each in @tables { each.id == at and each.end_block() <= @blocks_in_use() }
+  claim every earlier in @tables {
+    every later in @tables {
+      if earlier.id < later.id { earlier.end_block() <= later.first_block }
+    }
+  }
 
 fn save_catalog(folder: Path, catalog: Catalog) {
   io.save("{folder}/catalog", sealed.seal(bytes.encode(catalog), 0))
@@ -56,9 +62,23 @@ fn open_locked(folder: Path, take lock: io.Lock) -> Database {
 
 pub fn Database.close(take self) { (take @store).close() }
 
+pub fn Database.blocks_in_use(self) -> Size { @tables.last()?.end_block() else 0 }
+
 fn Database.next_table(self, definition: Definition) -> Table {
-  first_block = if @tables.last() is some(last) { last.first_block + last.blocks() } else { 0 }
-  Table { id: u32(@tables.size), definition, first_block }
+  Table { id: u32(@tables.size), definition, first_block: @blocks_in_use() }
+}
+
+// So touching or writing one row never marks or changes another.
+pub proof fn rows_never_share_a_place(
+  database: Database,
+  a: Table,
+  in_a: Row,
+  b: Table,
+  in_b: Row,
+) {
+  require database.tables.has(a) and a.has(in_a) and database.tables.has(b) and b.has(in_b)
+
+  claim if a.place(in_a.number) == b.place(in_b.number) { a == b and in_a == in_b }
 }
 
 pub fn Database.find(self, name: Str) -> Table? {

@@ -24,6 +24,9 @@ pub data Place { block: BlockNumber, slot: Slot }
 
 pub fn Table.blocks(self) -> Size { Int(@definition.rows).ceil_div(block_rows) }
 
+// The first block after this table's.
+pub fn Table.end_block(self) -> BlockNumber { @first_block + @blocks() }
+
 pub fn Table.row(self, number: RowNumber) -> Row {
   require 1 <= number <= @definition.rows
 
