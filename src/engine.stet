@@ -7,7 +7,7 @@ import ./database { Database }
 import ./lock_manager { LockManager }
 import ./lock_table { Access, Budget, TransactionId }
 import ./script { Action, Line, Statement, Sweep }
-import ./tables { Table }
+import ./tables { Place, Table }
 import ./touches { TouchRecord }
 import ./transcript { Reason, Totals, Transcript }
 
@@ -39,13 +39,50 @@ type Engine {
   held_back: Heap<HeldBack> = Heap(),
   transactions_begun: Int = 0,
   rows_touched: Int = 0,
+  // Each read and write that a sweep has done for a transaction that's still open.
+  touched: ProofOnly<SpecSet<Access>> = proof_only(SpecSet()),
+}
+  // Every row that a transaction has touched stays protected, through each trade, until it ends.
+  claim if @record.is_intact {
+    every access: Access {
+      if @touched.has(access) { @manager.locks.protects(access) }
+    }
+  }
+
+  // That's because each touch is on record, and all that's on record is protected.
+  claim if @record.is_intact {
+    every access: Access {
+      if @touched.has(access) { is_recorded(access, @database.tables, @record) }
+    }
+  }
+  claim if @record.is_intact {
+    every of in @database.tables {
+      every touch: Access {
+        if @record.has(of, touch) { @manager.locks.protects(touch) }
+      }
+    }
+  }
+
+  // A new table starts with nothing on record.
+  claim if @record.is_intact {
+    every owner: TransactionId, place: Place {
+      if @record.mode(owner, place) is not none { place.block < @database.blocks_in_use() }
+    }
+  }
+
+spec fn is_recorded(access: Access, tables: [Table], record: TouchRecord) -> Bool {
+  tables.get(access.row.page.table_id) is some(of)
+    and (record.has(of, access) or record.has(of, Access { ..access, mode: :writing }))
+}
+
+// Whether the waiters have been searched, and had no deadlock, since locks were last freed.
+spec fn has_settled() -> Bool {
+  after LockManager.release_all(_, _) returned _ { LockManager.deadlock_victim returned none }
 }
 
 pub fn run(folder: Path, source: [u8], budget: Budget) {
   // Once a transaction has ended, no new one begins until the waiters have gone as far as they can.
-  claim before Engine.begin(_, _) {
-    after LockManager.release_all(_, _) returned _ { LockManager.deadlock_victim returned none }
-  }
+  claim before Engine.begin(_, _) { has_settled() }
 
   var engine = Engine(folder, budget)
   for line in engine.parse(source) { engine.run_line(line) }
@@ -74,6 +111,9 @@ fn Engine.close(take self) {
 }
 
 fn Engine.run_line(edit self, line: Line) {
+  claim before Engine.begin(_, _) { has_settled() }
+  claim if succeeds { has_settled() }
+
   @transcript.line = line.number
   match line.command {
     :create(definition, value) => @transcript.created(@database.create(definition, value))
@@ -91,6 +131,9 @@ fn Engine.run_line(edit self, line: Line) {
 
 // Lets a session go on, in a new transaction if it needs one, and then the waiters.
 fn Engine.take_turn(edit self, name: Str) {
+  claim before Engine.begin(_, _) { has_settled() }
+  claim if succeeds { has_settled() }
+
   if @sessions[name].is_between_transactions() { @begin(name) }
   @advance(name)
   @settle()
@@ -98,6 +141,9 @@ fn Engine.take_turn(edit self, name: Str) {
 
 // Only call this once the waiters have settled.
 fn Engine.run_held_back(edit self) {
+  claim before Engine.begin(_, _) { has_settled() }
+  claim if succeeds { has_settled() }
+
   while @held_back.pop(is_earlier) is some(next) { @take_turn(next.name) }
 }
 
@@ -178,6 +224,7 @@ fn Engine.sweep(edit self, edit session: Session, id: TransactionId, sweep: Swee
       return :done
     }
 
+    @touched = proof_only(@touched.with_key(access))
     session.totals.rows += 1
     session.totals.sum += value
   }
@@ -189,6 +236,13 @@ fn Engine.sweep(edit self, edit session: Session, id: TransactionId, sweep: Swee
 // Reads or writes one row. Returns its value afterward, or none if that would overflow.
 fn Engine.touch(edit self, access: Access, of: Table, action: Action) -> Int? {
   proved require @manager.locks.protects(access) and access.mode == action.mode()
+  proved require @database.tables.has(of) and of.has(access.row)
+
+  claim if succeeds and result is not none and @record.is_intact {
+    is_recorded(access, @database.tables, @record) and @manager.locks.protects(access)
+  }
+
+  claim identical(@database.tables, old @database.tables)
 
   @rows_touched += 1
   place = of.place(access.row.number)
@@ -218,12 +272,16 @@ fn Engine.roll_back(edit self, edit session: Session, id: TransactionId, reason:
 fn Engine.end(edit self, edit session: Session, id: TransactionId) {
   @manager.release_all(id)
   @record.forget(id)
+  @touched = proof_only(@touched.filter(access => access.owner != id))
   @open.swap_remove(id)
   session.transaction = none
 }
 
 // Runs the waiting sessions as far as they can go, and breaks any deadlocks among them.
 fn Engine.settle(edit self) {
+  // There's always a search, which covers the locks that were freed before this call too.
+  claim if succeeds { has_settled() and LockManager.deadlock_victim returned none }
+
   loop {
     // After any change it starts again from the longest wait, so that one gets the first chance.
     if @manager.waits.keys().any(id => @retry(id)) { continue }
@@ -253,6 +311,8 @@ fn Engine.give_up(edit self, victim: TransactionId) {
 
 // Rolls back the oldest running transaction first, so that those who wait for it can still commit.
 fn Engine.roll_back_unfinished(edit self) {
+  claim before Engine.begin(_, _) { has_settled() }
+
   while not @open.is_empty() {
     id = @open.keys().filter(open => not @manager.waits.has(open)).min()
       else panic("if every transaction waited, that would be a deadlock")

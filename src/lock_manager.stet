@@ -106,6 +106,10 @@ pub fn LockManager.acquire(
 }
 
 pub fn LockManager.release_all(edit self, owner: TransactionId) {
+  claim every access: Access {
+    @locks.protects(access) == ((old @locks).protects(access) and access.owner != owner)
+  }
+
   @locks.release_all(owner)
   @origins.retain((lock, _) => lock.owner != owner)
   @failed_splits.swap_remove(owner)
