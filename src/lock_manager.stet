@@ -55,6 +55,17 @@ spec fn keeps_touched(before: LockTable, after: LockTable, of: Table, record: To
   }
 }
 
+spec fn has_conflicting_touch(
+  holder: TransactionId,
+  access: Access,
+  of: Table,
+  record: TouchRecord,
+) -> Bool {
+  record.has(of, Access { owner: holder, row: access.row, mode: :writing })
+    or (access.mode is :writing
+      and record.has(of, Access { owner: holder, row: access.row, mode: :reading }))
+}
+
 // Returns none once the row is protected, and the caller then has to note its touch in `record`.
 // After a wait, ask again for the same access. `of` is the row's table.
 pub fn LockManager.acquire(
@@ -71,6 +82,15 @@ pub fn LockManager.acquire(
   // No trade leaves a touched row open, even if the disk fails partway.
   claim record.has_touches_of(old record)
   claim if record.is_intact { keeps_touched(old @locks, @locks, of, record) }
+
+  // A wait is only called needless if nobody in its way has touched the row in a conflicting way.
+  claim if succeeds and result is some(wait) and wait.is_needless() and record.is_intact {
+    every lock: Lock {
+      if @locks.holds(lock) and lock.conflicts_with(access.row_lock()) {
+        not has_conflicting_touch(lock.owner, access, of, record)
+      }
+    }
+  }
 
   // A wait can end here too, if a fold for somebody else has widened one of the waiter's locks.
   if @locks.protects(access) {
@@ -89,11 +109,18 @@ pub fn LockManager.acquire(
   if blocking.is_empty() and not @can_fit(access) { @make_room(access, report) }
 
   if not @locks.grant(access) {
-    blockers = blocking.map(lock => {
+    var blockers = List<Blocker>()
+    for at, lock in blocking {
       invariant record.has_touches_of(old record)
+      invariant blockers.size == at
+      invariant every done in 0..at {
+        if record.is_intact and blockers[done].blamed is not none {
+          not has_conflicting_touch(blocking[done].owner, access, of, record)
+        }
+      }
 
-      Blocker { lock, blamed: @blame(lock, access, of, edit record) }
-    })
+      blockers.push(Blocker { lock, blamed: @blame(lock, access, of, edit record) })
+    }
 
     wait = Wait { access, blockers }
     @waits[access.owner] = wait
@@ -209,7 +236,13 @@ fn LockManager.blame(
   of: Table,
   edit record: TouchRecord,
 ) -> FoldNumber? {
+  proved require of.has(blocked.row)
+
   claim record.has_touches_of(old record)
+  claim if succeeds and record.is_intact {
+    (result is none)
+      == (lock.span is :row(_) or has_conflicting_touch(lock.owner, blocked, of, record))
+  }
 
   if lock.span is :row(_) { return none }
   number = blocked.row.number
