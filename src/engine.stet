@@ -84,6 +84,16 @@ pub fn run(folder: Path, source: [u8], budget: Budget) {
   // Once a transaction has ended, no new one begins until the waiters have gone as far as they can.
   claim before Engine.begin(_, _) { has_settled() }
 
+  // There's no way around the functions whose claims guard these.
+  claim never uses Database.value except [Engine.touch]
+  claim never uses TouchRecord.note_read except [Engine.touch]
+  claim never uses TouchRecord.note_write except [Engine.touch]
+  claim never uses Engine.touch except [Engine.sweep]
+  claim never uses TouchRecord.commit except [Engine.commit]
+  claim never uses Transcript.committed except [Engine.commit]
+  claim never uses LockManager.release_all except [Engine.commit, Engine.roll_back]
+  claim never uses TouchRecord.forget except [Engine.commit, Engine.roll_back]
+
   var engine = Engine(folder, budget)
   for line in engine.parse(source) { engine.run_line(line) }
   engine.roll_back_unfinished()
@@ -258,12 +268,18 @@ fn Engine.touch(edit self, access: Access, of: Table, action: Action) -> Int? {
 }
 
 fn Engine.commit(edit self, edit session: Session, id: TransactionId) {
+  // A commit is only reported once it has been saved, and its locks are held until then.
+  claim before Transcript.committed(_, reported) { TouchRecord.commit(_, reported, _) returned _ }
+  claim before LockManager.release_all(_, freed) { Transcript.committed(_, freed) returned _ }
+
   @record.commit(id, edit @database)
   @transcript.committed(id)
   @end(edit session, id)
 }
 
 fn Engine.roll_back(edit self, edit session: Session, id: TransactionId, reason: Reason) {
+  claim before LockManager.release_all(_, freed) { Transcript.rolled_back(_, freed, _) returned _ }
+
   @transcript.rolled_back(id, reason)
   session.is_skipping = reason is not :asked
   @end(edit session, id)
