@@ -99,7 +99,6 @@ pub fn LockManager.acquire(
   }
 
   for lock in @locks.blockers(access) {
-    invariant record.has_touches_of(old record)
     invariant if record.is_intact { keeps_touched(old @locks, @locks, of, record) }
 
     if @plan_split(lock, access, of, edit record) is some(plan) { report(@split(plan)) }
@@ -111,7 +110,6 @@ pub fn LockManager.acquire(
   if not @locks.grant(access) {
     var blockers = List<Blocker>()
     for at, lock in blocking {
-      invariant record.has_touches_of(old record)
       invariant blockers.size == at
       invariant every done in 0..at {
         if record.is_intact and blockers[done].blamed is not none {
@@ -204,8 +202,6 @@ fn LockManager.plan_split(
   }
 
   for detail in details {
-    invariant record.has_touches_of(old record)
-
     var plan = Plan(broad, detail)
     if plan.add_recorded(@locks, of, edit record, room) { return plan }
   }

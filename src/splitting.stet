@@ -82,7 +82,6 @@ pub fn Plan.add_recorded(
 
   var start = first
   loop {
-    invariant @broad == old @broad and record.has_touches_of(old record)
     invariant if record.is_intact {
       every touch: Access {
         if record.has(of, touch) and touch.row.number < start { @keeps(locks, touch) }
@@ -92,7 +91,6 @@ pub fn Plan.add_recorded(
     end = min(of.block_end(start), last)
     touches = record.read_back(@broad.owner, of, start, end)
     for at, touch in touches {
-      invariant @broad == old @broad
       invariant every done in touches[..at] { @keeps(locks, done) }
       invariant if record.is_intact {
         every earlier: Access {
