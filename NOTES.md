@@ -49,4 +49,6 @@ None.
   to 4,294,967,295 rows. Names are ASCII letters, digits and underscores. `#` begins a comment.
 - If a run is killed or its disk fails during a commit, that commit may be saved without having been
   reported. Damage to the log's last commit looks like a crash, so that commit isn't redone.
+- If the disk loses or damages a write to `touched`, the run stops when it reads that part back, says
+  that the file is damaged, and exits with 1. Its open transactions leave nothing behind.
 - A run or a dump waits while another is using the folder.

@@ -87,7 +87,7 @@ no holder has touched the row in a conflicting way.
 **Files.** The folder has a `catalog`, the tables' `blocks`, a redo `log`, and `touched`, which holds
 open transactions' touched rows and uncommitted values. All are checksummed. Besides the locks, memory
 holds the script and an index entry for each 511-row block that an open transaction has touched.
-Updating ten million rows within 1,000 locks takes about a second and 13 MB.
+Updating ten million rows within 1,000 locks takes about a second and under 15 MB.
 
 ## What's proved, and what's tested
 
@@ -96,20 +96,42 @@ Proved, for all inputs:
 - No two transactions hold conflicting locks, of any breadth. So a row that one may write is closed
   to all others.
 - A scan or an update only touches a row while its transaction holds a lock that permits that.
-- A grant or a fold leaves every protected row protected, and ending a transaction frees only its
-  own locks.
-- A split keeps every row that it's told was touched, and every row outside the broad lock,
-  protected. Writing the touches to disk and reading them all back is only tested.
-- Once a transaction has freed its locks, no new one begins until a search of the waiters has found
-  no deadlock. That each waiter has tried again by then, and the search itself, are only tested.
+- Every row that a transaction has touched stays protected, through every grant, fold and split,
+  until that transaction ends. Ending one frees only its own locks.
+- The touches that a split reads back are just those that were noted, in any block of any table, and
+  no two rows share a place on disk.
+- A wait is only found needless if nobody in its way has touched the row in a conflicting way.
+- The deadlock search only picks a victim from a group of waiters of whom none can go on first, and
+  it misses no such group. A needless wait, or a wait for memory, only counts if every other holder
+  of locks is in the group.
+- Once a transaction has freed its locks, no new one begins until that search has found no deadlock.
+- A commit is only reported after the step that saves it has succeeded, and a transaction's locks
+  are only freed after its commit or rollback has been reported.
 
-Checked at run time: that a split's pieces fit in the budget, and the checksum of all that's read.
+Where the proofs stop:
+- Those about touched rows and needless waits stop at the `touched` file. They take it as given that
+  a record which is read from it without an error holds what was last written there. They do cover
+  a read or a write that fails.
+- The deadlock search goes by the reason that each waiter was last given. That each has just tried
+  again is only tested.
+- They don't cover the rows' values, the redo log or the transcript's words. Nor do they show that
+  a run never panics, or that it ends.
+
+Checked at run time:
+- The lock that a split replaces is held, and its pieces fit in the budget.
+- All that's read from the database's files matches its checksum. In `touched`, that also catches a
+  write that the disk has lost.
 
 Only tested:
-- Random scripts are compared with a model. Every touched row stays locked, commits give the same
-  answers as if they ran one at a time, just the needless waits are called so, nobody waits for a
-  split into rows that would fit, and every script ends. Waiters go before new transactions, and
-  held-back sessions in the script's order. Each line is run or skipped once, and in order.
-- Which fold is chosen, and who is rolled back in a deadlock.
+- Random scripts are compared with a model. They scan, add, set and overflow, on small tables and
+  across the blocks of larger ones.
+  - Commits give the same answers as if they ran one at a time, and the transcript lists a lock for
+    every touched row.
+  - Just the needless waits are called so, the right fold is blamed, and the summary's counts agree.
+  - Nobody waits for a free row while there's memory, or for a split that would fit. A deadlock
+    costs only its youngest member, and every script ends.
+  - Waiters go before new transactions, and held-back sessions in the script's order. Each line is
+    run or skipped once, and in order.
+- Which fold is chosen.
 - Through simulated kills, power cuts and failing disks, a reported commit is kept, and no commit or
   new table is half saved. Two runs on one folder take turns.
