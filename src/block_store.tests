@@ -61,6 +61,14 @@ test "damage before the last commit is reported" {
   expect first_bytes() fails Damaged { file: "db/log" }
 }
 
+test "damage to the last commit isn't taken for a crash once its blocks have changed" {
+  var store = new_store()
+  store.fill([0, 1], 1)
+  store.fill([1, 2], 2)
+  Fs.files["db/log"][3 * 4120 + 100] ^= 1
+  expect first_bytes() fails Damaged { file: "db/log" }
+}
+
 test "a damaged block is reported" {
   new_store().close()
   Fs.files["db/blocks"][5000] ^= 1
