@@ -103,3 +103,36 @@ test "a commit whose sync failed isn't half redone, even if the power fails duri
   [a, b, c] = first_bytes() else panic("there are three blocks")
   expect a == b and b == c
 }
+
+type Harm = changed_byte | cut_short | removed
+
+// `quarters` says how far into the file.
+fn damage(path: Str, harm: Harm, quarters: Int) {
+  edit contents = Fs.files.get(path) else return
+  at = contents.size * quarters / 4
+  match harm {
+    :changed_byte => if at < contents.size { contents[at] ^= 1 }
+    :cut_short => contents.truncate(at)
+    :removed => Fs.files.swap_remove(path)
+  }
+}
+
+test "after a power cut, damage to any one file is reported or costs no commit and no part of one" {
+  set_time_limit(120s)
+  var store = new_store(checkpoint_frames: 4), finished = 0
+  Disk.power_loss_after = each(0..48)
+  {
+    for byte in u8(1)..=3 {
+      store.fill([Int(byte - 1) % 2, Int(byte - 1) % 2 + 1], byte)
+      finished += 1
+    }
+  } catch _ {}
+
+  _ = take store
+  Disk.restart(each(0..3))
+  damage("db/{each(io.list_names("db"))}", each(Harm.all), each(0, 3))
+
+  states: List<List<u8>> = [[0, 0, 0], [1, 1, 0], [1, 2, 2], [3, 3, 2]]
+  found = first_bytes() catch Damaged(_) { return }
+  expect states[finished..].first_items(2).has(found)
+}
