@@ -48,7 +48,10 @@ None.
 - `create` is saved at once, outside any transaction, and refuses a name that's taken. A table has 1
   to 4,294,967,295 rows. Names are ASCII letters, digits and underscores. `#` begins a comment.
 - If a run is killed or its disk fails during a commit, that commit may be saved without having been
-  reported. Damage to the log's last commit looks like a crash, so that commit isn't redone.
+  reported.
+- If a crash leaves commits in the log, and the log is then damaged, cut short or removed, each run
+  and dump says that it's damaged, and exits with 1. Removing both `log` and `log_length` accepts the
+  rows as they are, where a commit may be missing or half saved.
 - If the disk loses or damages a write to `touched`, the run stops when it reads that part back, says
   that the file is damaged, and exits with 1. Its open transactions leave nothing behind.
 - A run or a dump waits while another is using the folder.

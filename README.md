@@ -84,9 +84,10 @@ fit. Failing that, a table lock goes back to row locks on the contested page and
 elsewhere. Otherwise the wait goes on until memory is freed or the holder ends. It's *needless* if
 no holder has touched the row in a conflicting way.
 
-**Files.** The folder has a `catalog`, the tables' `blocks`, a redo `log`, and `touched`, which holds
-open transactions' touched rows and uncommitted values. All are checksummed. Besides the locks, memory
-holds the script and an index entry for each 511-row block that an open transaction has touched.
+**Files.** The folder has a `catalog`, the tables' `blocks`, a redo `log` with its `log_length`, and
+`touched`, which holds open transactions' touched rows and uncommitted values. All are checksummed.
+Besides the locks, memory holds the script and an index entry for each 511-row block that an open
+transaction has touched.
 Updating ten million rows within 1,000 locks takes about a second and under 15 MB.
 
 ## What's proved, and what's tested

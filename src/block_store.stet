@@ -2,12 +2,16 @@
 //
 // A commit adds the new contents of its blocks to the log, syncs that, and only then writes them in
 // place. So a crash can only tear a block that the log can write again.
+//
+// In between, it saves the log's length in a file of its own. The log alone couldn't tell a commit
+// that a crash cut off, which never reached the blocks, from one that was damaged afterward.
 import io
 import ./sealed { Damaged, seal_bytes }
 
 pub const block_bytes = 4096 - seal_bytes
 const frame_header_bytes = 24
 const frame_bytes = frame_header_bytes + block_bytes
+const log_length_bytes = 8
 const default_checkpoint_frames = 4096
 
 pub type BlockNumber = Size
@@ -19,6 +23,8 @@ data Frame { commit: Size, left: Size, block: BlockNumber, contents: List<u8> }
 pub type BlockStore {
   blocks: io.File,
   log: io.File,
+  // How many of the log's frames the blocks depend on.
+  log_length: io.File,
   log_path: Path,
   checkpoint_frames: Size,
   frames: Size = 0,
@@ -66,18 +72,34 @@ pub fn open(folder: Path, checkpoint_frames: Size = default_checkpoint_frames) -
   var store = BlockStore {
     blocks: io.open_to_write("{folder}/blocks"),
     log: io.open_to_write(log_path),
+    log_length: io.open_to_write("{folder}/log_length"),
     log_path,
     checkpoint_frames,
   }
 
-  if store.log.size() > 0 { store.recover() }
+  length = store.read_log_length()
+  if store.log.size() > 0 or length != 0 { store.recover(length) }
   store
 }
 
-fn BlockStore.recover(edit self) {
+// Returns none if the length was never saved, or a crash tore it. The log then has to do without.
+fn BlockStore.read_log_length(self) -> Size? {
+  encoded = try sealed.read(@log_length, 0, log_length_bytes)
+  Size.of(encoded.load_le64(0))
+}
+
+fn BlockStore.save_log_length(self, frames: Size) {
+  sealed.write(@log_length, 0, u64(frames).le_bytes())
+  @log_length.sync()
+}
+
+fn BlockStore.recover(edit self, log_length: Size?) {
+  whole = count_committed_frames(@log)
+  committed = log_length else whole
+  if whole < committed { fail Damaged { file: @log.name } }
+
   // If the last run's sync failed, its frames may read back without being on disk, and another sync
   // wouldn't save them. Only a new copy is safe to rely on.
-  committed = count_committed_frames(@log)
   @restart_log(committed)
   @redo(0, committed)
   @checkpoint()
@@ -92,7 +114,9 @@ fn BlockStore.restart_log(edit self, kept_frames: Size) {
   @log = io.open_to_write(@log_path)
 }
 
+// Writes these frames in place. They have to be on disk already.
 fn BlockStore.redo(self, from: Size, to: Size) {
+  @save_log_length(to)
   for position in from..to {
     frame = read_frame(@log, position) else fail Damaged { file: @log.name }
     sealed.write(@blocks, frame.block, frame.contents)
@@ -101,6 +125,7 @@ fn BlockStore.redo(self, from: Size, to: Size) {
 
 fn BlockStore.checkpoint(edit self) {
   @blocks.sync()
+  @save_log_length(0)
   @restart_log(0)
   (@frames, @commits) = (0, 0)
 }

@@ -49,9 +49,20 @@ test "opening redoes the commits in the log" {
 
 test "a torn last commit is dropped whole" {
   lose_the_writes_of_two_commits()
+
+  // A crash that tears a commit comes before the length is saved for it.
+  io.save("db/log_length", sealed.seal(u64(2).le_bytes(), 0))
   frame = each(2, 3)
   Fs.files["db/log"][frame * 4120 + 100] ^= 1
   expect first_bytes() == [1, 1, 0]
+}
+
+test "a log whose length was never saved is redone as far as its commits are whole" {
+  lose_the_writes_of_two_commits()
+  io.remove("db/log_length")
+  is_torn = each(false, true)
+  if is_torn { Fs.files["db/log"][3 * 4120 + 100] ^= 1 }
+  expect first_bytes() == if is_torn { [1, 1, 0] } else { [1, 2, 2] }
 }
 
 test "damage before the last commit is reported" {

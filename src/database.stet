@@ -46,7 +46,9 @@ pub fn open_or_create(folder: Path) -> Database {
 
   // The catalog is the first file to be made. If one of the others is there without it, the
   // catalog was lost or the files are somebody else's, and they mustn't be written over.
-  if not ["catalog", "blocks", "log", "touched"].any(name => io.exists("{folder}/{name}")) {
+  if not ["catalog", "blocks", "log", "log_length", "touched"].any(
+    name => io.exists("{folder}/{name}")
+  ) {
     save_catalog(folder, Catalog {})
   }
 

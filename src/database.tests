@@ -39,7 +39,7 @@ test "a folder that has lost its catalog isn't taken for a new one" {
 }
 
 test "somebody else's file isn't written over" {
-  name = each("blocks", "log", "touched")
+  name = each("blocks", "log", "log_length", "touched")
   io.make_folders("db")
   io.save("db/{name}", "theirs")
   expect open_or_create("db") fails io.Error { reason: :missing, .. }
