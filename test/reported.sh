@@ -1,0 +1,21 @@
+#!/bin/sh
+# Kills a run in the middle of its commits. Only the one in progress may be saved but not reported.
+set -e
+. "$(dirname "$0")/checks.sh"
+
+echo 'create t rows 1 page 1 value 0' | "$PROGRAM" run db - > out
+awk 'BEGIN { for (n = 0; n < 100000; n++) print "a: update t add 1\na: commit" }' > script
+
+"$PROGRAM" run db script > out &
+run=$!
+tries=0
+until [ "$(wc -c < db/log)" -gt 100000 ] || [ "$tries" -ge 3000 ]; do
+  sleep 0.01
+  tries=$((tries + 1))
+done
+kill -KILL "$run"
+wait "$run" 2> /dev/null || true
+
+reported=$(grep -c 'a committed$' out || true)
+"$PROGRAM" dump db > rows
+expect_line "^t 1 ($reported|$((reported + 1)))\$" rows
