@@ -427,7 +427,7 @@ test "whatever fails, a commit or a new table is saved whole or not at all" with
   })
 }
 
-test "whatever fails, each commit that the transcript reports is kept" with scenarios {
+test "whatever fails, each reported commit is kept, and at most one more" with scenarios {
   set_time_limit(120s)
   with_two_blocks(() => {
     result = simulate(() => run_command("run db -", input: transfer.repeat(3)))
@@ -436,7 +436,7 @@ test "whatever fails, each commit that the transcript reports is kept" with scen
 
     rows = run_command("dump db").stdout.lines().map(line => line.words().last()?.to_int())
     [some(taken), ..] = rows else panic("the dump has rows")
-    expect reported <= -taken <= 3 and rows[511] == -taken
+    expect reported <= -taken <= min(reported + 1, 3) and rows[511] == -taken
   })
 }
 

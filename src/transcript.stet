@@ -1,4 +1,5 @@
 // Prints what happens in a run, and counts the waits that each fold causes.
+import system { Stdout }
 import ./lock_manager { Blocker, FoldNumber, LockManager, Trade, Wait }
 import ./lock_table { Lock, LockTable, TransactionId }
 import ./script { Sweep }
@@ -55,7 +56,14 @@ fn Transcript.lock_text(self, lock: Lock) -> Text {
 
 fn Transcript.usage_text(self, used: Int) -> Text { "[{used}/{@budget} locks]" }
 
+// Whether all that has been printed has left the buffer, where a kill would lose it.
+spec fn is_written_out() -> Bool {
+  Console.print called and after Console.print(_) returned _ { Stdout.flush returned :done }
+}
+
 pub fn Transcript.created(edit self, take created: Table) {
+  claim if succeeds { is_written_out() }
+
   defined = created.definition
   pages = Int(defined.rows).ceil_div(defined.page_rows)
   @print(
@@ -130,6 +138,8 @@ pub fn Transcript.resumed(edit self, id: TransactionId) {
 }
 
 pub fn Transcript.committed(edit self, id: TransactionId) {
+  claim if succeeds { is_written_out() }
+
   @commits += 1
   @print("{@names[id]} committed")
   @names.swap_remove(id)
