@@ -47,8 +47,9 @@ None.
 - The whole script is checked first, and nothing runs if a line is wrong.
 - `create` is saved at once, outside any transaction, and refuses a name that's taken. A table has 1
   to 4,294,967,295 rows. Names are ASCII letters, digits and underscores. `#` begins a comment.
-- If a run is killed or its disk fails during a commit, that commit may be saved without having been
-  reported.
+- If a run is killed or its disk fails during a commit or a `create`, that one may be saved without
+  having been reported. All the earlier ones have been. If the transcript can't be written, the run
+  saves nothing after the first that it couldn't report, and exits with 1.
 - If a crash leaves commits in the log, and the log is then damaged, cut short or removed, each run
   and dump says that it's damaged, and exits with 1. Removing both `log` and `log_length` accepts the
   rows as they are, where a commit may be missing or half saved.

@@ -2,9 +2,9 @@
 // it just remembers which rows each transaction has touched, and replays commits one at a time.
 // It also follows each session through its lines, to see that nobody goes out of turn.
 import random
-import system { FakeDisk }
+import system { FakeDisk, FakeStdout, Stdout }
 
-with Fs, Disk, FileInfo, FileControl = FakeDisk.new()
+with Fs, Disk, FileInfo, FileControl = FakeDisk.new(), Stdout = FakeStdout.new()
 
 const table_names: List<Text> = ["t", "u"]
 const first_value = 7

@@ -1,4 +1,5 @@
 // Prints what happens in a run, and counts the waits that each fold causes.
+import io
 import system { Stdout }
 import ./lock_manager { Blocker, FoldNumber, LockManager, Trade, Wait }
 import ./lock_table { Lock, LockTable, TransactionId }
@@ -61,6 +62,11 @@ spec fn is_written_out() -> Bool {
   Console.print called and after Console.print(_) returned _ { Stdout.flush returned :done }
 }
 
+// Stops the run if it can't, so that nothing more is saved without being reported.
+fn write_out() {
+  if Stdout.flush() is :failed(reason) { fail io.Error { path: "standard output", reason } }
+}
+
 pub fn Transcript.created(edit self, take created: Table) {
   claim if succeeds { is_written_out() }
 
@@ -69,6 +75,7 @@ pub fn Transcript.created(edit self, take created: Table) {
   @print(
     "created {defined.name}: {Int(defined.rows).with_noun("row")} in {pages.with_noun("page")}"
   )
+  write_out()
   @tables.push(created)
 }
 
@@ -142,6 +149,7 @@ pub fn Transcript.committed(edit self, id: TransactionId) {
 
   @commits += 1
   @print("{@names[id]} committed")
+  write_out()
   @names.swap_remove(id)
 }
 
@@ -180,4 +188,6 @@ pub fn Transcript.summarize(self, manager: LockManager) {
   for number in @waits_by_fold.keys().sorted() {
     Console.print("  fold #{number} caused {@waits_by_fold[number].with_noun("needless wait")}")
   }
+
+  write_out()
 }

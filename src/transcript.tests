@@ -1,5 +1,8 @@
+import system { FakeStdout }
 import ./fixtures { page_lock, table_lock, writes }
 import ./tables { Definition }
+
+with Stdout = FakeStdout.new()
 
 fn three_sessions() -> Transcript {
   definition = Definition { name: "t", rows: 40, page_rows: 4 }

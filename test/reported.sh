@@ -19,3 +19,14 @@ wait "$run" 2> /dev/null || true
 reported=$(grep -c 'a committed$' out || true)
 "$PROGRAM" dump db > rows
 expect_line "^t 1 ($reported|$((reported + 1)))\$" rows
+
+# A run whose transcript can't be written stops at the first commit.
+if [ -c /dev/full ]; then
+  saved=$(cut -d ' ' -f 3 rows)
+  code=0
+  "$PROGRAM" run db script > /dev/full 2> err || code=$?
+  echo "exit code $code" >> err
+  expect_line '^exit code 1$' err
+  "$PROGRAM" dump db > rows
+  expect_line "^t 1 $((saved + 1))\$" rows
+fi
