@@ -1,6 +1,6 @@
 // These tests run the real main on a simulated machine.
 import server/scenarios {
-  CommandResult, check_all_or_nothing, check_concurrent, power_loss, run_command,
+  CommandResult, check_all_or_nothing, check_concurrent, main_host, power_loss, run_command,
 }
 
 const payday: [u8] = embed "../examples/payday.txt"
@@ -437,6 +437,19 @@ test "whatever fails, each reported commit is kept, and at most one more" with s
     rows = run_command("dump db").stdout.lines().map(line => line.words().last()?.to_int())
     [some(taken), ..] = rows else panic("the dump has rows")
     expect reported <= -taken <= min(reported + 1, 3) and rows[511] == -taken
+  })
+}
+
+test "a table that's too large for the disk leaves the others usable, and its space free"
+    with scenarios {
+  with_two_blocks(() => {
+    main_host().edit_disk(disk => disk.free_bytes = 100_000)
+    script = transfer + "create u rows 1000000 page 9 value 3"
+    expect run_command("run db -", input: script).stderr.contains("the disk is full")
+
+    expect run_command("dump db").stdout.starts_with("t 1 -1\n")
+    expect run_command("run db transfer").exit_code == 0
+    expect main_host().edit_disk(disk => disk.free_bytes) == 100_000
   })
 }
 
