@@ -453,6 +453,26 @@ test "a table that's too large for the disk leaves the others usable, and its sp
   })
 }
 
+test "wherever the disk fills up, the rows can still be read, and no space is lost" with scenarios {
+  with_two_blocks(() => {
+    room = each(0..25) * 2000
+    main_host().edit_disk(disk => disk.free_bytes = room)
+    script = transfer + "create u rows 2000 page 9 value 3\n" + transfer
+    transcript = run_command("run db -", input: script).stdout
+
+    rows = run_command("dump db").stdout.lines()
+    commits = transcript.count("a committed")
+    expect rows.first() == "t 1 {-commits}"[..] and rows[511] == "t 512 {commits}"
+    has_table = transcript.contains("created u")
+    expect rows.size == if has_table { 2512 } else { 512 }
+
+    // The new table has four blocks, and a few bytes in the catalog.
+    expect run_command("run db -").exit_code == 0
+    used = room - main_host().edit_disk(disk => disk.free_bytes)
+    expect if has_table { 4 * 4096 < used < 4 * 4096 + 20 } else { used == 0 }
+  })
+}
+
 test "two runs at once act as if one came after the other" with scenarios {
   set_time_limit(120s)
   with_two_blocks(() => {
