@@ -55,4 +55,6 @@ None.
   rows as they are, where a commit may be missing or half saved.
 - If the disk loses or damages a write to `touched`, the run stops when it reads that part back, says
   that the file is damaged, and exits with 1. Its open transactions leave nothing behind.
+- If the disk fills up, the run stops and exits with 1. A dump still works. The next run gives back
+  the space that an unfinished transaction or `create` took.
 - A run or a dump waits while another is using the folder.

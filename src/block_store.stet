@@ -98,9 +98,10 @@ fn BlockStore.recover(edit self, log_length: Size?) {
   committed = log_length else whole
   if whole < committed { fail Damaged { file: @log.name } }
 
-  // If the last run's sync failed, its frames may read back without being on disk, and another sync
-  // wouldn't save them. Only a new copy is safe to rely on.
-  @restart_log(committed)
+  // A length is only saved once its frames are on disk, so recovery normally takes no more room.
+  // Without one, they may read back although their sync failed, and another sync wouldn't save
+  // them. Only a new copy is then safe to rely on.
+  if log_length is none { @restart_log(committed) }
   @redo(0, committed)
   @checkpoint()
 }
@@ -139,12 +140,17 @@ pub fn BlockStore.read(self, block: BlockNumber) -> List<u8> {
   sealed.read(@blocks, block, block_bytes) else fail Damaged { file: @blocks.name }
 }
 
-// Adds `count` copies of a block after the first `in_use`, in place of whatever an interrupted call
-// left there. It needs no log, since nothing refers to the new blocks until it has returned.
+// Frees whatever an interrupted `extend` left after the first `in_use` blocks.
+pub fn BlockStore.trim(self, in_use: Size) {
+  size = in_use * (block_bytes + seal_bytes)
+  if @blocks.size() > size { @blocks.resize(size) }
+}
+
+// Adds `count` copies of a block after the first `in_use`. It needs no log, since nothing refers to
+// the new blocks until it has returned.
 pub fn BlockStore.extend(self, in_use: Size, count: Size, contents: [u8]) {
   require contents.size == block_bytes
 
-  @blocks.resize(in_use * (block_bytes + seal_bytes))
   for block in in_use..in_use + count { sealed.write(@blocks, block, contents) }
   @blocks.sync()
 }

@@ -52,7 +52,9 @@ pub fn open_or_create(folder: Path) -> Database {
     save_catalog(folder, Catalog {})
   }
 
-  open_locked(folder, lock)
+  database = open_locked(folder, lock)
+  database.store.trim(database.blocks_in_use())
+  database
 }
 
 fn open_locked(folder: Path, take lock: io.Lock) -> Database {

@@ -448,8 +448,9 @@ test "a table that's too large for the disk leaves the others usable, and its sp
     expect run_command("run db -", input: script).stderr.contains("the disk is full")
 
     expect run_command("dump db").stdout.starts_with("t 1 -1\n")
-    expect run_command("run db transfer").exit_code == 0
+    expect run_command("run db -").exit_code == 0
     expect main_host().edit_disk(disk => disk.free_bytes) == 100_000
+    expect run_command("run db transfer").exit_code == 0
   })
 }
 
