@@ -135,8 +135,8 @@ pub fn LockManager.release_all(edit self, owner: TransactionId) {
     @locks.protects(access) == ((old @locks).protects(access) and access.owner != owner)
   }
 
+  for lock in @locks.held_by(owner) { @origins.swap_remove(lock) }
   @locks.release_all(owner)
-  @origins.retain((lock, _) => lock.owner != owner)
   @failed_splits.swap_remove(owner)
   @stop_waiting(owner)
 }

@@ -1,5 +1,6 @@
 // The locks that are in memory. Other modules decide which locks to ask for, and this one refuses
 // whatever would break the rules.
+import ./lock_index { LockIndex }
 import ./spans { Mode, Row, Span }
 
 // Transactions are numbered in the order that they begin.
@@ -16,16 +17,22 @@ data Key { owner: TransactionId, span: Span }
 pub type LockTable {
   pub readonly budget: Budget,
   locks: Map<Key, Mode> = Map(),
-  // The transactions whose keys are worth looking up in `locks`.
+  index: LockIndex = LockIndex(),
+  // The transactions that hold locks.
   pub readonly owners: Set<TransactionId> = Set(),
 }
   claim @locks.size <= @budget
+  claim is_indexed(@locks, @index)
   claim every key, _ in @locks { @owners.has(key.owner) }
   claim every key, mode in @locks {
     every other, other_mode in @locks {
       not lock_at(key, mode).conflicts_with(lock_at(other, other_mode))
     }
   }
+
+spec fn is_indexed(locks: Map<Key, Mode>, index: LockIndex) -> Bool {
+  every key: Key { index.has(key.owner, key.span) == locks.has(key) }
+}
 
 fn lock_at(key: Key, mode: Mode) -> Lock { Lock { owner: key.owner, span: key.span, mode } }
 
@@ -87,21 +94,32 @@ pub proof fn a_writer_is_alone(locks: LockTable, write: Access, other: Access) {
   claim not (locks.protects(write) and locks.protects(other))
 }
 
+pub fn LockTable.held_by(self, owner: TransactionId) -> List<Lock> {
+  claim every lock: Lock { result.has(lock) == (@holds(lock) and lock.owner == owner) }
+
+  @index.spans_of(owner).map(span => Lock { owner, span, mode: @locks[Key { owner, span }] })
+}
+
+// Every transaction's lock on just this span, in the order of `owners`.
+fn LockTable.held_at(self, span: Span) -> List<Lock> {
+  claim every lock: Lock { result.has(lock) == (@holds(lock) and lock.span == span) }
+
+  @index.owners_of(span)
+    .sorted_by(owner => @owners.position(owner) else panic("it holds a lock"))
+    .map(owner => Lock { owner, span, mode: @locks[Key { owner, span }] })
+}
+
 // Every transaction's locks on exactly these spans.
 fn LockTable.held_on(self, spans: [Span]) -> List<Lock> {
   claim every lock: Lock { result.has(lock) == (@holds(lock) and spans.has(lock.span)) }
 
   var found = List<Lock>()
   for at, span in spans {
-    for owner in @owners {
-      invariant every lock: Lock {
-        found.has(lock)
-          == (@holds(lock)
-            and (spans[..at].has(lock.span) or (lock.span == span and not _rest.has(lock.owner))))
-      }
-
-      if @locks.get(Key { owner, span }) is some(mode) { found.push(Lock { owner, span, mode }) }
+    invariant every lock: Lock {
+      found.has(lock) == (@holds(lock) and spans[..at].has(lock.span))
     }
+
+    found.append(@held_at(span))
   }
 
   found
@@ -114,9 +132,7 @@ fn LockTable.overlapping(self, span: Span) -> List<Lock> {
   }
 
   // It's quicker to look up a page's rows than to read a full lock table.
-  if span is :page(page) and page.size() * @owners.size < @locks.size {
-    return @held_on(page.overlapping_spans())
-  }
+  if span is :page(page) and page.size() < @locks.size { return @held_on(page.overlapping_spans()) }
 
   @list().filter(lock => lock.span.overlaps(span))
 }
@@ -153,6 +169,7 @@ pub fn LockTable.grant(edit self, access: Access) -> Bool {
 
   @owners.add(access.owner)
   @locks[access.row_lock().key()] = access.mode
+  @index.add(access.owner, :row(access.row))
   true
 }
 
@@ -185,12 +202,14 @@ pub fn LockTable.fold(edit self, broad: Lock) -> List<Lock>? {
   }
 
   prove folded.has(folded[0]) and nearby.has(folded[0]) and @holds(folded[0])
-  remove_all(edit @locks, folded)
+  remove_all(edit @locks, edit @index, folded)
   @locks[broad.key()] = broad.mode
+  @index.add(broad.owner, broad.span)
   folded
 }
 
-fn remove_all(edit locks: Map<Key, Mode>, removed: [Lock]) {
+fn remove_all(edit locks: Map<Key, Mode>, edit index: LockIndex, removed: [Lock]) {
+  claim if is_indexed(old locks, old index) { is_indexed(locks, index) }
   claim every key: Key {
     locks.get(key)
       == if removed.any(lock => lock.key() == key) { none } else { (old locks).get(key) }
@@ -207,6 +226,7 @@ fn remove_all(edit locks: Map<Key, Mode>, removed: [Lock]) {
     invariant if at > 0 and (old locks).has(removed[0].key()) { locks.size < old locks.size }
 
     locks.swap_remove(lock.key())
+    index.remove(lock.owner, lock.span)
   }
 }
 
@@ -228,11 +248,13 @@ pub fn LockTable.split(edit self, broad: Lock, pieces: [Lock]) {
   claim @budget == old @budget
 
   @locks.swap_remove(broad.key())
-  add_all(edit @locks, pieces)
+  @index.remove(broad.owner, broad.span)
+  add_all(edit @locks, edit @index, pieces)
 }
 
 // A lock that's there already is only replaced by a stronger one.
-fn add_all(edit locks: Map<Key, Mode>, added: [Lock]) {
+fn add_all(edit locks: Map<Key, Mode>, edit index: LockIndex, added: [Lock]) {
+  claim if is_indexed(old locks, old index) { is_indexed(locks, index) }
   claim locks.size <= old locks.size + added.size
   claim every lock in added {
     locks.get(lock.key()) is some(mode) and mode.allows(lock.mode)
@@ -247,6 +269,7 @@ fn add_all(edit locks: Map<Key, Mode>, added: [Lock]) {
     invariant locks.size <= old locks.size + at
 
     if locks.get(lock.key()) != Mode.writing { locks[lock.key()] = lock.mode }
+    index.add(lock.owner, lock.span)
   }
 }
 
@@ -257,6 +280,7 @@ pub fn LockTable.release_all(edit self, owner: TransactionId) {
 
   claim @budget == old @budget
 
-  @locks.retain((key, _) => key.owner != owner)
+  held = @held_by(owner)
+  remove_all(edit @locks, edit @index, held)
   @owners.swap_remove(owner)
 }
