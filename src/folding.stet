@@ -2,6 +2,43 @@
 import ./lock_table { Access, Lock }
 import ./spans { Mode, Span }
 
+// What could be folded among the held locks, whoever asks. It's worked out once for all the
+// waiters, so that each of them doesn't have to read every lock to learn that it still has to wait.
+pub type Openings {
+  // The broad locks that cover some of their owner's, and conflict with nobody else's inside them.
+  unopposed: Set<Lock>,
+  // Those of them that cover two or more.
+  savers: List<Lock>,
+}
+
+pub fn Openings.new(held: [Lock]) -> Openings {
+  covered = count_covered(held)
+
+  // How many owners have a lock inside each span, and how many have an exclusive one.
+  var holders = Map<Span, Int>(), writers = Map<Span, Int>()
+  for broad, _ in covered {
+    if broad.mode is :reading { continue }
+    holders.increment(broad.span)
+    if not is_stronger_than_needed(broad, covered) { writers.increment(broad.span) }
+  }
+
+  unopposed = covered.keys().filter(broad => match broad.mode {
+    :writing => holders[broad.span] == 1
+    :reading => {
+      is_writer = not is_stronger_than_needed(Lock { ..broad, mode: :writing }, covered)
+      (writers.get(broad.span) else 0) == if is_writer { 1 } else { 0 }
+    }
+  })
+
+  Openings { unopposed: Set.of(unopposed), savers: unopposed.filter(broad => covered[broad] >= 2) }
+}
+
+// If this is false, the lock table would refuse each of the request's `candidates`.
+pub fn Openings.may_help(self, request: Access) -> Bool {
+  @savers.any(broad => not broad.conflicts_with(request.row_lock()))
+    or count_covered([request.row_lock()]).any((broad, _) => @unopposed.has(broad))
+}
+
 // Returns the broad locks that would help `request` fit, best first:
 // 1. those that don't stand in the way of a transaction that's waiting,
 // 2. then pages before tables,
@@ -9,8 +46,7 @@ import ./spans { Mode, Span }
 // 4. then those of the oldest transaction, on the earliest rows.
 pub fn candidates(held: [Lock], request: Access, waiting: [Access]) -> List<Lock> {
   // The request counts as a lock, since a fold that covers it saves the memory that it would take.
-  var covered = Map<Lock, Int>()
-  for lock in held { count_under_broader_locks(edit covered, lock) }
+  var covered = count_covered(held)
   count_under_broader_locks(edit covered, request.row_lock())
 
   var ranked = covered.filter_map((broad, count) => {
@@ -22,6 +58,13 @@ pub fn candidates(held: [Lock], request: Access, waiting: [Access]) -> List<Lock
 
   ranked.sort_by(((_, rank)) => rank)
   ranked.map(((broad, _)) => broad)
+}
+
+// How many of these locks each page or table lock would cover.
+fn count_covered(locks: [Lock]) -> Map<Lock, Int> {
+  var covered = Map<Lock, Int>()
+  for lock in locks { count_under_broader_locks(edit covered, lock) }
+  covered
 }
 
 fn count_under_broader_locks(edit covered: Map<Lock, Int>, lock: Lock) {

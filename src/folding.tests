@@ -1,4 +1,6 @@
+import random
 import ./fixtures { page_lock, reads, table_lock, writes }
+import ./lock_table { LockTable }
 
 fn row_locks(accesses: [Access]) -> List<Lock> { accesses.map(access => access.row_lock()) }
 
@@ -29,4 +31,28 @@ test "reads can be folded apart from the writes among them" {
   held = row_locks([reads(1, 1), reads(1, 2), writes(1, 3)])
   expect candidates(held, reads(2, 9), [])[..2]
     == [page_lock(1, 1, :writing), page_lock(1, 1, :reading)]
+}
+
+fn random_access(edit rng: random.Rng) -> Access {
+  (owner, number) = (rng.below(3), u32(1 + rng.below(12)))
+  if rng.below(2) == 0 { reads(owner, number) } else { writes(owner, number) }
+}
+
+test "the openings say just when some candidate can be folded" (seed: u64) {
+  var rng = random.new(seed), locks = LockTable(99)
+  for _ in 0..12 {
+    request = random_access(edit rng)
+    if locks.protects(request) or not locks.blockers(request).is_empty() { continue }
+
+    ranked = candidates(locks.list(), request, [])
+    can_fold = ranked.any(broad => {
+      var trial = copy locks
+      trial.fold(broad) is not none
+    })
+
+    expect Openings(locks.list()).may_help(request) == can_fold
+
+    if rng.below(4) == 0 and rng.choice(ranked) is some(broad) { _ = locks.fold(broad) }
+    expect locks.grant(request)
+  }
 }

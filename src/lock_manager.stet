@@ -1,6 +1,6 @@
 // Gets a transaction the lock for a row, trading other locks if it has to, or else makes it wait.
 import ./deadlock { Needs, Waiters }
-import ./folding
+import ./folding { Openings }
 import ./lock_table { Access, Budget, Lock, LockTable, TransactionId }
 import ./spans { Page, Span }
 import ./splitting { Detail, Plan }
@@ -38,6 +38,8 @@ pub type LockManager {
   // For each owner, the room that was too little to split one of its locks for a page's sake. More
   // touches only need more, so that holds until the owner's locks change.
   failed_splits: Map<TransactionId, Map<(Span, Page), Int>> = Map(),
+  // Kept from when a waiter needs it until any lock changes.
+  openings: Openings? = none,
 }
 
 pub fn Wait.is_needless(self) -> Bool {
@@ -138,12 +140,14 @@ pub fn LockManager.release_all(edit self, owner: TransactionId) {
   for lock in @locks.held_by(owner) { @origins.swap_remove(lock) }
   @locks.release_all(owner)
   @failed_splits.swap_remove(owner)
+  @openings = none
   @stop_waiting(owner)
 }
 
 fn LockManager.note_new_locks(edit self, owner: TransactionId) {
   @peak = max(@peak, @locks.used())
   @failed_splits.swap_remove(owner)
+  @openings = none
 }
 
 fn LockManager.stop_waiting(edit self, owner: TransactionId) {
@@ -154,10 +158,20 @@ fn LockManager.can_fit(self, access: Access) -> Bool {
   @locks.has_room_for(access) or @locks.protects(access)
 }
 
+fn LockManager.may_fold_for(edit self, access: Access) -> Bool {
+  if @openings is some(known) { return known.may_help(access) }
+  openings = Openings(@locks.list())
+  may_help = openings.may_help(access)
+  @openings = openings
+  may_help
+}
+
 fn LockManager.make_room(edit self, access: Access, report: fn(Trade)) {
   claim every other: Access {
     if (old @locks).protects(other) { @locks.protects(other) }
   }
+
+  if @waits.has(access.owner) and not @may_fold_for(access) { return }
 
   waiting = @waits.map((_, wait) => wait.access)
   for broad in folding.candidates(@locks.list(), access, waiting) {

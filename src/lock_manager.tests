@@ -74,6 +74,16 @@ test "a transaction waits for memory if another's row lock rules out every fold"
   expect bench.manager.deadlock_victim() == 2
 }
 
+test "a waiter gets the fold that has become possible since it last tried" {
+  var bench = bench_with(3, [writes(1, 1), writes(1, 2), reads(2, 3)])
+  for _ in 0..2 { expect bench.touch(writes(1, 4))?.blockers == [] }
+
+  bench.manager.release_all(2)
+  expect bench.touch(reads(3, 9)) is none
+  expect bench.touch(writes(1, 4)) is none
+  expect bench.trades == [:fold(1, page_lock(1, 1, :writing), 2, 2)]
+}
+
 test "a needless wait ends with a split, as soon as the row locks and one more fit" {
   var bench = bench_with(4, [writes(1, 1), writes(1, 2), reads(2, 9), reads(3, 13), reads(4, 17)])
   broad = page_lock(1, 1, :writing)
