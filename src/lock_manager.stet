@@ -261,12 +261,12 @@ fn LockManager.blame(
 }
 
 // Whether the wait can't end until a member of the group has. Without a real conflict, that takes
-// every other holder of locks.
+// every holder of locks.
 spec fn LockManager.depends_on(self, wait: Wait, group: Set<TransactionId>) -> Bool {
   if any blocker in wait.blockers { blocker.blamed is none } {
     any blocker in wait.blockers { blocker.blamed is none and group.has(blocker.lock.owner) }
   } else {
-    every holder in @locks.owners { holder == wait.access.owner or group.has(holder) }
+    every holder in @locks.owners { group.has(holder) }
   }
 }
 
@@ -288,17 +288,21 @@ pub fn LockManager.deadlock_victim(self) -> TransactionId? {
     }
   }
 
-  deadlock.victim(@waiters())
+  deadlock.victim(@waiters(), @locks.owners)
 }
 
 fn LockManager.waiters(self) -> Waiters {
-  claim every group: Set<TransactionId> { deadlock.is_stuck(group, result) == @is_stuck(group) }
+  claim every group: Set<TransactionId> {
+    deadlock.is_stuck(group, result, @locks.owners) == @is_stuck(group)
+  }
 
   var waiters = Waiters()
   for owner, wait in @waits {
     invariant every id: TransactionId { waiters.has(id) == (@waits.has(id) and not _rest.has(id)) }
     invariant every id, needs in waiters {
-      every group: Set<TransactionId> { needs.depend_on(group) == @depends_on(@waits[id], group) }
+      every group: Set<TransactionId> {
+        needs.depend_on(group, @locks.owners) == @depends_on(@waits[id], group)
+      }
     }
 
     waiters[owner] = @needs(wait)
@@ -309,12 +313,10 @@ fn LockManager.waiters(self) -> Waiters {
 
 // A needless wait is a wait for memory too, since any holder that ends may free enough for a split.
 fn LockManager.needs(self, wait: Wait) -> Needs {
-  claim every group: Set<TransactionId> { result.depend_on(group) == @depends_on(wait, group) }
+  claim every group: Set<TransactionId> {
+    result.depend_on(group, @locks.owners) == @depends_on(wait, group)
+  }
 
   conflicts = wait.blockers.filter(blocker => blocker.blamed is none)
-  if conflicts.is_empty() {
-    :any_of(@locks.owners.filter_map(id => if id != wait.access.owner { id } else { none }))
-  } else {
-    :all_of(conflicts.map(blocker => blocker.lock.owner))
-  }
+  if conflicts.is_empty() { :memory } else { :all_of(conflicts.map(blocker => blocker.lock.owner)) }
 }
