@@ -241,6 +241,10 @@ pub fn LockTable.split(edit self, broad: Lock, pieces: [Lock]) {
     if (old self).holds(lock) and lock != broad { @allows(lock.owner, lock.span, lock.mode) }
   }
 
+  claim every access: Access {
+    if (old self).protects_without(broad, access) { @protects(access) }
+  }
+
   claim every lock: Lock {
     if @holds(lock) { (old self).holds(lock) or pieces.has(lock) }
   }
