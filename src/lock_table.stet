@@ -114,13 +114,7 @@ fn LockTable.held_on(self, spans: [Span]) -> List<Lock> {
   claim every lock: Lock { result.has(lock) == (@holds(lock) and spans.has(lock.span)) }
 
   var found = List<Lock>()
-  for at, span in spans {
-    invariant every lock: Lock {
-      found.has(lock) == (@holds(lock) and spans[..at].has(lock.span))
-    }
-
-    found.append(@held_at(span))
-  }
+  for span in spans { found.append(@held_at(span)) }
 
   found
 }

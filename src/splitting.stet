@@ -82,6 +82,7 @@ pub fn Plan.add_recorded(
 
   var start = first
   loop {
+    // The touches in the blocks so far are all kept.
     invariant if record.is_intact {
       every touch: Access {
         if record.has(of, touch) and touch.row.number < start { @keeps(locks, touch) }
