@@ -3,7 +3,8 @@ import ./lock_table { TransactionId }
 import ./spans { Span }
 
 pub type LockIndex {
-  by_span: Map<Span, Set<TransactionId>> = Map(),
+  // Most spans have one owner, for which a list is much smaller than a set.
+  by_span: Map<Span, List<TransactionId>> = Map(),
   by_owner: Map<TransactionId, Set<Span>> = Map(),
 }
   claim every owner: TransactionId, span: Span {
@@ -19,7 +20,7 @@ pub spec fn LockIndex.has(self, owner: TransactionId, span: Span) -> Bool {
 pub fn LockIndex.owners_of(self, span: Span) -> List<TransactionId> {
   claim every owner: TransactionId { result.has(owner) == @has(owner, span) }
 
-  @by_span.get(span)?.keys() else []
+  @by_span.get(span) else []
 }
 
 pub fn LockIndex.spans_of(self, owner: TransactionId) -> List<Span> {
@@ -33,7 +34,7 @@ pub fn LockIndex.add(edit self, owner: TransactionId, span: Span) {
     @has(id, at) == ((old self).has(id, at) or (id == owner and at == span))
   }
 
-  @by_span.get_or_insert(span, Set()).add(owner)
+  @by_span.get_or_insert(span, []).push_unique(owner)
   @by_owner.get_or_insert(owner, Set()).add(span)
 }
 
@@ -42,14 +43,15 @@ pub fn LockIndex.remove(edit self, owner: TransactionId, span: Span) {
     @has(id, at) == ((old self).has(id, at) and not (id == owner and at == span))
   }
 
-  remove_from(edit @by_span, span, owner)
-  remove_from(edit @by_owner, owner, span)
-}
+  if edit @by_span.get(span) is some(owners) {
+    owners.retain(other => other != owner)
+    if owners.is_empty() { _ = @by_span.swap_remove(span) }
+  }
 
-fn remove_from<K: Key, V: Key>(edit sets: Map<K, Set<V>>, key: K, value: V) {
-  edit values = sets.get(key) else return
-  values.swap_remove(value)
-  if values.is_empty() { _ = sets.swap_remove(key) }
+  if edit @by_owner.get(owner) is some(spans) {
+    spans.swap_remove(span)
+    if spans.is_empty() { _ = @by_owner.swap_remove(owner) }
+  }
 }
 
 test "an index keeps nothing of the locks that have gone" {
