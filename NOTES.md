@@ -1,7 +1,16 @@
 # Notes
 
 ## Open questions about the spec
-None.
+1. Should a deadlock's victim be one whose rollback ends it? Today it's the youngest, so a tangle
+   can cost two transactions where one would do. Say that a and b wait for each other's rows, a also
+   waits for c's, and c, the youngest, waits for memory. Then c is rolled back, and then b too. Had
+   b gone first, c could have committed. The alternative is to break deadlocks over rows first.
+2. Should an out-of-date `blocks` file be noticed? Today, if it's replaced by an older copy, or the
+   disk loses a write that it said was synced, the old rows are read without a warning. The
+   alternative is a version for each block, which changes the files' format.
+3. Do scripts have many thousands of sessions waiting at once? Today every waiter tries again after
+   every line, so 2,000 take a few seconds, and 5,000 take 10 to 20. The alternative is to wake only
+   those whom a line affects, which risks missing one.
 
 ## Rules that must always hold
 1. The number of locks in memory never exceeds the budget.
@@ -51,8 +60,8 @@ None.
   having been reported. All the earlier ones have been. If the transcript can't be written, the run
   saves nothing after the first that it couldn't report, and exits with 1.
 - If a crash leaves commits in the log, and the log is then damaged, cut short or removed, each run
-  and dump says that it's damaged, and exits with 1. Removing both `log` and `log_length` accepts the
-  rows as they are, where a commit may be missing or half saved.
+  and dump says that it's damaged, and exits with 1. Removing both `log` and `log_length` accepts
+  the rows as they are, where a commit may be missing or half saved.
 - If the disk loses or damages a write to `touched`, the run stops when it reads that part back, says
   that the file is damaged, and exits with 1. Its open transactions leave nothing behind.
 - If the disk fills up, the run stops and exits with 1. A dump still works. The next run gives back

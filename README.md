@@ -108,6 +108,7 @@ Proved, for all inputs:
 - Once a transaction has freed its locks, no new one begins until that search has found no deadlock.
 - A commit is only reported after the step that saves it has succeeded, and a transaction's locks
   are only freed after its commit or rollback has been reported.
+- The line that reports a commit or a new table is written out at once, and not left in a buffer.
 
 Where the proofs stop:
 - Those about touched rows and needless waits stop at the `touched` file. They take it as given that
@@ -115,13 +116,15 @@ Where the proofs stop:
   a read or a write that fails.
 - The deadlock search goes by the reason that each waiter was last given. That each has just tried
   again is only tested.
-- They don't cover the rows' values, the redo log or the transcript's words. Nor do they show that
-  a run never panics, or that it ends.
+- They don't cover the rows' values, the redo log or the transcript's words, so that a commit really
+  reaches the disk is only tested. Nor do they show that a run never panics, or that it ends.
+- They'd all hold if nothing were ever folded or split. That trades are made is only tested.
 
 Checked at run time:
 - The lock that a split replaces is held, and its pieces fit in the budget.
 - All that's read from the database's files matches its checksum. In `touched`, that also catches a
-  write that the disk has lost.
+  write that the disk has lost. In the other files it doesn't.
+- The log still has every commit that the tables depend on, before any of them is redone.
 
 Only tested:
 - Random scripts are compared with a model. They scan, add, set and overflow, on small tables and
@@ -129,10 +132,14 @@ Only tested:
   - Commits give the same answers as if they ran one at a time, and the transcript lists a lock for
     every touched row.
   - Just the needless waits are called so, the right fold is blamed, and the summary's counts agree.
-  - Nobody waits for a free row while there's memory, or for a split that would fit. A deadlock
-    costs only its youngest member, and every script ends.
+  - Nobody waits for a free row while there's memory, or for a split that would fit. Only a
+    deadlock's youngest member is rolled back, and then the next if the rest are still deadlocked.
+    Every script ends.
   - Waiters go before new transactions, and held-back sessions in the script's order. Each line is
     run or skipped once, and in order.
 - Which fold is chosen.
 - Through simulated kills, power cuts and failing disks, a reported commit is kept, and no commit or
   new table is half saved. Two runs on one folder take turns.
+- Damage to the log, its length or the blocks after a crash is reported, or costs nothing. A full
+  disk leaves the tables readable.
+- Scripts with 900 to 2,000 sessions competing for rows or lock memory finish in seconds.

@@ -277,7 +277,7 @@ pub spec fn LockManager.is_stuck(self, group: Set<TransactionId>) -> Bool {
 
 // Only ask this once every waiting transaction has just tried again in vain.
 pub fn LockManager.deadlock_victim(self) -> TransactionId? {
-  // Nobody is given up who could still finish, and no deadlock is missed.
+  // Nobody is given up who could go on without a rollback, and no deadlock is missed.
   claim if result is some(id) {
     any group: Set<TransactionId> { @is_stuck(group) and group.has(id) }
   }
