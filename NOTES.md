@@ -1,16 +1,7 @@
 # Notes
 
 ## Open questions about the spec
-1. Should a deadlock's victim be one whose rollback ends it? Today it's the youngest, so a tangle
-   can cost two transactions where one would do. Say that a and b wait for each other's rows, a also
-   waits for c's, and c, the youngest, waits for memory. Then c is rolled back, and then b too. Had
-   b gone first, c could have committed. The alternative is to break deadlocks over rows first.
-2. Should an out-of-date `blocks` file be noticed? Today, if it's replaced by an older copy, or the
-   disk loses a write that it said was synced, the old rows are read without a warning. The
-   alternative is a version for each block, which changes the files' format.
-3. Do scripts have many thousands of sessions waiting at once? Today every waiter tries again after
-   every line, so 2,000 take a few seconds, and 5,000 take 10 to 20. The alternative is to wake only
-   those whom a line affects, which risks missing one.
+None. The owner has settled the last three, and README.md gives them as limits.
 
 ## Rules that must always hold
 1. The number of locks in memory never exceeds the budget.
@@ -21,9 +12,14 @@
    would have if they had run one at a time.
 5. A commit that the transcript reports survives a crash, and no transaction is ever half saved.
 6. A wait is called needless only if nobody in its way has touched the row in a conflicting way.
-7. Every script ends, and each of its lines is run or reported as skipped, in its session's order.
+7. Every script ends, however many retries are allowed. Each of its lines is run or reported as
+   skipped, in its session's order. Only a retry goes back, to its transaction's first line.
 8. The rows and lock memory that a transaction frees are offered to those already waiting before any
-   new transaction begins.
+   new transaction or retry begins.
+9. However often a transaction is retried, it's saved once at most, and nothing that an earlier try
+   wrote is ever read or saved.
+10. A deadlock never costs a transaction that has a retry left, and no retry begins before those
+    that it stands aside for have ended.
 
 ## Other rules
 - A page or table lock counts as one lock. Waits take no lock memory.
@@ -46,13 +42,25 @@
 - A page lock that comes from splitting a table lock is blamed on the fold that made the table lock.
 - The youngest transaction in a deadlock is rolled back. A needless wait or a wait for memory isn't
   taken for a deadlock while any other holder of locks could still end.
+- Only a deadlock's victim is retried, and each transaction has its own `--retries N` to use. N is 0
+  to 9,223,372,036,854,775,807, and anything else exits with 2, as with `--budget`.
+- A victim stands aside for those who had touched the row that it wanted in a conflicting way, even
+  if they weren't in the deadlock. After a needless wait or a wait for memory, it stands aside for
+  all the others that held locks. Being rolled back for a retry counts as ending.
+- It names them oldest first, or gives their number, without commas, if there are more than three.
+- Standing aside isn't a wait, and is no part of any deadlock. When it's over, the session is held
+  back, and its next line is the transaction's first. `locks` and `create` lines aren't repeated.
+- A retry has the age of its first try: as a victim, in the ranking of folds, in lists of names and
+  locks, and at the script's end. A row that only an earlier try touched counts as untouched.
+- The summary counts each transaction once, by how it finally ended, and the trades and waits of
+  every try. Only a deadlock's victim with no retry left counts as having given up.
 - A transaction needs at least one lock for each table that it touches, so it's rolled back if it
   touches more tables than the budget has locks.
 - An update that would overflow rolls its transaction back.
-- After a forced rollback, the session's lines are skipped through its next `commit` or `abort`.
-  Those that are queued are reported at once. The run still exits with 0.
+- After a forced rollback with no retry, the session's lines are skipped through its next `commit`
+  or `abort`. Those that are queued are reported at once. The run still exits with 0.
 - When the script ends, open transactions that aren't waiting are rolled back, oldest first. Those
-  that were waiting for them go on, and may commit.
+  that were waiting or standing aside for them go on, and may commit.
 - The whole script is checked first, and nothing runs if a line is wrong.
 - `create` is saved at once, outside any transaction, and refuses a name that's taken. A table has 1
   to 4,294,967,295 rows. Names are ASCII letters, digits and underscores. `#` begins a comment.
