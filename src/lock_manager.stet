@@ -320,3 +320,16 @@ fn LockManager.needs(self, wait: Wait) -> Needs {
   conflicts = wait.blockers.filter(blocker => blocker.blamed is none)
   if conflicts.is_empty() { :memory } else { :all_of(conflicts.map(blocker => blocker.lock.owner)) }
 }
+
+// The transactions that this waiter is waiting for, oldest first.
+pub fn LockManager.awaited_by(self, waiter: TransactionId) -> List<TransactionId> {
+  require @waits.has(waiter)
+
+  awaited = match @needs(@waits[waiter]) {
+    // One owner can have several locks in the way.
+    :all_of(ids) => Set.of(ids).keys()
+    :memory => @locks.owners.keys().filter(owner => owner != waiter)
+  }
+
+  awaited.sorted()
+}

@@ -193,3 +193,25 @@ test "the fold that would block a waiter is passed over" {
   expect bench.touch(reads(5, 9)) is none
   expect bench.trades == [:fold(1, page_lock(2, 2, :reading), 2, 4)]
 }
+
+test "a waiter awaits those who touched its row, and not those whose broad locks only cover it" {
+  var bench = bench_with(4, [reads(1, 1), reads(1, 2), reads(3, 3), reads(2, 3), reads(4, 9)])
+  expect bench.touch(writes(4, 3))?.blockers.size == 3
+  expect bench.manager.awaited_by(4) == [2, 3]
+}
+
+test "a holder with two locks in the way is awaited once" {
+  var bench = bench_with(3, [reads(1, 1), reads(1, 2), reads(1, 3), reads(1, 4), writes(1, 2)])
+  expect bench.touch(reads(2, 9)) is none
+  expect bench.touch(writes(2, 2))?.blockers.size == 2
+  expect bench.manager.awaited_by(2) == [1]
+}
+
+test "a needless wait, or a wait for memory, awaits all the other holders" {
+  var bench = bench_with(4, [reads(4, 17), writes(1, 1), writes(1, 2), reads(3, 13), reads(2, 9)])
+  expect bench.touch(reads(2, 3))?.is_needless() == true
+  expect bench.manager.awaited_by(2) == [1, 3, 4]
+
+  expect bench.touch(reads(5, 21))?.blockers == []
+  expect bench.manager.awaited_by(5) == [1, 2, 3, 4]
+}
