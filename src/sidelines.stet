@@ -1,0 +1,39 @@
+// The deadlocks' victims that are to be retried. Each stands aside until all those that it was
+// waiting for have ended. One of those is always older than it is, so retries can't go on forever.
+import ./lock_table { TransactionId }
+
+// `awaited` is those that haven't ended yet. Their retries have the same ids, but aren't awaited.
+data Victim { session: Text, awaited: Set<TransactionId> }
+
+pub type Sidelines { victims: Map<TransactionId, Victim> = Map() }
+
+pub fn Sidelines.new() -> Sidelines { Sidelines {} }
+
+pub fn Sidelines.add(edit self, id: TransactionId, session: Str, awaited: [TransactionId]) {
+  require not awaited.is_empty()
+
+  @victims[id] = Victim { session, awaited: Set.of(awaited) }
+}
+
+// Returns the sessions of the victims for whom this was the last to end.
+pub fn Sidelines.note_end(edit self, ended: TransactionId) -> List<Text> {
+  var freed = List<Text>()
+  for _, edit victim in @victims {
+    if victim.awaited.swap_remove(ended) and victim.awaited.is_empty() {
+      freed.push(victim.session)
+    }
+  }
+
+  freed
+}
+
+pub fn Sidelines.is_ready(self, id: TransactionId) -> Bool {
+  @victims.get(id) is some(victim) and victim.awaited.is_empty()
+}
+
+// Call this as the victim's retry begins.
+pub fn Sidelines.remove(edit self, id: TransactionId) {
+  require @is_ready(id)
+
+  @victims.swap_remove(id)
+}
