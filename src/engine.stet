@@ -3,10 +3,14 @@
 // Each transaction holds its locks until it ends. When one has to wait, its session's later lines
 // queue up behind it, and the script goes on with the other sessions. When one ends, its session is
 // held back until the waiters have tried again, or it could take back what it has just freed.
+//
+// A deadlock's victim may be retried. Its lines go back on its session's queue, and run again under
+// the same id, so that it keeps its age.
 import ./database { Database }
 import ./lock_manager { LockManager }
 import ./lock_table { Access, Budget, TransactionId }
 import ./script { Action, Line, Statement, Sweep }
+import ./sidelines { RetryLimit, Sidelines }
 import ./tables { Place, Table }
 import ./touches { TouchRecord }
 import ./transcript { Reason, Totals, Transcript }
@@ -21,9 +25,15 @@ data Session {
   totals: Totals = Totals {},
   // After a forced rollback, the rest of that transaction's lines mustn't run as a new one.
   is_skipping: Bool = false,
+  // The lines that the open transaction has finished. They're only kept while it has a retry left.
+  finished: List<Queued> = [],
+  // The deadlock's victim whose lines are at the front of the queue, until its retry begins.
+  to_retry: TransactionId? = none,
+  // How many retries the latest transaction has begun.
+  retries: Int = 0,
 }
 
-// A session whose next line would begin a transaction.
+// A session whose next line would begin a transaction, or a retry.
 data HeldBack { line: Int, name: Text }
 
 type Outcome = done | waiting
@@ -33,10 +43,12 @@ type Engine {
   record: TouchRecord,
   manager: LockManager,
   transcript: Transcript,
+  retry_limit: RetryLimit,
   sessions: Map<Text, Session> = Map(),
   // The session that each open transaction belongs to.
   open: Map<TransactionId, Text> = Map(),
   held_back: Heap<HeldBack> = Heap(),
+  sidelines: Sidelines = Sidelines(),
   transactions_begun: Int = 0,
   rows_touched: Int = 0,
   // Each read and write that a sweep has done for a transaction that's still open.
@@ -80,7 +92,7 @@ spec fn has_settled() -> Bool {
   after LockManager.release_all(_, _) returned _ { LockManager.deadlock_victim returned none }
 }
 
-pub fn run(folder: Path, source: [u8], budget: Budget) {
+pub fn run(folder: Path, source: [u8], budget: Budget, retry_limit: RetryLimit) {
   // Once a transaction has ended, no new one begins until the waiters have gone as far as they can.
   claim before Engine.begin(_, _) { has_settled() }
 
@@ -94,19 +106,20 @@ pub fn run(folder: Path, source: [u8], budget: Budget) {
   claim never uses LockManager.release_all except [Engine.commit, Engine.roll_back]
   claim never uses TouchRecord.forget except [Engine.commit, Engine.roll_back]
 
-  var engine = Engine(folder, budget)
+  var engine = Engine(folder, budget, retry_limit)
   for line in engine.parse(source) { engine.run_line(line) }
   engine.roll_back_unfinished()
   engine.close()
 }
 
-fn Engine.new(folder: Path, budget: Budget) -> Engine {
+fn Engine.new(folder: Path, budget: Budget, retry_limit: RetryLimit) -> Engine {
   opened = database.open_or_create(folder)
   Engine {
-    transcript: Transcript(budget, opened.tables),
+    transcript: Transcript(budget, retry_limit, opened.tables),
     database: opened,
     record: touches.open(folder),
     manager: LockManager(budget),
+    retry_limit,
   }
 }
 
@@ -178,12 +191,23 @@ fn Engine.advance(edit self, name: Str) {
 
       engine.transcript.line = next.line
       if engine.execute(edit session, next.statement) is :waiting { return }
+      if engine.has_retry_left(session) { session.finished.push(next) }
       session.drop_line()
     }
   })
 }
 
 fn Session.is_between_transactions(self) -> Bool { @transaction is none and not @is_skipping }
+
+fn Engine.has_retry_left(self, session: Session) -> Bool {
+  session.transaction is not none and session.retries < @retry_limit
+}
+
+// Goes back to the open transaction's first line.
+fn Session.rewind(edit self) {
+  while @finished.pop() is some(line) { @queue.push_front(line) }
+  @totals = Totals {}
+}
 
 fn Session.drop_line(edit self) {
   _ = @queue.pop_front()
@@ -208,11 +232,21 @@ fn Engine.execute(edit self, edit session: Session, statement: Statement) -> Out
 }
 
 fn Engine.begin(edit self, name: Str) {
-  @transactions_begun += 1
-  id = @transactions_begun
-  @sessions[name].transaction = id
+  edit session = @sessions[name]
+  id = if session.to_retry.take() is some(retried) {
+    @sidelines.remove(retried)
+    session.retries += 1
+    retried
+  } else {
+    session.retries = 0
+    @transactions_begun += 1
+    @transactions_begun
+  }
+
+  session.transaction = id
   @open[id] = name
-  @transcript.began(id, name)
+  @transcript.line = session.queue[0].line
+  @transcript.began(id, name, session.retries)
 }
 
 fn Engine.sweep(edit self, edit session: Session, id: TransactionId, sweep: Sweep) -> Outcome {
@@ -281,7 +315,7 @@ fn Engine.roll_back(edit self, edit session: Session, id: TransactionId, reason:
   claim before LockManager.release_all(_, freed) { Transcript.rolled_back(_, freed, _) returned _ }
 
   @transcript.rolled_back(id, reason)
-  session.is_skipping = reason is not :asked
+  session.is_skipping = reason is not (:asked | :retry(_))
   @end(edit session, id)
 }
 
@@ -291,6 +325,10 @@ fn Engine.end(edit self, edit session: Session, id: TransactionId) {
   @touched = proof_only(@touched.filter(access => access.owner != id))
   @open.swap_remove(id)
   session.transaction = none
+  session.finished.clear()
+  for name in @sidelines.note_end(id) {
+    @held_back.push(HeldBack { line: @sessions[name].queue[0].line, name }, is_earlier)
+  }
 }
 
 // Runs the waiting sessions as far as they can go, and breaks any deadlocks among them.
@@ -300,29 +338,52 @@ fn Engine.settle(edit self) {
 
   loop {
     // After any change it starts again from the longest wait, so that one gets the first chance.
-    if @manager.waits.keys().any(id => @retry(id)) { continue }
+    if @manager.waits.keys().any(id => @try_again(id)) { continue }
     victim = @manager.deadlock_victim() else return
-    @give_up(victim)
+    @break_deadlock(victim)
   }
 }
 
 // Returns whether that changed anything.
-fn Engine.retry(edit self, id: TransactionId) -> Bool {
+fn Engine.try_again(edit self, id: TransactionId) -> Bool {
   before = (@rows_touched, @manager.folds, @manager.splits)
   @advance(copy @open[id])
   before != (@rows_touched, @manager.folds, @manager.splits)
 }
 
-fn Engine.give_up(edit self, victim: TransactionId) {
-  is_alone = @manager.locks.owners.all(owner => owner == victim)
+fn Engine.break_deadlock(edit self, victim: TransactionId) {
+  awaited = @manager.awaited_by(victim)
   name = copy @open[victim]
   @with_session(name, (edit engine, edit session) => {
     engine.transcript.line = session.queue[0].line
-    engine.roll_back(edit session, victim, if is_alone { :no_memory } else { :deadlock })
-    session.drop_line()
+    if awaited.is_empty() {
+      engine.give_up(edit session, victim, :no_memory)
+    } else if engine.has_retry_left(session) {
+      engine.stand_aside(edit session, victim, awaited)
+    } else {
+      engine.give_up(edit session, victim, :deadlock)
+    }
   })
 
-  @advance(name)
+  if @sessions[name].to_retry is none { @advance(name) }
+}
+
+fn Engine.give_up(edit self, edit session: Session, victim: TransactionId, reason: Reason) {
+  @roll_back(edit session, victim, reason)
+  session.drop_line()
+}
+
+// The session's queue isn't empty afterward, so its later lines only join it.
+fn Engine.stand_aside(
+  edit self,
+  edit session: Session,
+  victim: TransactionId,
+  awaited: [TransactionId],
+) {
+  session.rewind()
+  @roll_back(edit session, victim, :retry(awaited))
+  session.to_retry = victim
+  @sidelines.add(victim, session.name, awaited)
 }
 
 // Rolls back the oldest running transaction first, so that those who wait for it can still commit.

@@ -525,7 +525,7 @@ fn check_random_script(seed: u64, layout: Layout) -> Text {
   }
 
   start = Console.print.calls.size
-  run("db{seed}", source, model.budget)
+  run("db{seed}", source, model.budget, 0)
 
   transcript = Console.print.calls[start..].map(call => call.args.t)
   lines = transcript.map(line => line.words().list())
@@ -578,7 +578,7 @@ test "random scripts reach every kind of trade and wait" {
 }
 
 test "an ended transaction's touches take no more disk space" {
-  var engine = Engine("db", 9)
+  var engine = Engine("db", 9, 0)
   source = "create t rows 1 page 1 value 0\n" + "a: update t add 1\na: commit\n".repeat(9)
   for line in engine.parse(source) { engine.run_line(line) }
   expect Fs.files["db/touched"].size < 2 * 4096

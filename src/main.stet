@@ -5,6 +5,7 @@ import ./engine
 import ./lock_table { Budget }
 import ./script { InvalidLine }
 import ./sealed { Damaged }
+import ./sidelines { RetryLimit }
 
 // A table engine that trades row locks for page and table locks to stay within a budget.
 type Command =
@@ -13,11 +14,12 @@ type Command =
   | dump(folder: cli.File)  // print each committed row as TABLE ROW VALUE
 
 data RunOptions {
-  budget: Budget = 1000,  // how many locks fit in memory
+  budget: Budget = 1000,    // how many locks fit in memory
+  retries: RetryLimit = 0,  // how many times to retry each transaction that deadlocks roll back
 }
 
 Command is cli.Cli
-RunOptions is cli.Cli { budget as "--budget N" }
+RunOptions is cli.Cli { budget as "--budget N", retries as "--retries N" }
 
 fn dump(folder: Path) {
   var opened = database.open(folder)
@@ -34,7 +36,7 @@ fn perform(command: Command) {
   match command {
     :run(folder, script, options) => {
       source = io.reader_or_stdin(script.path()).read_all()
-      engine.run(folder.path(), source, options.budget)
+      engine.run(folder.path(), source, options.budget, options.retries)
     }
     :dump(folder) => dump(folder.path())
   }

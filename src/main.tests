@@ -135,9 +135,9 @@ test "an overflow undoes the whole transaction, and a sum can't overflow" with s
 }
 
 // Runs the script on a new database, and checks all that it prints.
-fn check_transcript(budget: Int, script: Str, transcript: Str) {
+fn check_transcript(budget: Int, script: Str, transcript: Str, options: Str = "") {
   scenarios.run(main, autostart: false, () => {
-    expect run_command("run db - --budget {budget}", input: script)
+    expect run_command("run db - --budget {budget} {options}", input: script)
       == CommandResult { stdout: "{transcript}\n" }
   })
 }
@@ -374,6 +374,114 @@ test "held-back sessions go on before the next rollback at the script's end" wit
     waits: 3, of which 0 needless
     """
   check_transcript(1000, script, transcript)
+}
+
+test "a victim retries from its first line, and its session's later lines queue up" with scenarios {
+  script = """
+    create t rows 4 page 2 value 100
+    a: update t 1 add -5
+    b: update t 2 add -10
+    b: scan t 4
+    locks
+    b: update t 1 add 10
+    b: commit
+    b: scan t 3
+    b: commit
+    a: update t 2 add 5
+    locks
+    a: commit
+    """
+  transcript = """
+       1  created t: 4 rows in 2 pages
+       2  a updated 1 row of t, sum 95 [1/1000 locks]
+       3  b updated 1 row of t, sum 90 [2/1000 locks]
+       4  b scanned 1 row of t, sum 100 [3/1000 locks]
+       5  in memory [3/1000 locks]
+            a's X lock on t row 1
+            b's X lock on t row 2
+            b's S lock on t row 4
+       6  b waits to write t row 1: blocked by a's X lock on t row 1
+      10  a waits to write t row 2: blocked by b's X lock on t row 2
+       6  b rolled back to end a deadlock, and will retry after a
+      10  a resumes
+      10  a updated 1 row of t, sum 105 [2/1000 locks]
+      11  in memory [2/1000 locks]
+            a's X lock on t row 1
+            a's X lock on t row 2
+      12  a committed
+       3  b begins retry 1 of 3
+       3  b updated 1 row of t, sum 95 [1/1000 locks]
+       4  b scanned 1 row of t, sum 100 [2/1000 locks]
+       6  b updated 1 row of t, sum 105 [3/1000 locks]
+       7  b committed
+       8  b scanned 1 row of t, sum 100 [1/1000 locks]
+       9  b committed
+
+    transactions: 3 committed, 0 rolled back
+    retries: 1, and 0 gave up
+    locks: at most 3 of 1000
+    trades: 0 folds, 0 splits
+    waits: 2, of which 0 needless
+    """
+  check_transcript(1000, script, transcript, options: "--retries 3")
+}
+
+test "a victim with no retry left gives up" with scenarios {
+  script = """
+    create t rows 4 page 2 value 100
+    a: update t 1 add 1
+    c: update t 4 add 1
+    b: update t 2 add 10
+    b: update t 1 add 10
+    b: update t 4 add 10
+    b: commit
+    b: scan t 2
+    b: commit
+    a: update t 2 add 1
+    a: commit
+    c: update t 2 add 1
+    c: commit
+    """
+  transcript = """
+       1  created t: 4 rows in 2 pages
+       2  a updated 1 row of t, sum 101 [1/1000 locks]
+       3  c updated 1 row of t, sum 101 [2/1000 locks]
+       4  b updated 1 row of t, sum 110 [3/1000 locks]
+       5  b waits to write t row 1: blocked by a's X lock on t row 1
+      10  a waits to write t row 2: blocked by b's X lock on t row 2
+       5  b rolled back to end a deadlock, and will retry after a
+      10  a resumes
+      10  a updated 1 row of t, sum 101 [3/1000 locks]
+      11  a committed
+       4  b begins retry 1 of 1
+       4  b updated 1 row of t, sum 111 [2/1000 locks]
+       5  b updated 1 row of t, sum 111 [3/1000 locks]
+       6  b waits to write t row 4: blocked by c's X lock on t row 4
+      12  c waits to write t row 2: blocked by b's X lock on t row 2
+       6  b rolled back to end a deadlock
+       7  b skips this line of the rolled-back transaction
+      12  c resumes
+      12  c updated 1 row of t, sum 102 [2/1000 locks]
+       8  b waits to read t row 2: blocked by c's X lock on t row 2
+      13  c committed
+       8  b resumes
+       8  b scanned 1 row of t, sum 102 [1/1000 locks]
+       9  b committed
+
+    transactions: 3 committed, 1 rolled back
+    retries: 1, and 1 gave up
+    locks: at most 3 of 1000
+    trades: 0 folds, 0 splits
+    waits: 5, of which 0 needless
+    """
+  check_transcript(1000, script, transcript, options: "--retries 1")
+}
+
+test "the number of retries is a whole number" with scenarios {
+  with_table(() => {
+    result = run_command("run db - --retries {each("-1", "x", "1.5", "3x")}", input: "a: scan t")
+    expect result.exit_code == 2 and result.stdout == "" and result.stderr.contains("retries")
+  })
 }
 
 test "a script with a mistake runs no line at all" with scenarios {

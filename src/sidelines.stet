@@ -2,6 +2,9 @@
 // waiting for have ended. One of those is always older than it is, so retries can't go on forever.
 import ./lock_table { TransactionId }
 
+// How many times each transaction may be retried.
+pub type RetryLimit = Int where it >= 0
+
 // `awaited` is those that haven't ended yet. Their retries have the same ids, but aren't awaited.
 data Victim { session: Text, awaited: Set<TransactionId> }
 

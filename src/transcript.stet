@@ -7,7 +7,16 @@ import ./script { Sweep }
 import ./spans { Row, Span }
 import ./tables { Table }
 
-pub type Reason = asked | deadlock | no_memory | overflow(Row) | script_ended
+// A retry names no more than this many of the transactions that it comes after.
+const max_names = 3
+
+pub type Reason =
+  | asked
+  | deadlock  // with no retry left
+  | retry(after: List<TransactionId>)
+  | no_memory
+  | overflow(Row)
+  | script_ended
 
 // What a sweep has done so far. `sum` is of the values that it has left in its rows.
 pub data Totals { rows: Int = 0, sum: i128 = 0 }
@@ -19,6 +28,7 @@ data OpenWait { cause: Cause? = none, blamed: Set<FoldNumber> = Set() }
 
 pub type Transcript {
   budget: Int,
+  retry_limit: Int,
   tables: List<Table>,
   // The script line that events belong to, or none once the script has ended.
   pub line: Int? = none,
@@ -26,13 +36,15 @@ pub type Transcript {
   open_waits: Map<TransactionId, OpenWait> = Map(),
   commits: Int = 0,
   rollbacks: Int = 0,
+  retries: Int = 0,
+  gave_up: Int = 0,
   waits: Int = 0,
   needless_waits: Int = 0,
   waits_by_fold: Map<FoldNumber, Int> = Map(),
 }
 
-pub fn Transcript.new(budget: Int, take tables: List<Table>) -> Transcript {
-  Transcript { budget, tables }
+pub fn Transcript.new(budget: Int, retry_limit: Int, take tables: List<Table>) -> Transcript {
+  Transcript { budget, retry_limit, tables }
 }
 
 fn Transcript.print(self, event: Str) {
@@ -79,7 +91,14 @@ pub fn Transcript.created(edit self, take created: Table) {
   @tables.push(created)
 }
 
-pub fn Transcript.began(edit self, id: TransactionId, name: Str) { @names[id] = name }
+// `retry` is 0 for a transaction's first try.
+pub fn Transcript.began(edit self, id: TransactionId, name: Str, retry: Int) {
+  @names[id] = name
+  if retry > 0 {
+    @retries += 1
+    @print("{name} begins retry {retry} of {@retry_limit}")
+  }
+}
 
 pub fn Transcript.swept(self, id: TransactionId, sweep: Sweep, totals: Totals, used: Int) {
   verb = if sweep.action is :scan { "scanned" } else { "updated" }
@@ -153,16 +172,22 @@ pub fn Transcript.committed(edit self, id: TransactionId) {
   @names.swap_remove(id)
 }
 
+fn Transcript.names_text(self, ids: [TransactionId]) -> Text {
+  if ids.size > max_names { "{ids.size} others" } else { ids.map(id => @names[id]).join(" and ") }
+}
+
 pub fn Transcript.rolled_back(edit self, id: TransactionId, reason: Reason) {
   why = match reason {
     :asked => "as asked"
     :deadlock => "to end a deadlock"
+    :retry(after) => "to end a deadlock, and will retry after {@names_text(after)}"
     :no_memory => "because its own locks fill the budget"
     :overflow(row) => "because {@span_text(:row(row))} would overflow"
     :script_ended => "because the script ended"
   }
 
-  @rollbacks += 1
+  if reason is not :retry(_) { @rollbacks += 1 }
+  if reason is :deadlock { @gave_up += 1 }
   @print("{@names[id]} rolled back {why}")
   @names.swap_remove(id)
   @open_waits.swap_remove(id)
@@ -182,6 +207,7 @@ pub fn Transcript.show_locks(self, locks: LockTable) {
 pub fn Transcript.summarize(self, manager: LockManager) {
   Console.print("")
   Console.print("transactions: {@commits} committed, {@rollbacks} rolled back")
+  if @retry_limit > 0 { Console.print("retries: {@retries}, and {@gave_up} gave up") }
   Console.print("locks: at most {manager.peak} of {@budget}")
   Console.print("trades: {manager.folds.with_noun("fold")}, {manager.splits.with_noun("split")}")
   Console.print("waits: {@waits}, of which {@needless_waits} needless")

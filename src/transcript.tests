@@ -6,8 +6,8 @@ with Stdout = FakeStdout.new()
 
 fn three_sessions() -> Transcript {
   definition = Definition { name: "t", rows: 40, page_rows: 4 }
-  var transcript = Transcript(5, [Table { id: 0, definition, first_block: 0 }])
-  for at, name in ["ann", "bob", "cy"] { transcript.began(at + 1, name) }
+  var transcript = Transcript(5, 0, [Table { id: 0, definition, first_block: 0 }])
+  for at, name in ["ann", "bob", "cy"] { transcript.began(at + 1, name, 0) }
   transcript.line = 7
   transcript
 }
