@@ -41,10 +41,11 @@ data Want { touch: Touch, obstacle: Obstacle }
 
 data SessionLine { number: Int, session: Text, ends_transaction: Bool }
 
-type Activity = between_transactions | running | waiting | skipping
+type Activity = between_transactions | running | waiting | skipping | standing_aside
 
 type Model {
   budget: Int,
+  retry_limit: Int,
   table_rows: Int,
   page_rows: Map<Text, Int>,
   visits: Map<Int, Visit>,
@@ -62,6 +63,13 @@ type Model {
   folded: Map<Int, ShownLock> = Map(),
   // Longest wait first.
   wanted: Map<Text, Want> = Map(),
+  // The lines that each open transaction has finished in this try.
+  tried: Map<Text, List<SessionLine>> = Map(),
+  // How many retries each session's latest transaction has begun.
+  retries: Map<Text, Int> = Map(),
+  // For each victim whose retry hasn't begun, those that it stands aside for and that haven't
+  // ended.
+  aside: Map<Text, List<Text>> = Map(),
 }
 
 // Returns the first row, the last and the stride.
@@ -93,14 +101,15 @@ fn random_script(
   edit rng: random.Rng,
   layout: Layout,
   page_rows: Map<Text, Int>,
+  sessions: Int,
 ) -> (Text, Map<Int, Visit>) {
   var lines = page_rows.map(
     (name, rows) => "create {name} rows {layout.rows} page {rows} value {first_value}"
   )
   var visits = Map<Int, Visit>()
   busiest = rng.below(2)
-  for _ in 0..40 {
-    session = "s{rng.below(4)}"
+  for _ in 0..10 * sessions {
+    session = "s{rng.below(sessions)}"
     if rng.below(3) == 0 {
       lines.push(if rng.below(5) == 0 { "{session}: abort" } else { "{session}: commit" })
     } else {
@@ -277,6 +286,39 @@ fn Model.check_victim(self, victim: Str) {
   expect @ages.last_where(session => members.has(session)) == victim
 }
 
+fn Model.age(self, session: Str) -> Int {
+  @ages.find_last_where(other => other == session) else panic("it has begun")
+}
+
+// `after` is the end of the line that says so.
+fn Model.stand_aside(edit self, victim: Str, after: Str) {
+  expect @retries[victim] < @retry_limit
+  rivals = Set.of(@rivals(@wanted[victim].touch)).keys()
+  awaited = if rivals.is_empty() { @other_holders(victim) } else { rivals }
+  names = awaited.sorted_by(other => @age(other))
+  expect after == if names.size > 3 { "{names.size} others" } else { names.join(" and ") }
+
+  // Each retry takes the end of an older transaction's try, so there can't be endlessly many.
+  expect @age(names[0]) < @age(victim)
+
+  @aside[victim] = names
+  @activities[victim] = :standing_aside
+  @unreported = (@unreported + (@tried.get(victim) else [])).sorted_by(line => line.number)
+}
+
+// `words` is the first event of a new transaction, or of a retry.
+fn Model.begin(edit self, session: Str, words: [Str]) {
+  @tried.swap_remove(session)
+  if @aside.swap_remove(session) is some(awaited) {
+    @retries.increment(session)
+    expect awaited.is_empty()
+    expect words[2..].join(" ") == "begins retry {@retries[session]} of {@retry_limit}"
+  } else {
+    @retries[session] = 0
+    @ages.push(session)
+  }
+}
+
 fn Visit.touch(self, session: Str, row: Int) -> Touch {
   Touch { session, table_name: @table_name, row, writes: @action is not :scan }
 }
@@ -325,6 +367,10 @@ fn Model.end(edit self, session: Str) {
   @finished.swap_remove(session)
   @folded.retain((_, lock) => lock.session != session)
   @stop_waiting(session)
+  for victim, edit awaited in @aside {
+    if awaited == [session] { @activities[victim] = :between_transactions }
+    awaited.retain(other => other != session)
+  }
 }
 
 fn Model.stop_waiting(edit self, session: Str) { @wanted.retain((waiter, _) => waiter != session) }
@@ -356,9 +402,11 @@ fn Model.activity(self, session: Str) -> Activity {
   @activities.get(session) else :between_transactions
 }
 
-// The lines that have been read, and that no wait keeps from running.
+// The lines that have been read, and that nothing keeps from running but their turn.
 fn Model.runnable(self) -> List<SessionLine> {
-  @unreported.filter(line => line.number <= @lines_read and @activity(line.session) is not :waiting)
+  @unreported.filter(line => {
+    line.number <= @lines_read and @activity(line.session) is not (:waiting | :standing_aside)
+  })
 }
 
 // Checks that it's the session's turn for this event of this line.
@@ -366,6 +414,7 @@ fn Model.check_turn(self, line: SessionLine, words: [Str]) {
   expect @unreported.first_where(other => other.session == line.session)?.number == line.number
   activity = @activity(line.session)
   expect (words[2] == "skips") == (activity is :skipping)
+  expect (words[2] == "begins") == @aside.has(line.session)
 
   // A transaction, or the skipping of its lines, goes as far as it can before anything else does.
   others = @runnable().filter(other => other.session != line.session)
@@ -386,6 +435,7 @@ fn Model.check_turn(self, line: SessionLine, words: [Str]) {
 
 fn Model.finish_line(edit self, line: SessionLine, activity: Activity) {
   @unreported.retain(other => other.number != line.number)
+  @tried.get_or_insert(line.session, []).push(line)
   @activities[line.session] = if line.ends_transaction { :between_transactions } else { activity }
 }
 
@@ -394,9 +444,7 @@ fn Model.follow_turns(edit self, words: [Str]) {
     expect @runnable().is_empty() and @stuck().is_empty()
     running =
       @activities.filter_map((name, activity) => if activity is :running { name } else { none })
-    expect running.min_by(
-      name => @ages.find_last_where(other => other == name) else panic("it has begun")
-    ) == session
+    expect running.min_by(name => @age(name)) == session
     @activities[session] = :skipping
     return
   }
@@ -411,9 +459,10 @@ fn Model.follow_turns(edit self, words: [Str]) {
   line = copy @unreported.first_where(other => other.number == line_number)
     else panic("line {line_number} was reported twice")
   @check_turn(line, words)
-  if @activity(line.session) is :between_transactions { @ages.push(line.session) }
+  if @activity(line.session) is :between_transactions { @begin(line.session, words) }
   match words[2] {
     "scanned" | "updated" | "committed" => @finish_line(line, :running)
+    "rolled" if words.has("retry") => {}
     "rolled" | "skips" => @finish_line(line, :skipping)
     "waits" => @activities[line.session] = :waiting
     "resumes" => @activities[line.session] = :running
@@ -464,8 +513,13 @@ fn Model.follow(edit self, words: [Str]) {
         [.., "row", row, "would", "overflow"] => {
           expect @visits[number(line)].first_overflow(values) == number(row)
         }
+        [_, _, _, _, "to", "end", "a", "deadlock,", "and", "will", "retry", "after", ..] => {
+          @check_victim(session)
+          @stand_aside(session, words[12..].join(" "))
+        }
         [.., "deadlock" | "budget"] => {
           @check_victim(session)
+          if words.last() == "deadlock" { expect @retries[session] == @retry_limit }
           expect (words.last() == "budget") == @other_holders(session).is_empty()
         }
         else => expect words is [.., "as", "asked"] | ["end", ..]
@@ -478,7 +532,7 @@ fn Model.follow(edit self, words: [Str]) {
 }
 
 // Counts the transcript's events again, for its last lines.
-fn check_summary(transcript: [Text], budget: Int) {
+fn check_summary(transcript: [Text], budget: Int, retry_limit: Int) {
   var waits = 0, needless = 0, peak = 0, by_fold = Map<Int, Int>()
   var open_waits = Map<Text, Set<Int>>()  // The folds that each wait has been blamed on so far.
   end = transcript.find("") else panic("a blank line comes before the summary")
@@ -496,28 +550,41 @@ fn check_summary(transcript: [Text], budget: Int) {
     }
   }
 
-  [commits, rollbacks, folds, splits] = ["committed", "rolled", "FOLD", "SPLIT"].map(
+  [commits, retries, folds, splits] = ["committed", "begins", "FOLD", "SPLIT"].map(
     word => events.count(words => words.has(word))
   ) else panic("there are four words")
+  rollbacks = events.count(words => words.has("rolled") and not words.has("retry"))
   expect transcript[end + 1] == "transactions: {commits} committed, {rollbacks} rolled back"
-  expect transcript[end + 2].words().list() is ["locks:", "at", "most", most, "of", limit]
+  if retry_limit > 0 {
+    gave_up = events.count(words => words.last() == "deadlock")
+    expect transcript[end + 2] == "retries: {retries}, and {gave_up} gave up"
+  }
+
+  rest = transcript[end + if retry_limit > 0 { 3 } else { 2 }..]
+  expect rest[0].words().list() is ["locks:", "at", "most", most, "of", limit]
     and number(limit) == budget
     and (if folds > 0 { budget } else { peak }) <= number(most) <= budget
-  expect transcript[end + 3] == "trades: {folds.with_noun("fold")}, {splits.with_noun("split")}"
-  expect transcript[end + 4] == "waits: {waits}, of which {needless} needless"
-  expect transcript[end + 5..] == by_fold.keys()
+  expect rest[1] == "trades: {folds.with_noun("fold")}, {splits.with_noun("split")}"
+  expect rest[2] == "waits: {waits}, of which {needless} needless"
+  expect rest[3..] == by_fold.keys()
     .sorted()
     .map(fold => "  fold #{fold} caused {by_fold[fold].with_noun("needless wait")}")
 }
 
 // Returns the transcript.
-fn check_random_script(seed: u64, layout: Layout) -> Text {
+fn check_random_script(
+  seed: u64,
+  layout: Layout,
+  retry_limit: RetryLimit = 0,
+  sessions: Int = 4,
+) -> Text {
   var rng = random.new(seed)
   page_rows =
     Map.of(table_names, name => (name, layout.page_sizes[rng.below(layout.page_sizes.size)]))
-  (source, visits) = random_script(edit rng, layout, page_rows)
+  (source, visits) = random_script(edit rng, layout, page_rows, sessions)
   var model = Model {
     budget: 1 + rng.below(layout.max_budget),
+    retry_limit,
     table_rows: layout.rows,
     page_rows,
     visits,
@@ -525,7 +592,7 @@ fn check_random_script(seed: u64, layout: Layout) -> Text {
   }
 
   start = Console.print.calls.size
-  run("db{seed}", source, model.budget, 0)
+  run("db{seed}", source, model.budget, retry_limit)
 
   transcript = Console.print.calls[start..].map(call => call.args.t)
   lines = transcript.map(line => line.words().list())
@@ -539,11 +606,12 @@ fn check_random_script(seed: u64, layout: Layout) -> Text {
   }
 
   expect model.touched.is_empty() and model.wanted.is_empty() and model.unreported.is_empty()
+  expect model.aside.is_empty()
   for line_number in 1..=source.lines().size {
     expect lines.any(words => words.first() == "{line_number}"[..])
   }
 
-  check_summary(transcript, model.budget)
+  check_summary(transcript, model.budget, retry_limit)
 
   var saved = database.open("db{seed}")
   for stored in copy saved.tables {
@@ -575,6 +643,19 @@ test "random scripts reach every kind of trade and wait" {
   ] {
     expect transcripts.contains(phrase)
   }
+}
+
+test "a random script keeps every rule with retries" (seed: u64, layout: Layout) {
+  set_time_limit(120s)
+  _ = check_random_script(seed, layout, [1, 2, Int.max_value()][Int(seed % 3)], sessions: 7)
+}
+
+test "random scripts reach every kind of retry" {
+  set_time_limit(120s)
+  (retry_limit, phrase) = each((1, "to end a deadlock\n"), (2, "begins retry 2"), (9, " others"))
+  transcripts =
+    List.filled_by(15, seed => check_random_script(u64(seed), :one_block, retry_limit, sessions: 7))
+  expect transcripts.any(transcript => transcript.contains(phrase))
 }
 
 test "an ended transaction's touches take no more disk space" {
