@@ -105,6 +105,8 @@ pub fn run(folder: Path, source: [u8], budget: Budget, retry_limit: RetryLimit) 
   claim never uses Transcript.committed except [Engine.commit]
   claim never uses LockManager.release_all except [Engine.commit, Engine.roll_back]
   claim never uses TouchRecord.forget except [Engine.commit, Engine.roll_back]
+  claim never uses Transcript.rolled_back except [Engine.roll_back]
+  claim never uses Sidelines.note_end except [Engine.end]
 
   var engine = Engine(folder, budget, retry_limit)
   for line in engine.parse(source) { engine.run_line(line) }
@@ -191,7 +193,10 @@ fn Engine.advance(edit self, name: Str) {
 
       engine.transcript.line = next.line
       if engine.execute(edit session, next.statement) is :waiting { return }
-      if engine.has_retry_left(session) { session.finished.push(next) }
+      if session.transaction is not none and engine.has_retry_left(session) {
+        session.finished.push(next)
+      }
+
       session.drop_line()
     }
   })
@@ -199,9 +204,7 @@ fn Engine.advance(edit self, name: Str) {
 
 fn Session.is_between_transactions(self) -> Bool { @transaction is none and not @is_skipping }
 
-fn Engine.has_retry_left(self, session: Session) -> Bool {
-  session.transaction is not none and session.retries < @retry_limit
-}
+fn Engine.has_retry_left(self, session: Session) -> Bool { session.retries < @retry_limit }
 
 // Goes back to the open transaction's first line.
 fn Session.rewind(edit self) {
@@ -311,7 +314,20 @@ fn Engine.commit(edit self, edit session: Session, id: TransactionId) {
   @end(edit session, id)
 }
 
+// A deadlock never costs a transaction that has a retry left, nor is it passed off as a want of
+// memory while others hold some.
+spec fn Engine.is_allowed(self, reason: Reason, session: Session, id: TransactionId) -> Bool {
+  match reason {
+    :deadlock => session.retries >= @retry_limit
+    :retry(_) => session.retries < @retry_limit
+    :no_memory => every holder in @manager.locks.owners { holder == id }
+    :asked | :overflow(_) | :script_ended => true
+  }
+}
+
 fn Engine.roll_back(edit self, edit session: Session, id: TransactionId, reason: Reason) {
+  proved require @is_allowed(reason, session, id)
+
   claim before LockManager.release_all(_, freed) { Transcript.rolled_back(_, freed, _) returned _ }
 
   @transcript.rolled_back(id, reason)
@@ -369,6 +385,8 @@ fn Engine.break_deadlock(edit self, victim: TransactionId) {
 }
 
 fn Engine.give_up(edit self, edit session: Session, victim: TransactionId, reason: Reason) {
+  proved require @is_allowed(reason, session, victim)
+
   @roll_back(edit session, victim, reason)
   session.drop_line()
 }
@@ -380,6 +398,10 @@ fn Engine.stand_aside(
   victim: TransactionId,
   awaited: [TransactionId],
 ) {
+  proved require session.retries < @retry_limit
+
+  claim every other in awaited { @sidelines.awaits(victim, other) }
+
   session.rewind()
   @roll_back(edit session, victim, :retry(awaited))
   session.to_retry = victim

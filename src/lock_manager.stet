@@ -325,6 +325,22 @@ fn LockManager.needs(self, wait: Wait) -> Needs {
 pub fn LockManager.awaited_by(self, waiter: TransactionId) -> List<TransactionId> {
   require @waits.has(waiter)
 
+  // They're the holders in real conflict with it, or else all the other holders.
+  claim every id: TransactionId {
+    result.has(id)
+      == if any blocker in @waits[waiter].blockers { blocker.blamed is none } {
+        any blocker in @waits[waiter].blockers {
+          blocker.blamed is none and blocker.lock.owner == id
+        }
+      } else {
+        @locks.owners.has(id) and id != waiter
+      }
+  }
+
+  claim if result.is_empty() {
+    every holder in @locks.owners { holder == waiter }
+  }
+
   awaited = match @needs(@waits[waiter]) {
     // One owner can have several locks in the way.
     :all_of(ids) => Set.of(ids).keys()
