@@ -53,6 +53,8 @@ type Engine {
   rows_touched: Int = 0,
   // Each read and write that a sweep has done for a transaction that's still open.
   touched: ProofOnly<SpecSet<Access>> = proof_only(SpecSet()),
+  // The transactions that have committed.
+  saved: ProofOnly<SpecSet<TransactionId>> = proof_only(SpecSet()),
 }
   // Every row that a transaction has touched stays protected, through each trade, until it ends.
   claim if @record.is_intact {
@@ -80,6 +82,27 @@ type Engine {
     every owner: TransactionId, place: Place {
       if @record.mode(owner, place) is not none { place.block < @database.blocks_in_use() }
     }
+  }
+
+  // Only open transactions have anything on record, so nothing is left of a victim's earlier tries.
+  claim if @record.is_intact {
+    every owner: TransactionId, place: Place {
+      if @record.mode(owner, place) is not none { @open.has(owner) }
+    }
+  }
+
+  // A transaction is open, to be retried or saved, and never two of those. Its id isn't given out
+  // again.
+  claim every id: TransactionId {
+    if @open.has(id) {
+      id <= @transactions_begun and not @sidelines.has(id) and not @saved.has(id)
+    }
+  }
+  claim every id: TransactionId {
+    if @sidelines.has(id) { id <= @transactions_begun and not @saved.has(id) }
+  }
+  claim every id: TransactionId {
+    if @saved.has(id) { id <= @transactions_begun }
   }
 
 spec fn is_recorded(access: Access, tables: [Table], record: TouchRecord) -> Bool {
@@ -225,6 +248,7 @@ fn Engine.execute(edit self, edit session: Session, statement: Statement) -> Out
   }
 
   id = session.transaction else panic("a session is held back between transactions")
+  if not @open.has(id) { panic("a session's transaction is open") }
   match statement {
     :sweep(sweep) => return @sweep(edit session, id, sweep)
     :commit => @commit(edit session, id)
@@ -235,6 +259,12 @@ fn Engine.execute(edit self, edit session: Session, statement: Statement) -> Out
 }
 
 fn Engine.begin(edit self, name: Str) {
+  // Every try starts with nothing on record.
+  claim if succeeds and @record.is_intact {
+    @sessions.get(name)?.transaction is some(id)
+      and every place: Place { @record.mode(id, place) is none }
+  }
+
   edit session = @sessions[name]
   id = if session.to_retry.take() is some(retried) {
     @sidelines.remove(retried)
@@ -253,6 +283,8 @@ fn Engine.begin(edit self, name: Str) {
 }
 
 fn Engine.sweep(edit self, edit session: Session, id: TransactionId, sweep: Sweep) -> Outcome {
+  proved require @open.has(id)
+
   of = copy @database.tables[sweep.table_id]
   var was_waiting = @manager.waits.has(id)
   while sweep.row_after(session.totals.rows) is some(number) {
@@ -283,7 +315,7 @@ fn Engine.sweep(edit self, edit session: Session, id: TransactionId, sweep: Swee
 // Reads or writes one row. Returns its value afterward, or none if that would overflow.
 fn Engine.touch(edit self, access: Access, of: Table, action: Action) -> Int? {
   proved require @manager.locks.protects(access) and access.mode == action.mode()
-  proved require @database.tables.has(of) and of.has(access.row)
+  proved require @database.tables.has(of) and of.has(access.row) and @open.has(access.owner)
 
   claim if succeeds and result is not none and @record.is_intact {
     is_recorded(access, @database.tables, @record) and @manager.locks.protects(access)
@@ -305,6 +337,11 @@ fn Engine.touch(edit self, access: Access, of: Table, action: Action) -> Int? {
 }
 
 fn Engine.commit(edit self, edit session: Session, id: TransactionId) {
+  // However often it has been retried, a transaction is saved once at most.
+  proved require @open.has(id) and not @saved.has(id)
+
+  claim if succeeds { @saved.has(id) }
+
   // A commit is only reported once it has been saved, and its locks are held until then.
   claim before Transcript.committed(_, reported) { TouchRecord.commit(_, reported, _) returned _ }
   claim before LockManager.release_all(_, freed) { Transcript.committed(_, freed) returned _ }
@@ -312,6 +349,7 @@ fn Engine.commit(edit self, edit session: Session, id: TransactionId) {
   @record.commit(id, edit @database)
   @transcript.committed(id)
   @end(edit session, id)
+  @saved = proof_only(@saved.with_key(id))
 }
 
 // A deadlock never costs a transaction that has a retry left, nor is it passed off as a want of
@@ -398,7 +436,7 @@ fn Engine.stand_aside(
   victim: TransactionId,
   awaited: [TransactionId],
 ) {
-  proved require session.retries < @retry_limit
+  proved require @open.has(victim) and session.retries < @retry_limit
 
   claim every other in awaited { @sidelines.awaits(victim, other) }
 

@@ -21,6 +21,7 @@ pub spec fn Sidelines.awaits(self, id: TransactionId, other: TransactionId) -> B
 pub fn Sidelines.add(edit self, id: TransactionId, session: Str, awaited: [TransactionId]) {
   require not awaited.is_empty()
 
+  claim every victim: TransactionId { @has(victim) == (victim == id or (old self).has(victim)) }
   claim every victim: TransactionId, other: TransactionId {
     @awaits(victim, other)
       == if victim == id { awaited.has(other) } else { (old self).awaits(victim, other) }
@@ -53,6 +54,8 @@ pub fn Sidelines.is_ready(self, id: TransactionId) -> Bool {
 // Call this as the victim's retry begins.
 pub fn Sidelines.remove(edit self, id: TransactionId) {
   require @is_ready(id)
+
+  claim every victim: TransactionId { @has(victim) == (victim != id and (old self).has(victim)) }
 
   // This is no way to stop awaiting anybody.
   claim every victim: TransactionId, other: TransactionId {

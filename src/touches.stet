@@ -155,6 +155,10 @@ fn TouchRecord.make_current(edit self, owner: TransactionId, block: BlockNumber)
 
 // Notes the read, and returns the transaction's own value for the row if it has written one.
 pub fn TouchRecord.note_read(edit self, owner: TransactionId, place: Place) -> Int? {
+  claim if succeeds and @is_intact {
+    if result is not none { (old self).mode(owner, place) == Mode.writing }
+  }
+
   claim if @is_intact {
     old @is_intact and every id: TransactionId, at: Place {
       @mode(id, at)
