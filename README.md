@@ -12,7 +12,8 @@ rows. The transcript shows each trade, and the needless waits that it caused.
     tmp/main dump tmp/db
 
 `run FOLDER SCRIPT` makes the database if it's missing, and reads standard input if SCRIPT is `-`.
-The budget is 1,000 locks by default. `dump FOLDER` prints each committed row as `TABLE ROW VALUE`.
+The budget is 1,000 locks by default, and `--retries` is 0.
+`dump FOLDER` prints each committed row as `TABLE ROW VALUE`.
 The exit code is 2 for a mistake in the script or the options, and 1 if a file can't be used.
 
 This is the example's script:
@@ -72,6 +73,47 @@ Locks are taken a row at a time, and held until the transaction ends. While a se
 later lines queue up and the other sessions go on. What a transaction frees is offered to those who
 are waiting before any new transaction begins. NOTES.md has the finer rules.
 
+## Deadlocks and retries
+
+A deadlock's youngest member is rolled back, and the rest of its lines are skipped. With
+`--retries N`, each transaction may be retried N times before it gives up like that. It stands aside
+until all those that it was waiting for have ended. Then its lines run again from the first, on the
+rows as they now are, and it keeps its age. This is examples/retry.txt:
+
+    # Run this with --retries 3.
+    create stock rows 4 page 2 value 100
+    ann: update stock 1 add -5
+    bob: update stock 2 add -10
+    bob: update stock 1 add 10   # bob waits for ann
+    bob: commit
+    ann: update stock 2 add 5    # and ann for bob, who is younger
+    ann: commit
+
+And this is its transcript:
+
+       2  created stock: 4 rows in 2 pages
+       3  ann updated 1 row of stock, sum 95 [1/1000 locks]
+       4  bob updated 1 row of stock, sum 90 [2/1000 locks]
+       5  bob waits to write stock row 1: blocked by ann's X lock on stock row 1
+       7  ann waits to write stock row 2: blocked by bob's X lock on stock row 2
+       5  bob rolled back to end a deadlock, and will retry after ann
+       7  ann resumes
+       7  ann updated 1 row of stock, sum 105 [2/1000 locks]
+       8  ann committed
+       4  bob begins retry 1 of 3
+       4  bob updated 1 row of stock, sum 95 [1/1000 locks]
+       5  bob updated 1 row of stock, sum 105 [2/1000 locks]
+       6  bob committed
+
+    transactions: 2 committed, 0 rolled back
+    retries: 1, and 0 gave up
+    locks: at most 2 of 1000
+    trades: 0 folds, 0 splits
+    waits: 2, of which 0 needless
+
+`transactions:` counts each one once, by how it finally ended. Trades and waits count every try. A
+transaction that overflows, or whose own locks fill the budget, isn't retried.
+
 ## How it trades
 
 **Folding.** When a lock doesn't fit, the engine ranks the folds of every transaction. Those that
@@ -87,8 +129,18 @@ no holder has touched the row in a conflicting way.
 **Files.** The folder has a `catalog`, the tables' `blocks`, a redo `log` with its `log_length`, and
 `touched`, which holds open transactions' touched rows and uncommitted values. All are checksummed.
 Besides the locks, memory holds the script and an index entry for each 511-row block that an open
-transaction has touched.
+transaction has touched. For a retry, it holds the transaction's lines and whom it stands aside for,
+and nothing for each row.
 Updating ten million rows within 1,000 locks takes about a second and under 15 MB.
+
+## Limits
+
+- The victim is always the youngest, even if its rollback doesn't end the deadlock. So one tangle can
+  roll back two transactions where one would do.
+- An out-of-date copy of the rows isn't noticed. If `blocks` is replaced by an older copy, or the disk
+  loses a write that it said was synced, the old rows are read without a warning.
+- Thousands of waiters take seconds, since each tries again after every line. 2,000 take a few
+  seconds, and 5,000 take 10 to 20.
 
 ## What's proved, and what's tested
 
@@ -105,22 +157,31 @@ Proved, for all inputs:
 - The deadlock search only picks a victim from a group of waiters of whom none can go on first, and
   it misses no such group. A needless wait, or a wait for memory, only counts if every other holder
   of locks is in the group.
-- Once a transaction has freed its locks, no new one begins until that search has found no deadlock.
+- Once a transaction has freed its locks, no new one or retry begins until that search has found no
+  deadlock.
+- A transaction only gives up to end a deadlock if it has no retry left, and only stands aside if it
+  has one. It's only rolled back for filling the budget if nobody else holds a lock.
+- A victim goes on awaiting each of those that it was waiting for until that one has ended.
+- Every try begins with no touch or write on record, and a transaction that has committed is never
+  retried or committed again.
 - A commit is only reported after the step that saves it has succeeded, and a transaction's locks
   are only freed after its commit or rollback has been reported.
 - The line that reports a commit or a new table is written out at once, and not left in a buffer.
 
 Where the proofs stop:
-- Those about touched rows and needless waits stop at the `touched` file. They take it as given that
-  a record which is read from it without an error holds what was last written there. They do cover
-  a read or a write that fails.
+- Those about touched rows, needless waits and what a try begins with stop at the `touched` file.
+  They take it as given that a record which is read from it without an error holds what was last
+  written there. They do cover a read or a write that fails.
 - The deadlock search goes by the reason that each waiter was last given. That each has just tried
   again is only tested.
+- Those about retries go by the engine's own ids and counts. That just the victim's lines are run
+  again, that its retries are counted rightly, and that its retry does come, is only tested.
 - They don't cover the rows' values, the redo log or the transcript's words, so that a commit really
   reaches the disk is only tested. Nor do they show that a run never panics, or that it ends.
 - They'd all hold if nothing were ever folded or split. That trades are made is only tested.
 
 Checked at run time:
+- A retry only begins when it awaits nobody, and a session's lines only run in an open transaction.
 - The lock that a split replaces is held, and its pieces fit in the budget.
 - All that's read from the database's files matches its checksum. In `touched`, that also catches a
   write that the disk has lost. In the other files it doesn't.
@@ -136,10 +197,14 @@ Only tested:
     deadlock's youngest member is rolled back, and then the next if the rest are still deadlocked.
     Every script ends.
   - Waiters go before new transactions, and held-back sessions in the script's order. Each line is
-    run or skipped once, and in order.
+    run or skipped in order, and once unless its transaction is retried.
+  - With retries, a victim stands aside for just the right transactions, keeps its age, and neither
+    reads nor saves what an earlier try wrote. It always awaits an older one, which is why a script
+    ends however large N is.
 - Which fold is chosen.
 - Through simulated kills, power cuts and failing disks, a reported commit is kept, and no commit or
   new table is half saved. Two runs on one folder take turns.
 - Damage to the log, its length or the blocks after a crash is reported, or costs nothing. A full
   disk leaves the tables readable.
 - Scripts with 900 to 2,000 sessions competing for rows or lock memory finish in seconds.
+- With enough retries, 600 transfers among 20 tellers are each saved once, at budgets of 1,000 and 6.

@@ -5,6 +5,8 @@ import server/scenarios {
 
 const payday: [u8] = embed "../examples/payday.txt"
 const payday_transcript: [u8] = embed "../examples/payday.transcript"
+const retry: [u8] = embed "../examples/retry.txt"
+const retry_transcript: [u8] = embed "../examples/retry.transcript"
 
 // Runs a test's commands on a machine whose database has a table t, of 12 rows in 3 pages.
 fn with_table(scene: fn()) {
@@ -25,6 +27,13 @@ test "the example folds, waits needlessly and splits" with scenarios {
   with_table(() => {
     expect run_command("run db - --budget 6", input: payday)
       == CommandResult { stdout: payday_transcript.utf8_lossy() }
+  })
+}
+
+test "the second example retries a deadlock's victim" with scenarios {
+  with_table(() => {
+    expect run_command("run db - --retries 3", input: retry)
+      == CommandResult { stdout: retry_transcript.utf8_lossy() }
   })
 }
 
