@@ -374,6 +374,9 @@ fn Engine.roll_back(edit self, edit session: Session, id: TransactionId, reason:
 }
 
 fn Engine.end(edit self, edit session: Session, id: TransactionId) {
+  // A victim only stops awaiting a transaction once that one has freed its locks.
+  claim before Sidelines.note_end(_, ended) { LockManager.release_all(_, ended) returned _ }
+
   @manager.release_all(id)
   @record.forget(id)
   @touched = proof_only(@touched.filter(access => access.owner != id))
@@ -437,6 +440,7 @@ fn Engine.stand_aside(
   awaited: [TransactionId],
 ) {
   proved require @open.has(victim) and session.retries < @retry_limit
+  proved require every id: TransactionId { awaited.has(id) == @manager.waits_for(victim, id) }
 
   claim every other in awaited { @sidelines.awaits(victim, other) }
 

@@ -321,22 +321,21 @@ fn LockManager.needs(self, wait: Wait) -> Needs {
   if conflicts.is_empty() { :memory } else { :all_of(conflicts.map(blocker => blocker.lock.owner)) }
 }
 
+// A waiter waits for the holders in real conflict with it, or else for all the other holders.
+pub spec fn LockManager.waits_for(self, waiter: TransactionId, id: TransactionId) -> Bool {
+  wait = @waits.get(waiter) else return false
+  if any blocker in wait.blockers { blocker.blamed is none } {
+    any blocker in wait.blockers { blocker.blamed is none and blocker.lock.owner == id }
+  } else {
+    @locks.owners.has(id) and id != waiter
+  }
+}
+
 // The transactions that this waiter is waiting for, oldest first.
 pub fn LockManager.awaited_by(self, waiter: TransactionId) -> List<TransactionId> {
   require @waits.has(waiter)
 
-  // They're the holders in real conflict with it, or else all the other holders.
-  claim every id: TransactionId {
-    result.has(id)
-      == if any blocker in @waits[waiter].blockers { blocker.blamed is none } {
-        any blocker in @waits[waiter].blockers {
-          blocker.blamed is none and blocker.lock.owner == id
-        }
-      } else {
-        @locks.owners.has(id) and id != waiter
-      }
-  }
-
+  claim every id: TransactionId { result.has(id) == @waits_for(waiter, id) }
   claim if result.is_empty() {
     every holder in @locks.owners { holder == waiter }
   }
