@@ -1,10 +1,14 @@
 # Notes
 
 ## Open questions about the spec
-None. The owner has settled the last three, and README.md gives them as limits.
+- What should `budget N` do when more than N locks are in memory? The ticket says that the budget is
+  N from then on, but rules 1 and 2 forbid both keeping those locks and dropping them. For now they
+  are folded until they fit. If no folds can make them fit, the line is refused, the budget stays as
+  it was, and the run goes on. The other ways would be to roll transactions back, or to lower the
+  budget later, as they end.
 
 ## Rules that must always hold
-1. The number of locks in memory never exceeds the budget.
+1. The number of locks in memory never exceeds the budget, even when a `budget` line lowers it.
 2. Every row that a transaction has touched stays protected, through each trade, until it ends.
 3. A broad lock is never granted over another transaction's conflicting row lock. Nor is any other
    lock granted over one that it conflicts with.
@@ -20,6 +24,9 @@ None. The owner has settled the last three, and README.md gives them as limits.
    wrote is ever read or saved.
 10. A deadlock never costs a transaction that has a retry left, and no retry begins before those
     that it stands aside for have ended.
+11. Memory that a `budget` line adds is offered to those who are waiting, longest wait first, before
+    the next line is read.
+12. A script with no `budget` line prints just what it did before there were such lines.
 
 ## Other rules
 - A page or table lock counts as one lock. Waits take no lock memory.
@@ -35,6 +42,13 @@ None. The owner has settled the last three, and README.md gives them as limits.
 - Then the held-back session whose next line is earliest in the script goes on, until it waits, ends
   that transaction or has no line queued. The waiters try again before the next one goes on. All
   this happens before another script line is read, and before the next rollback at the script's end.
+- A `budget` line takes effect when it's read, and is printed even if it changes nothing. Then the
+  waiters and held-back sessions go on, as when a transaction ends. A rollback doesn't undo it, and
+  it isn't saved for the next run. Its N is written in digits alone.
+- To fit a lower budget, pages are folded before any table, and otherwise in the usual order. That
+  stops as soon as the locks fit. These folds are printed first, with the old budget in their
+  brackets, and are counted, blamed and split like any others.
+- A refused `budget` line folds nothing, and isn't tried again. The run still exits with 0.
 - Being held back isn't a wait: it prints nothing and isn't counted. Otherwise, a request that
   conflicts with no held lock goes ahead of waiters.
 - A wait is printed again when it becomes needless or stops being so, or other folds are to blame,
@@ -49,11 +63,13 @@ None. The owner has settled the last three, and README.md gives them as limits.
   all the others that held locks. Being rolled back for a retry counts as ending.
 - It names them oldest first, or gives their number, without commas, if there are more than three.
 - Standing aside isn't a wait, and is no part of any deadlock. When it's over, the session is held
-  back, and its next line is the transaction's first. `locks` and `create` lines aren't repeated.
+  back, and its next line is the transaction's first. `locks`, `create` and `budget` lines aren't
+  repeated.
 - A retry has the age of its first try: as a victim, in the ranking of folds, in lists of names and
   locks, and at the script's end. A row that only an earlier try touched counts as untouched.
 - The summary counts each transaction once, by how it finally ended, and the trades and waits of
   every try. Only a deadlock's victim with no retry left counts as having given up.
+- The summary's `locks:` line ends with the largest budget that the run had, counting its first.
 - A transaction needs at least one lock for each table that it touches, so it's rolled back if it
   touches more tables than the budget has locks.
 - An update that would overflow rolls its transaction back.
