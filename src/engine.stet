@@ -166,6 +166,11 @@ fn Engine.run_line(edit self, line: Line) {
   match line.command {
     :create(definition, value) => @transcript.created(@database.create(definition, value))
     :show_locks => @transcript.show_locks(@manager.locks)
+    :set_budget(budget) => {
+      @set_budget(budget)
+      @settle()
+      @run_held_back()
+    }
     :session(name, statement) => {
       edit session = @sessions.get_or_insert(name, Session { name })
       session.queue.push_back(Queued { line: line.number, statement })
@@ -174,6 +179,14 @@ fn Engine.run_line(edit self, line: Line) {
         @run_held_back()
       }
     }
+  }
+}
+
+fn Engine.set_budget(edit self, budget: Budget) {
+  if @manager.set_budget(budget) {
+    @transcript.budget_set(budget, @manager.locks.used())
+  } else {
+    @transcript.budget_refused(budget, @manager.locks.used())
   }
 }
 

@@ -144,6 +144,9 @@ pub fn LockManager.release_all(edit self, owner: TransactionId) {
   @stop_waiting(owner)
 }
 
+// Returns false, and changes nothing, if the locks in memory wouldn't fit.
+pub fn LockManager.set_budget(edit self, budget: Budget) -> Bool { @locks.set_budget(budget) }
+
 fn LockManager.note_new_locks(edit self, owner: TransactionId) {
   @peak = max(@peak, @locks.used())
   @failed_splits.swap_remove(owner)

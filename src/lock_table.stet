@@ -59,6 +59,13 @@ pub fn LockTable.used(self) -> Int {
 
 pub fn LockTable.free(self) -> Int { @budget - @locks.size }
 
+// Returns false if the locks that are in memory wouldn't fit.
+pub fn LockTable.set_budget(edit self, budget: Budget) -> Bool {
+  if @locks.size > budget { return false }
+  @budget = budget
+  true
+}
+
 pub fn LockTable.list(self) -> List<Lock> {
   claim every lock: Lock { result.has(lock) == @holds(lock) }
 

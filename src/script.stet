@@ -1,5 +1,6 @@
 // Reads a script. All of it is checked before any of it runs.
 import system
+import ./lock_table { Budget }
 import ./spans { Mode, RowNumber, TableId }
 import ./tables { Definition, RowCount }
 
@@ -16,7 +17,11 @@ pub data Sweep {
 
 pub type Statement = sweep(Sweep) | commit | abort
 
-pub type Command = create(Definition, value: Int) | show_locks | session(name: Text, Statement)
+pub type Command =
+  | create(Definition, value: Int)
+  | show_locks
+  | set_budget(Budget)
+  | session(name: Text, Statement)
 
 pub data Line { number: Int, command: Command }
 
@@ -25,6 +30,7 @@ pub table Problem | message: Str {
   bad_command     | "expected create, locks, or a session's name and a colon"
   bad_statement   | "expected scan, update, commit or abort"
   bad_create      | "expected create TABLE rows N page N value N"
+  bad_budget      | "expected budget N, with N from 1 to 9223372036854775807"
   bad_scan        | "expected scan TABLE [FIRST..LAST] [by N]"
   bad_update      | "expected update TABLE [FIRST..LAST] [by N], and then add N or set N"
   bad_name        | "a name may only have ASCII letters, digits and underscores"
@@ -85,6 +91,8 @@ fn parse_line(line: [u8], edit known: KnownTables) -> Command? {
   match text.words().list() {
     [] => none
     ["locks"] => :show_locks
+    ["budget", count] => :set_budget(parse_budget(count))
+    ["budget", ..] => fail Problem.bad_budget
     ["create", name, "rows", rows, "page", page_rows, "value", value] => {
       definition = Definition {
         name: parse_name(name),
@@ -150,6 +158,10 @@ fn parse_name(word: Str) -> Text {
 
 fn parse_count(word: Str) -> RowCount {
   RowCount.of(word.to_u64() else fail Problem.bad_count) else fail Problem.bad_count
+}
+
+fn parse_budget(word: Str) -> Budget {
+  Budget.of(word.to_u64() else fail Problem.bad_budget) else fail Problem.bad_budget
 }
 
 fn parse_value(word: Str) -> Int { word.to_int() else fail Problem.bad_value }

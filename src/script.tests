@@ -22,6 +22,14 @@ test "lines keep their numbers, and a new table can be used further down" {
   ]
 }
 
+test "a budget line belongs to no session, though a session may have that name" {
+  expect parse("budget 1\nbudget 9223372036854775807 # all\nbudget : commit", existing) == [
+    Line { number: 1, command: :set_budget(1) },
+    Line { number: 2, command: :set_budget(Int.max_value()) },
+    Line { number: 3, command: :session("budget", :commit) },
+  ]
+}
+
 test sweep_in {
   "a: scan t 7"                  => Sweep { table_id: 0, first: 7, last: 7, stride: 1, action: :scan }
   "a: scan t by 3"               => Sweep { table_id: 0, first: 1, last: 20, stride: 3, action: :scan }
@@ -35,6 +43,15 @@ test problem_in {
   "a: drop t"                               => :bad_statement
   "a: commit now"                           => :bad_statement
   "create u rows 5"                         => :bad_create
+  "budget"                                  => :bad_budget
+  "budget 5 locks"                          => :bad_budget
+  "budget 0"                                => :bad_budget
+  "budget -1"                               => :bad_budget
+  "budget 1.5"                              => :bad_budget
+  "budget 1,000"                            => :bad_budget
+  "budget 9223372036854775808"              => :bad_budget
+  "budget 18446744073709551616"             => :bad_budget
+  "a: budget 5"                             => :bad_statement
   "a: scan"                                 => :bad_scan
   "a: scan t 1 2"                           => :bad_scan
   "a: update t 1"                           => :bad_update

@@ -28,6 +28,7 @@ data OpenWait { cause: Cause? = none, blamed: Set<FoldNumber> = Set() }
 
 pub type Transcript {
   budget: Int,
+  largest_budget: Int,
   retry_limit: Int,
   tables: List<Table>,
   // The script line that events belong to, or none once the script has ended.
@@ -44,7 +45,7 @@ pub type Transcript {
 }
 
 pub fn Transcript.new(budget: Int, retry_limit: Int, take tables: List<Table>) -> Transcript {
-  Transcript { budget, retry_limit, tables }
+  Transcript { budget, largest_budget: budget, retry_limit, tables }
 }
 
 fn Transcript.print(self, event: Str) {
@@ -89,6 +90,16 @@ pub fn Transcript.created(edit self, take created: Table) {
   )
   write_out()
   @tables.push(created)
+}
+
+pub fn Transcript.budget_set(edit self, budget: Int, used: Int) {
+  @budget = budget
+  @largest_budget = max(@largest_budget, budget)
+  @print("budget is now {budget} {@usage_text(used)}")
+}
+
+pub fn Transcript.budget_refused(self, asked: Int, used: Int) {
+  @print("budget stays {@budget}: the locks in memory can't fit in {asked} {@usage_text(used)}")
 }
 
 // `retry` is 0 for a transaction's first try.
@@ -208,7 +219,7 @@ pub fn Transcript.summarize(self, manager: LockManager) {
   Console.print("")
   Console.print("transactions: {@commits} committed, {@rollbacks} rolled back")
   if @retry_limit > 0 { Console.print("retries: {@retries}, and {@gave_up} gave up") }
-  Console.print("locks: at most {manager.peak} of {@budget}")
+  Console.print("locks: at most {manager.peak} of {@largest_budget}")
   Console.print("trades: {manager.folds.with_noun("fold")}, {manager.splits.with_noun("split")}")
   Console.print("waits: {@waits}, of which {@needless_waits} needless")
   for number in @waits_by_fold.keys().sorted() {
