@@ -183,7 +183,7 @@ fn Engine.run_line(edit self, line: Line) {
 }
 
 fn Engine.set_budget(edit self, budget: Budget) {
-  if @manager.set_budget(budget) {
+  if @manager.set_budget(budget, trade => @transcript.traded(trade)) {
     @transcript.budget_set(budget, @manager.locks.used())
   } else {
     @transcript.budget_refused(budget, @manager.locks.used())

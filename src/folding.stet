@@ -39,24 +39,37 @@ pub fn Openings.may_help(self, request: Access) -> Bool {
     or count_covered([request.row_lock()]).any((broad, _) => @unopposed.has(broad))
 }
 
-// Returns the broad locks that would help `request` fit, best first:
-// 1. those that don't stand in the way of a transaction that's waiting,
-// 2. then pages before tables,
-// 3. then those that save the most memory,
-// 4. then those of the oldest transaction, on the earliest rows.
+// Returns the broad locks that would help `request` fit, best first.
 pub fn candidates(held: [Lock], request: Access, waiting: [Access]) -> List<Lock> {
   // The request counts as a lock, since a fold that covers it saves the memory that it would take.
   var covered = count_covered(held)
   count_under_broader_locks(edit covered, request.row_lock())
+  rank(covered, waiting, broad => not broad.conflicts_with(request.row_lock()))
+}
 
+// Returns the table locks, or else the page locks, that would save memory, best first.
+pub fn savers(held: [Lock], of_tables: Bool, waiting: [Access]) -> List<Lock> {
+  // The lock table would refuse the others, but it may read every lock to do so.
+  unopposed = Openings(held).unopposed
+  rank(count_covered(held), waiting, broad => {
+    (broad.span is :whole(_)) == of_tables and unopposed.has(broad)
+  })
+}
+
+// Returns the wanted broad locks that cover two or more, in this order:
+// 1. those that don't stand in the way of a transaction that's waiting,
+// 2. then pages before tables,
+// 3. then those that save the most memory,
+// 4. then those of the oldest transaction, on the earliest rows.
+fn rank(covered: Map<Lock, Int>, waiting: [Access], is_wanted: fn(Lock) -> Bool) -> List<Lock> {
   var ranked = covered.filter_map((broad, count) => {
-    is_useful = count >= 2 and not broad.conflicts_with(request.row_lock())
+    is_useful = count >= 2 and is_wanted(broad)
     if not is_useful or is_stronger_than_needed(broad, covered) { return none }
     blocks_a_waiter = waiting.any(access => broad.conflicts_with(access.row_lock()))
     (broad, (blocks_a_waiter, broad.span is :whole(_), -count, broad.owner, broad.span.position()))
   })
 
-  ranked.sort_by(((_, rank)) => rank)
+  ranked.sort_by(((_, order)) => order)
   ranked.map(((broad, _)) => broad)
 }
 

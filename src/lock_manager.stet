@@ -144,8 +144,33 @@ pub fn LockManager.release_all(edit self, owner: TransactionId) {
   @stop_waiting(owner)
 }
 
-// Returns false, and changes nothing, if the locks in memory wouldn't fit.
-pub fn LockManager.set_budget(edit self, budget: Budget) -> Bool { @locks.set_budget(budget) }
+// Folds the locks in memory until they fit. Returns false, and changes nothing, if they can't.
+pub fn LockManager.set_budget(edit self, budget: Budget, report: fn(Trade)) -> Bool {
+  if @locks.set_budget(budget) { return true }
+
+  // Folds that fell short would cause needless waits for nothing, so they're made on a copy.
+  var trial = copy self
+  trades = trial.fold_down_to(budget)
+  if not trial.locks.set_budget(budget) { return false }
+  self = trial
+  for trade in trades { report(trade) }
+  true
+}
+
+// Every page comes before any table, which leaves the fewest locks: once a shared table lock has
+// taken a page's reads, they can't be folded together with its writes.
+fn LockManager.fold_down_to(edit self, budget: Budget) -> List<Trade> {
+  waiting = @waits.map((_, wait) => wait.access)
+  var trades = List<Trade>()
+  for of_tables in [false, true] {
+    for broad in folding.savers(@locks.list(), of_tables, waiting) {
+      if @locks.used() <= budget { return trades }
+      if @fold(broad) is some(trade) { trades.push(trade) }
+    }
+  }
+
+  trades
+}
 
 fn LockManager.note_new_locks(edit self, owner: TransactionId) {
   @peak = max(@peak, @locks.used())
@@ -181,13 +206,18 @@ fn LockManager.make_room(edit self, access: Access, report: fn(Trade)) {
     has_spare = @locks.free() >= @locks.budget / spare_fraction
     if @can_fit(access) and (has_spare or broad.span is :whole(_)) { return }
 
-    replaced = @locks.fold(broad) else continue
-    @folds += 1
-    @note_new_locks(broad.owner)
-    for lock in replaced { @origins.swap_remove(lock) }
-    @origins[broad] = @folds
-    report(:fold(@folds, broad, replaced.size, @locks.used()))
+    if @fold(broad) is some(trade) { report(trade) }
   }
+}
+
+// Returns none if the lock table refuses.
+fn LockManager.fold(edit self, broad: Lock) -> Trade? {
+  replaced = try @locks.fold(broad)
+  @folds += 1
+  @note_new_locks(broad.owner)
+  for lock in replaced { @origins.swap_remove(lock) }
+  @origins[broad] = @folds
+  :fold(@folds, broad, replaced.size, @locks.used())
 }
 
 // Reads the owner's touches back from the disk, and returns the narrowest locks for them that fit

@@ -27,6 +27,10 @@ fn Bench.touch(edit self, access: Access) -> Wait? {
   none
 }
 
+fn Bench.set_budget(edit self, budget: Budget) -> Bool {
+  @manager.set_budget(budget, trade => @trades.push(trade))
+}
+
 fn bench_with(budget: Budget, accesses: [Access]) -> Bench {
   io.make_folders("db")
   var bench = Bench { manager: LockManager(budget), record: touches.open("db") }
@@ -214,4 +218,44 @@ test "a needless wait, or a wait for memory, awaits all the other holders" {
 
   expect bench.touch(reads(5, 21))?.blockers == []
   expect bench.manager.awaited_by(5) == [1, 2, 3, 4]
+}
+
+test "a lower budget folds the fullest page first, and stops once the locks fit" {
+  var bench = bench_with(9, [writes(1, 1), writes(1, 2), reads(2, 5), reads(2, 6), reads(2, 7)])
+  expect bench.set_budget(5) and bench.trades.is_empty()
+  expect bench.set_budget(3)
+  expect bench.trades == [:fold(1, page_lock(2, 2, :reading), 3, 3)]
+  expect bench.manager.locks.free() == 0
+}
+
+test "a lower budget passes over the fold that would block a waiter" {
+  var bench = bench_with(9, [reads(1, 1), reads(1, 2), reads(2, 5), reads(2, 6), reads(3, 3)])
+  expect bench.touch(writes(4, 3)) is not none
+  expect bench.set_budget(4)
+  expect bench.trades == [:fold(1, page_lock(2, 2, :reading), 2, 4)]
+}
+
+test "a lower budget doesn't widen a page lock to its table for no saving" {
+  var bench = bench_with(9, [reads(1, 1), reads(1, 2), reads(2, 5), reads(2, 9)])
+  expect bench.set_budget(2)
+  expect bench.trades
+    == [:fold(1, page_lock(1, 1, :reading), 2, 3), :fold(2, table_lock(2, :reading), 2, 2)]
+}
+
+test "a lower budget is reached even if that takes pages that block waiters" {
+  var bench = bench_with(9, [writes(1, 1), reads(1, 2), writes(1, 5), reads(1, 6), reads(2, 9)])
+  for waiter in [reads(3, 1), reads(4, 5)] { expect bench.touch(waiter) is not none }
+
+  // A shared lock on the table wouldn't be in their way, but it would leave four locks.
+  expect bench.set_budget(3)
+  expect bench.trades
+    == [:fold(1, page_lock(1, 1, :writing), 2, 4), :fold(2, page_lock(1, 2, :writing), 2, 3)]
+}
+
+test "a budget that folds can't reach is refused, and nothing is folded" {
+  var bench = bench_with(9, [writes(1, 1), writes(1, 2), reads(2, 3), reads(3, 5), reads(3, 6)])
+  before = bench.manager.locks.list()
+  expect not bench.set_budget(3)
+  expect bench.manager.locks.list() == before and bench.manager.locks.budget == 9
+  expect bench.trades.is_empty() and bench.manager.folds == 0
 }

@@ -1034,6 +1034,42 @@ test "the largest budget leaves room to split a lock for a reader that wants to 
   })
 }
 
+test "the locks are folded to fit a lower budget, and split again under a higher one"
+    with scenarios {
+  script = """
+    create t rows 12 page 4 value 10
+    night: update t 1..3 add 1
+    night: update t 5..6 add 1
+    budget 2
+    day: scan t 4
+    budget 5
+    night: commit
+    day: commit
+    """
+  transcript = """
+       1  created t: 12 rows in 3 pages
+       2  night updated 3 rows of t, sum 33 [3/9 locks]
+       3  night updated 2 rows of t, sum 22 [5/9 locks]
+       4  FOLD #1: 3 locks -> night's X lock on t page 1 (rows 1..4) [3/9 locks]
+       4  FOLD #2: 2 locks -> night's X lock on t page 2 (rows 5..8) [2/9 locks]
+       4  budget is now 2 [2/2 locks]
+       5  day waits NEEDLESSLY to read t row 4: blocked by night's X lock on t page 1 (rows 1..4) from fold #1
+       6  budget is now 5 [2/5 locks]
+       5  SPLIT #1: night's X lock on t page 1 (rows 1..4) -> 3 row locks [4/5 locks]
+       5  day resumes
+       5  day scanned 1 row of t, sum 10 [5/5 locks]
+       7  night committed
+       8  day committed
+
+    transactions: 2 committed, 0 rolled back
+    locks: at most 5 of 9
+    trades: 2 folds, 1 split
+    waits: 1, of which 1 needless
+      fold #1 caused 1 needless wait
+    """
+  check_transcript(9, script, transcript)
+}
+
 test "a budget that the locks can't fit in is refused, and the run goes on" with scenarios {
   with_table(() => {
     expect events(9, [
