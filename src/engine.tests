@@ -49,9 +49,13 @@ type Model {
   table_rows: Int,
   page_rows: Map<Text, Int>,
   visits: Map<Int, Visit>,
+  // The N of each `budget` line that's still to be reported, by line number.
+  budget_lines: Map<Int, Int>,
   // The sessions' lines that are still to be run or skipped, in the script's order.
   unreported: List<SessionLine>,
   lines_read: Int = 0,
+  // What the latest `locks` line listed.
+  listed: List<ShownLock> = [],
   activities: Map<Text, Activity> = Map(),
   // A session for each transaction so far, oldest first.
   ages: List<Text> = [],
@@ -102,6 +106,7 @@ fn random_script(
   layout: Layout,
   page_rows: Map<Text, Int>,
   sessions: Int,
+  changes_budget: Bool,
 ) -> (Text, Map<Int, Visit>) {
   var lines = page_rows.map(
     (name, rows) => "create {name} rows {layout.rows} page {rows} value {first_value}"
@@ -128,6 +133,10 @@ fn random_script(
     }
 
     lines.push("locks")
+    if changes_budget and rng.below(4) == 0 {
+      budget = if rng.below(10) == 0 { Int.max_value() } else { 1 + rng.below(layout.max_budget) }
+      lines.extend(["budget {budget}", "locks"])
+    }
   }
 
   (lines.join("\n"), visits)
@@ -142,6 +151,22 @@ fn session_lines(source: Str) -> List<SessionLine> {
   }
 
   found
+}
+
+fn budget_lines(source: Str) -> Map<Int, Int> {
+  var found = Map<Int, Int>()
+  for index, line in source.lines() {
+    if line.strip_prefix("budget ") is some(budget) { found[index + 1] = number(budget) }
+  }
+
+  found
+}
+
+// Reads the two numbers from an event that ends with [USED/BUDGET locks].
+fn parse_usage(words: [Str]) -> (Int, Int)? {
+  [.., usage, "locks]"] = words else return none
+  (used, budget) = usage[1..].cut('/')
+  (number(used), number(budget else ""))
 }
 
 fn number(word: Str) -> Int {
@@ -227,6 +252,66 @@ fn Model.fewest_pieces(self, broad: ShownLock, want: Touch, locks: [ShownLock]) 
   })
 
   Set.of(pieces).size
+}
+
+// The fewest locks that any folds could leave of those last listed.
+fn Model.fewest_locks(self) -> Int {
+  Set.of(@listed.map(lock => (lock.session, lock.table_name))).keys().sum(((session, name)) => {
+    own = @listed.filter(lock => lock.table_name == name and lock.session == session)
+    others = @listed.filter(lock => lock.table_name == name and lock.session != session)
+    fewest_in_table(own, others, @page_rows[name], @table_rows)
+  })
+}
+
+fn fewest_in_table(own: [ShownLock], others: [ShownLock], page_rows: Int, table_rows: Int) -> Int {
+  if others.is_empty() { return 1 }
+
+  // With a shared lock on the table, only the writes need more.
+  var with_table_lock = 1, without = 0
+  narrow = own.filter(lock => (lock.first, lock.last) != (1, table_rows))
+  for page in Set.of(narrow.map(lock => (lock.first - 1) / page_rows)) {
+    (first, last) = (page * page_rows + 1, (page + 1) * page_rows)
+    writes = narrow.count(lock => first <= lock.first <= last and lock.writes)
+    reads = narrow.count(lock => first <= lock.first <= last and not lock.writes)
+    rivals = others.filter(lock => lock.first <= last and first <= lock.last)
+    if rivals.is_empty() {
+      with_table_lock += min(writes, 1)
+      without += 1
+    } else {
+      with_table_lock += writes
+      without += writes + if rivals.any(lock => lock.writes) { reads } else { min(reads, 1) }
+    }
+  }
+
+  if others.any(lock => lock.writes) { return without }
+  if narrow.size < own.size { with_table_lock } else { min(with_table_lock, without) }
+}
+
+// `words` is an event of the line `budget asked`, and `next` is the event after it.
+fn Model.follow_budget_line(edit self, asked: Int, words: [Str], next: [Str]) {
+  (used, _) = parse_usage(words) else panic("it shows the locks in memory")
+  if words is [_, "FOLD", _, replaced, ..] {
+    // Each fold saves memory, and is made for a budget that isn't met yet, but will be.
+    expect number(replaced) >= 2 and used + number(replaced) - 1 > asked
+    expect @fewest_locks() <= asked
+    return
+  }
+
+  @budget_lines.swap_remove(number(words[0]))
+  if @fewest_locks() > asked {
+    expect words[1..4].join(" ") == "budget stays {@budget}:" and used == @listed.size
+    return
+  }
+
+  expect words[1..5].join(" ") == "budget is now {asked}"
+  @budget = asked
+
+  // Free memory is taken at once by the longest wait for it, or by an even longer wait.
+  waits = @wanted.entry_list()
+  if used < asked and waits.find_where(wait => wait.value.obstacle is :memory) is some(at) {
+    expect @unreported.first_where(line => line.number == number(next[0])) is some(line)
+      and waits[..at + 1].any(wait => wait.key == line.session)
+  }
 }
 
 // The sessions that have touched the row in a conflicting way.
@@ -451,7 +536,7 @@ fn Model.follow_turns(edit self, words: [Str]) {
 
   line_number = words.first()?.to_int() else return
   @lines_read = max(@lines_read, line_number)
-  if words[1] == "created" or words[1] == "in" {
+  if words[1] == "created" or words[1] == "in" or @budget_lines.has(line_number) {
     expect @runnable().is_empty()
     return
   }
@@ -532,13 +617,19 @@ fn Model.follow(edit self, words: [Str]) {
 }
 
 // Counts the transcript's events again, for its last lines.
-fn check_summary(transcript: [Text], budget: Int, retry_limit: Int) {
-  var waits = 0, needless = 0, peak = 0, by_fold = Map<Int, Int>()
+fn check_summary(transcript: [Text], first_budget: Int, retry_limit: Int, budgets: Map<Int, Int>) {
+  var waits = 0, needless = 0, peak = 0, largest = first_budget, by_fold = Map<Int, Int>()
   var open_waits = Map<Text, Set<Int>>()  // The folds that each wait has been blamed on so far.
   end = transcript.find("") else panic("a blank line comes before the summary")
   events = transcript[..end].map(line => line.words().list())
   for words in events {
-    if words is [.., usage, "locks]"] { peak = max(peak, number(usage[1..].cut('/').0)) }
+    if parse_usage(words) is some((used, budget)) {
+      // A scan or an update only causes a fold when memory is full.
+      was_full = words[1] == "FOLD" and not budgets.has(number(words[0]))
+      peak = max(peak, if was_full { budget } else { used })
+      largest = max(largest, budget)
+    }
+
     if words is [_, session, "resumes" | "rolled", ..] { open_waits.swap_remove(session) }
     [_, session, "waits", ..] = words else continue
     if not open_waits.has(session) { waits += 1 }
@@ -562,8 +653,8 @@ fn check_summary(transcript: [Text], budget: Int, retry_limit: Int) {
 
   rest = transcript[end + if retry_limit > 0 { 3 } else { 2 }..]
   expect rest[0].words().list() is ["locks:", "at", "most", most, "of", limit]
-    and number(limit) == budget
-    and (if folds > 0 { budget } else { peak }) <= number(most) <= budget
+    and number(limit) == largest
+    and peak <= number(most) <= largest
   expect rest[1] == "trades: {folds.with_noun("fold")}, {splits.with_noun("split")}"
   expect rest[2] == "waits: {waits}, of which {needless} needless"
   expect rest[3..] == by_fold.keys()
@@ -577,41 +668,50 @@ fn check_random_script(
   layout: Layout,
   retry_limit: RetryLimit = 0,
   sessions: Int = 4,
+  changes_budget: Bool = false,
 ) -> Text {
   var rng = random.new(seed)
   page_rows =
     Map.of(table_names, name => (name, layout.page_sizes[rng.below(layout.page_sizes.size)]))
-  (source, visits) = random_script(edit rng, layout, page_rows, sessions)
+  (source, visits) = random_script(edit rng, layout, page_rows, sessions, changes_budget)
+  first_budget = 1 + rng.below(layout.max_budget)
   var model = Model {
-    budget: 1 + rng.below(layout.max_budget),
+    budget: first_budget,
     retry_limit,
     table_rows: layout.rows,
     page_rows,
     visits,
+    budget_lines: budget_lines(source),
     unreported: session_lines(source),
   }
 
   start = Console.print.calls.size
-  run("db{seed}", source, model.budget, retry_limit)
+  run("db{seed}", source, first_budget, retry_limit)
 
   transcript = Console.print.calls[start..].map(call => call.args.t)
   lines = transcript.map(line => line.words().list())
   for at, words in lines {
     model.follow_turns(words)
     model.follow(words)
+    if words.first()?.to_int() is some(line) and model.budget_lines.get(line) is some(asked) {
+      model.follow_budget_line(asked, words, lines[at + 1])
+    }
+
+    if parse_usage(words) is some((used, budget)) { expect used <= budget == model.budget }
     if words is [_, "in", "memory", usage, _] {
       count = number(usage[1..].cut('/').0)
-      model.check_locks(lines[at + 1..at + 1 + count].map(shown => parse_lock(shown, layout.rows)))
+      model.listed = lines[at + 1..at + 1 + count].map(shown => parse_lock(shown, layout.rows))
+      model.check_locks(model.listed)
     }
   }
 
   expect model.touched.is_empty() and model.wanted.is_empty() and model.unreported.is_empty()
-  expect model.aside.is_empty()
+  expect model.aside.is_empty() and model.budget_lines.is_empty()
   for line_number in 1..=source.lines().size {
     expect lines.any(words => words.first() == "{line_number}"[..])
   }
 
-  check_summary(transcript, model.budget, retry_limit)
+  check_summary(transcript, first_budget, retry_limit, budget_lines(source))
 
   var saved = database.open("db{seed}")
   for stored in copy saved.tables {
@@ -656,6 +756,29 @@ test "random scripts reach every kind of retry" {
   transcripts =
     List.filled_by(15, seed => check_random_script(u64(seed), :one_block, retry_limit, sessions: 7))
   expect transcripts.any(transcript => transcript.contains(phrase))
+}
+
+test "a random script keeps every rule as its budget changes" (seed: u64, layout: Layout) {
+  set_time_limit(120s)
+  retry_limit = [0, 1, Int.max_value()][Int(seed % 3)]
+  _ = check_random_script(seed, layout, retry_limit, sessions: 5, changes_budget: true)
+}
+
+test "random scripts reach every outcome of a budget line" {
+  set_time_limit(120s)
+  transcripts = List
+    .filled_by(20, seed => check_random_script(u64(seed), :one_block, changes_budget: true))
+    .join("\n")
+  events = transcripts.lines()
+  pairs = List.filled_by(events.size - 1, at => (events[at], events[at + 1]))
+  for (event, next) in [
+    ("FOLD", "budget is now"),
+    ("budget is now", "SPLIT"),
+    ("budget is now", "resumes"),
+    ("budget stays", "in memory"),
+  ] {
+    expect pairs.any(((first, second)) => first.contains(event) and second.contains(next))
+  }
 }
 
 test "an ended transaction's touches take no more disk space" {
