@@ -115,6 +115,11 @@ spec fn has_settled() -> Bool {
   after LockManager.release_all(_, _) returned _ { LockManager.deadlock_victim returned none }
 }
 
+// The same, since the budget was last set.
+spec fn has_settled_on_budget() -> Bool {
+  after LockManager.set_budget(_, _, _) returned _ { LockManager.deadlock_victim returned none }
+}
+
 pub fn run(folder: Path, source: [u8], budget: Budget, retry_limit: RetryLimit) {
   // Once a transaction has ended, no new one begins until the waiters have gone as far as they can.
   claim before Engine.begin(_, _) { has_settled() }
@@ -130,6 +135,7 @@ pub fn run(folder: Path, source: [u8], budget: Budget, retry_limit: RetryLimit) 
   claim never uses TouchRecord.forget except [Engine.commit, Engine.roll_back]
   claim never uses Transcript.rolled_back except [Engine.roll_back]
   claim never uses Sidelines.note_end except [Engine.end]
+  claim never uses Transcript.budget_set except [Engine.set_budget]
 
   var engine = Engine(folder, budget, retry_limit)
   for line in engine.parse(source) { engine.run_line(line) }
@@ -162,6 +168,10 @@ fn Engine.run_line(edit self, line: Line) {
   claim before Engine.begin(_, _) { has_settled() }
   claim if succeeds { has_settled() }
 
+  // After a `budget` line, the waiters come before any new transaction, and before the next line.
+  claim before Engine.begin(_, _) { has_settled_on_budget() }
+  claim if succeeds { has_settled_on_budget() }
+
   @transcript.line = line.number
   match line.command {
     :create(definition, value) => @transcript.created(@database.create(definition, value))
@@ -183,6 +193,11 @@ fn Engine.run_line(edit self, line: Line) {
 }
 
 fn Engine.set_budget(edit self, budget: Budget) {
+  // A budget is only reported once the locks are held to it.
+  claim before Transcript.budget_set(_, reported, _) {
+    LockManager.set_budget(_, reported, _) returned true
+  }
+
   if @manager.set_budget(budget, trade => @transcript.traded(trade)) {
     @transcript.budget_set(budget, @manager.locks.used())
   } else {

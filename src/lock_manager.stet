@@ -146,6 +146,18 @@ pub fn LockManager.release_all(edit self, owner: TransactionId) {
 
 // Folds the locks in memory until they fit. Returns false, and changes nothing, if they can't.
 pub fn LockManager.set_budget(edit self, budget: Budget, report: fn(Trade)) -> Bool {
+  claim if result { @locks.budget == budget } else { identical(self, old self) }
+
+  // However low the budget, no row loses its protection.
+  claim every access: Access {
+    if (old @locks).protects(access) { @locks.protects(access) }
+  }
+
+  // A budget that the locks fit in already is never refused, and changes none of them.
+  claim if (old @locks).used() <= budget {
+    result and every lock: Lock { @locks.holds(lock) == (old @locks).holds(lock) }
+  }
+
   if @locks.set_budget(budget) { return true }
 
   // Folds that fell short would cause needless waits for nothing, so they're made on a copy.
@@ -160,6 +172,10 @@ pub fn LockManager.set_budget(edit self, budget: Budget, report: fn(Trade)) -> B
 // Every page comes before any table, which leaves the fewest locks: once a shared table lock has
 // taken a page's reads, they can't be folded together with its writes.
 fn LockManager.fold_down_to(edit self, budget: Budget) -> List<Trade> {
+  claim every access: Access {
+    if (old @locks).protects(access) { @locks.protects(access) }
+  }
+
   waiting = @waits.map((_, wait) => wait.access)
   var trades = List<Trade>()
   for of_tables in [false, true] {

@@ -61,6 +61,9 @@ pub fn LockTable.free(self) -> Int { @budget - @locks.size }
 
 // Returns false if the locks that are in memory wouldn't fit.
 pub fn LockTable.set_budget(edit self, budget: Budget) -> Bool {
+  claim result == (@locks.size <= budget)
+  claim identical(self, LockTable { ..old self, budget: if result { budget } else { old @budget } })
+
   if @locks.size > budget { return false }
   @budget = budget
   true
