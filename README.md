@@ -1,6 +1,6 @@
 # Row Locks on a Budget
 
-A table engine with room for a fixed number of locks. It runs scripted scans and updates over logged
+A table engine with room for only so many locks. It runs scripted scans and updates over logged
 tables. When lock memory fills, it folds somebody's row locks into a page or table lock. When that
 lock blocks someone and memory allows, it rebuilds the narrow locks from a disk record of touched
 rows. The transcript shows each trade, and the needless waits that it caused.
@@ -12,7 +12,7 @@ rows. The transcript shows each trade, and the needless waits that it caused.
     tmp/main dump tmp/db
 
 `run FOLDER SCRIPT` makes the database if it's missing, and reads standard input if SCRIPT is `-`.
-The budget is 1,000 locks by default, and `--retries` is 0.
+`--budget` is the budget that the run starts with, 1,000 locks by default. `--retries` is 0.
 `dump FOLDER` prints each committed row as `TABLE ROW VALUE`.
 The exit code is 2 for a mistake in the script or the options, and 1 if a file can't be used.
 
@@ -68,10 +68,28 @@ shared lock, and X an exclusive one. A split has the number of the fold that it 
 | `NAME: update TABLE [FIRST..LAST] [by N] add N` | Adds to those rows, and prints their new sum. `set N` replaces them instead. |
 | `NAME: commit`, `NAME: abort` | Ends the session's transaction. Its next line begins another. |
 | `locks` | Lists the locks in memory. |
+| `budget N` | Makes the budget N for the rest of this run, or until the next such line. N is 1 to 9,223,372,036,854,775,807. |
 
 Locks are taken a row at a time, and held until the transaction ends. While a session waits, its
 later lines queue up and the other sessions go on. What a transaction frees is offered to those who
 are waiting before any new transaction begins. NOTES.md has the finer rules.
+
+## Changing the budget
+
+A `budget` line belongs to no session, and takes effect when it's read. Then the waiters try again,
+longest wait first, so a higher budget may end a wait for memory or let a broad lock be split. The
+summary's `locks:` line gives the largest budget that the run had.
+
+If more than N locks are in memory, they're first folded until they fit:
+
+       4  FOLD #1: 3 locks -> night's X lock on t page 1 (rows 1..4) [3/9 locks]
+       4  FOLD #2: 2 locks -> night's X lock on t page 2 (rows 5..8) [2/9 locks]
+       4  budget is now 2 [2/2 locks]
+
+If no folds could make them fit, as when more than N transactions hold locks, the line is refused.
+Nothing is folded or rolled back, and the run goes on with the budget that it had:
+
+       3  budget stays 9: the locks in memory can't fit in 1 [2/9 locks]
 
 ## Deadlocks and retries
 
@@ -141,16 +159,21 @@ Updating ten million rows within 1,000 locks takes about a second and under 15 M
   loses a write that it said was synced, the old rows are read without a warning.
 - Thousands of waiters take seconds, since each tries again after every line. 2,000 take a few
   seconds, and 5,000 take 10 to 20.
+- Folding to fit a lower budget works on a copy of the locks. With ten million row locks, memory
+  goes from 2.5 GB to 4.2 GB meanwhile. Each table fold reads every lock, so a line that folds the
+  tables of 20,000 transactions takes about 10 seconds.
 
 ## What's proved, and what's tested
 
 Proved, for all inputs:
-- The lock table never holds more locks than its budget.
+- The lock table never holds more locks than its budget, however that's changed.
+- A `budget` line either gives the lock table that budget or leaves the locks and the budget as they
+  were. It's never refused if the locks fit already, and a refused one is never reported as set.
 - No two transactions hold conflicting locks, of any breadth. So a row that one may write is closed
   to all others.
 - A scan or an update only touches a row while its transaction holds a lock that permits that.
-- Every row that a transaction has touched stays protected, through every grant, fold and split,
-  until that transaction ends. Ending one frees only its own locks.
+- Every row that a transaction has touched stays protected, through every grant, fold, split and
+  change of budget, until that transaction ends. Ending one frees only its own locks.
 - The touches that a split reads back are just those that were noted, in any block of any table, and
   no two rows share a place on disk.
 - A wait is only found needless if nobody in its way has touched the row in a conflicting way.
@@ -158,7 +181,7 @@ Proved, for all inputs:
   it misses no such group. A needless wait, or a wait for memory, only counts if every other holder
   of locks is in the group.
 - Once a transaction has freed its locks, no new one or retry begins until that search has found no
-  deadlock.
+  deadlock. After a `budget` line the same holds, and the next line waits for that search too.
 - A transaction only gives up to end a deadlock if it has no retry left, and only stands aside if it
   has one. It's only rolled back for filling the budget if nobody else holds a lock.
 - A victim goes on awaiting each of those that it was waiting for until that one has ended.
@@ -201,6 +224,9 @@ Only tested:
   - With retries, a victim stands aside for just the right transactions, keeps its age, and neither
     reads nor saves what an earlier try wrote. It always awaits an older one, which is why a script
     ends however large N is.
+  - With `budget` lines, the brackets and the summary show the right budget, and added memory goes
+    to the longest wait first. A line is refused just when no folds could make the locks fit, and
+    its folds stop as soon as they do.
 - Which fold is chosen.
 - Through simulated kills, power cuts and failing disks, a reported commit is kept, and no commit or
   new table is half saved. Two runs on one folder take turns.
@@ -208,3 +234,4 @@ Only tested:
   disk leaves the tables readable.
 - Scripts with 900 to 2,000 sessions competing for rows or lock memory finish in seconds.
 - With enough retries, 600 transfers among 20 tellers are each saved once, at budgets of 1,000 and 6.
+- Half a million row locks are folded to fit a lower budget, and split again under a higher one.
