@@ -167,24 +167,24 @@ Updating ten million rows within 1,000 locks takes about a second and under 15 M
 
 Proved, for all inputs:
 - The lock table never holds more locks than its budget, however that's changed.
-- A `budget` line either gives the lock table that budget or leaves the locks and the budget as they
-  were. It's never refused if the locks fit already, and a refused one is never reported as set.
+- A `budget` line either sets the budget, or is refused and changes neither it nor any lock. It's
+  never refused if the locks fit already, and a refused one is never reported as set.
 - No two transactions hold conflicting locks, of any breadth. So a row that one may write is closed
   to all others.
 - A scan or an update only touches a row while its transaction holds a lock that permits that.
 - Every row that a transaction has touched stays protected, through every grant, fold, split and
   change of budget, until that transaction ends. Ending one frees only its own locks.
-- The touches that a split reads back are just those that were noted, in any block of any table, and
-  no two rows share a place on disk.
+- A split reads back just the rows that were recorded as touched. No two rows share a place on disk.
 - A wait is only found needless if nobody in its way has touched the row in a conflicting way.
-- The deadlock search only picks a victim from a group of waiters of whom none can go on first, and
-  it misses no such group. A needless wait, or a wait for memory, only counts if every other holder
-  of locks is in the group.
+- The deadlock search picks a victim whenever some waiters are stuck, and only picks one who is.
+  Waiters are stuck if each needs one of them to end first. In a needless wait, or a wait for memory,
+  a waiter is only stuck if every holder of locks is.
 - Once a transaction has freed its locks, no new one or retry begins until that search has found no
   deadlock. After a `budget` line the same holds, and the next line waits for that search too.
 - A transaction only gives up to end a deadlock if it has no retry left, and only stands aside if it
   has one. It's only rolled back for filling the budget if nobody else holds a lock.
-- A victim goes on awaiting each of those that it was waiting for until that one has ended.
+- A victim that's to be retried stands aside until all those that it was waiting for have ended.
+  Being rolled back for a retry counts as ending.
 - Every try begins with no touch or write on record, and a transaction that has committed is never
   retried or committed again.
 - A commit is only reported after the step that saves it has succeeded, and a transaction's locks
@@ -192,23 +192,28 @@ Proved, for all inputs:
 - The line that reports a commit or a new table is written out at once, and not left in a buffer.
 
 Where the proofs stop:
-- Those about touched rows, needless waits and what a try begins with stop at the `touched` file.
-  They take it as given that a record which is read from it without an error holds what was last
-  written there. They do cover a read or a write that fails.
-- The deadlock search goes by the reason that each waiter was last given. That each has just tried
-  again is only tested.
+- Reading the script and the options is only tested, so the same goes for whether the engine uses
+  the rows, the budget and the number of retries that you asked for.
+- Those about touched rows, needless waits and what a try begins with assume that the `touched` file
+  gives back what was last written to it, or else an error.
+- The deadlock search goes by the reason that each waiter was last given. That the waiters try again
+  first, longest wait first, and so get the memory that's freed or added, is only tested.
+- One who merely waits behind a deadlock is stuck too. That the victim is in the deadlock itself, and
+  is its youngest member, is only tested.
 - Those about retries go by the engine's own ids and counts. That just the victim's lines are run
   again, that its retries are counted rightly, and that its retry does come, is only tested.
 - They don't cover the rows' values, the redo log or the transcript's words, so that a commit really
   reaches the disk is only tested. Nor do they show that a run never panics, or that it ends.
-- They'd all hold if nothing were ever folded or split. That trades are made is only tested.
+- They'd all hold if nothing were ever folded or split, and every budget that needs a fold were
+  refused. That trades are made is only tested.
 
 Checked at run time:
 - A retry only begins when it awaits nobody, and a session's lines only run in an open transaction.
 - The lock that a split replaces is held, and its pieces fit in the budget.
 - All that's read from the database's files matches its checksum. In `touched`, that also catches a
   write that the disk has lost. In the other files it doesn't.
-- The log still has every commit that the tables depend on, before any of them is redone.
+- The log still has every commit that the tables depend on, before any of them is redone. If
+  `log_length` is missing or damaged too, commits lost from the log's end aren't noticed.
 
 Only tested:
 - Random scripts are compared with a model. They scan, add, set and overflow, on small tables and
@@ -232,6 +237,7 @@ Only tested:
   new table is half saved. Two runs on one folder take turns.
 - Damage to the log, its length or the blocks after a crash is reported, or costs nothing. A full
   disk leaves the tables readable.
-- Scripts with 900 to 2,000 sessions competing for rows or lock memory finish in seconds.
+- The scripts in test/crowds.sh, where 900 to 2,000 sessions compete for rows or lock memory, finish
+  in seconds. Some others, with as few as 100 waiters, take minutes (see REVIEWS.md).
 - With enough retries, 600 transfers among 20 tellers are each saved once, at budgets of 1,000 and 6.
 - Half a million row locks are folded to fit a lower budget, and split again under a higher one.
