@@ -78,3 +78,70 @@ I saw each of these. They follow from what README.md or NOTES.md says, but could
 
 A smaller thing: a script that begins with a byte-order mark is refused at line 1, even if that line
 is a comment, and the message doesn't say why.
+
+## 2027-01-07, at 7ed79b3
+
+I looked where the review above didn't, and found two more bugs. One loses data, and the other takes
+minutes with nobody waiting. The code hasn't changed since that review, so its bugs are still open.
+
+### What I tried
+- Replacing the whole folder, or the link to it, under a run. One that's still waiting for its turn
+  does no harm.
+- One session alone, at budgets from 1,000 to 20,000,000, with pages of 10 to 1,000 rows.
+- A table of 4,294,967,295 rows, with a fold, a split and a commit on its last rows. 20,000 tables
+  (65 s), 100,000 transactions left open at the end (23 s), and 20,000 readers of one row (31 s).
+- 28,000 random scripts against a checker of my own, with up to 30 sessions, four tables that span
+  blocks, budgets up to 5,000 and endless retries. It checked sums, dumps, locks, which waits are
+  called needless, and that nobody waits for a free row or a split that would fit. None failed.
+- Odd paths, linked files, pipes as scripts, closed standard streams, signals and a limit on file size.
+
+### Bugs, worst first
+
+**1. If the folder is replaced during a run, that run destroys the database that took its place.**
+The `locks` lines only keep the run going until the link has been moved, as a long update would.
+
+    printf 'create %s rows 2 page 2 value %s\n' sales 7 stock 9 staff 11 | tmp/main run tuesday -
+    mkdir monday; ln -s monday db
+    { echo 'create t rows 2 page 2 value 0'; yes locks | head -20000
+      echo 'create u rows 2 page 2 value 5'; } > script
+    tmp/main run db script | { sleep 1; ln -sfn tuesday db; grep created; }
+    tmp/main dump monday; tmp/main dump tuesday
+
+The run should keep to `monday`, or stop with 1. Either way `tuesday` should be left as it was, and a
+table that's reported as created should be there, since NOTES.md says that it's saved at once.
+
+It reported both tables and exited with 0, but `monday` has no `u`. **`tuesday` has lost all three of
+its tables.** Its dump is `t 1 7`, `t 2 7`, `u 1 9` and `u 2 9`, which are the rows of `sales` and
+`stock` under the wrong names, with no warning. Its next run cuts the rows of `staff` off `blocks`.
+
+It needs no link: `mv db db.old; mv tuesday db`, as when a backup is put back, does the same. Nor
+does it need a `create`. In another try, `tuesday`'s last run had been killed after a commit, and a
+copy of it dumped rightly. I moved the link under a run that only committed an update to `monday`.
+That run exited with 0, and `dump tuesday` then said that its log is damaged.
+
+**2. One session, with nobody waiting, takes minutes at a large budget.** Each was timed alone, as
+`tmp/main run NEW_FOLDER script --budget N`, and exited with 0. This updates just 100,000 rows:
+
+    create t rows 500000 page 10 value 0
+    a: update t by 10 add 1
+    a: update t 2..500000 by 10 add 1
+    a: commit
+
+At a budget of 50,000 it took **230 s**. It should take about a second, since at 1,000, 49,999 or
+100,000 it takes 0.3 s or less. A plain huge update, which is the case that SPEC.md is about, also
+gets far slower when it's given more lock memory:
+
+    create t rows 100000000 page 1000 value 0
+    big: update t add 1
+    big: commit
+
+At a budget of 100,000 this took **282 s**, and at 1,000 it takes 15 s. With ten million rows and a
+budget of 10,000 it takes 15 s. README.md's limits warn of none of this, and the ticket's night
+batch "gets plenty" of lock memory.
+
+### For the owner to decide
+- **A script whose lines end in CR alone is read as one line.** If it begins with a comment, nothing
+  runs, and the exit code is 0.
+
+Two smaller things: `db/.` is refused as a folder, with a message about an invalid path, though `.`
+and `db/` work. And if `blocks` is a link to a file outside the folder, runs and dumps are refused.
