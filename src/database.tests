@@ -45,3 +45,34 @@ test "somebody else's file isn't written over" {
   expect open_or_create("db") fails io.Error { reason: :missing, .. }
   expect io.read_text("db/{name}") == "theirs"
 }
+
+type Save = create | commit | close
+
+fn Database.save(take self, way: Save) {
+  match way {
+    :create => @create(Definition { name: "c", rows: 1, page_rows: 1 }, 0)
+    :commit => @commit([1], (_, edit values) => store_value(edit values, 0, 44))
+    :close => @close()
+  }
+}
+
+test "a database whose files are replaced while it's open saves nothing more" {
+  create_two_tables()
+  var database = open_or_create("db"), other = open_or_create("other")
+  database.commit([1], (_, edit values) => store_value(edit values, 0, 42))
+  other.create(Definition { name: "x", rows: 2000, page_rows: 4 }, 1)
+  other.commit([0], (_, edit values) => store_value(edit values, 0, 43))
+
+  // A copy writes over the files that are there, and a move takes their names.
+  names: List<Text> = ["blocks", "catalog", "log", "log_length"]
+  is_copied = each(false, true)
+  replaced = if is_copied or each(false, true) { names } else { List.filled(1, each(names)) }
+  for name in replaced {
+    if not is_copied { io.rename("db/{name}", "./{name}") }
+    io.open_to_write("db/{name}").write_at(0, io.read("other/{name}"))
+  }
+
+  before = replaced.map(name => io.read("db/{name}"))
+  expect database.save(each(Save.all)) fails io.Error { reason: :changed, .. }
+  expect replaced.map(name => io.read("db/{name}")) == before
+}

@@ -1,4 +1,6 @@
 // These tests run the real main on a simulated machine.
+import file_details
+import sim
 import server/scenarios {
   CommandResult, check_all_or_nothing, check_concurrent, main_host, power_loss, run_command,
 }
@@ -1191,5 +1193,62 @@ test "two runs at once act as if one came after the other" with scenarios {
       each("run db transfer", "run db create", "dump db"),
       reads: ["dump db"],
     )
+  })
+}
+
+// The names and contents of the files in a folder.
+fn files_in(folder: Str) -> Map<Text, List<u8>> {
+  Map.of(io.list_names("./{folder}"), name => (name, io.read("./{folder}/{name}")))
+}
+
+type Replacement = folder_moved | link_repointed
+
+test "whenever its folder is replaced, a run saves all that it reports in one database"
+    with scenarios {
+  set_time_limit(120s)
+  scenarios.run(main, autostart: false, () => {
+    tables = "create t rows 1 page 1 value 1\n"
+    more_tables = tables + "create v rows 1 page 1 value 2\n"
+    for (folder, script) in [("first", tables), ("second", more_tables)] {
+      expect run_command("run {folder} -", input: script).exit_code == 0
+    }
+
+    (first, second) = (files_in("first"), files_in("second"))
+    replacement = each(Replacement.all)
+    match replacement {
+      :folder_moved => io.rename("first", "db")
+      :link_repointed => file_details.make_symlink("first", "db")
+    }
+
+    operation = each(1..=120)
+    (result, paused) = sim.pause_at_file_operation(
+      operation,
+      1m,
+      () => run_command(
+        "run db -",
+        input: "create u rows 1 page 1 value 3\na: update t add 4\na: commit",
+      ),
+      _ => match replacement {
+        :folder_moved => {
+          io.rename("db", "first")
+          io.rename("second", "db")
+        }
+        :link_repointed => {
+          io.remove("db")
+          file_details.make_symlink("second", "db")
+        }
+      },
+    )
+
+    if operation == 120 { expect paused is none }  // So no operation was left out.
+    if paused is none { return }
+    expect result.exit_code == 0 and result.stdout.contains("a committed")
+
+    // A run that hadn't opened its folder yet gets the second database.
+    if files_in("first") == first {
+      expect run_command("dump db").stdout == "t 1 5\nv 1 2\nu 1 3\n"
+    } else {
+      expect files_in("db") == second and run_command("dump first").stdout == "t 1 5\nu 1 3\n"
+    }
   })
 }
