@@ -27,6 +27,8 @@
 11. Memory that a `budget` line adds is offered to those who are waiting, longest wait first, before
     the next line is read.
 12. A script with no `budget` line prints just what it did before there were such lines.
+13. Each table and commit that a run reports is saved in the database that it opened, and it changes
+    no other.
 
 ## Other rules
 - A page or table lock counts as one lock. Waits take no lock memory.
@@ -90,4 +92,7 @@
   that the file is damaged, and exits with 1. Its open transactions leave nothing behind.
 - If the disk fills up, the run stops and exits with 1. A dump still works. The next run gives back
   the space that an unfinished transaction or `create` took.
-- A run or a dump waits while another is using the folder.
+- A run or a dump waits while another is using the folder. It keeps to the folder that it opened,
+  even if that's moved or a link to it is repointed, as it waits or afterward.
+- If `catalog`, `blocks`, `log` or `log_length` is replaced or removed during a run, or `catalog` is
+  written to, the run stops at its next save, says that the file has changed, and exits with 1.

@@ -157,6 +157,11 @@ Updating ten million rows within 1,000 locks takes about a second and under 15 M
   roll back two transactions where one would do.
 - An out-of-date copy of the rows isn't noticed. If `blocks` is replaced by an older copy, or the disk
   loses a write that it said was synced, the old rows are read without a warning.
+- Replacing the whole folder, or a link to it, is safe at any instant. Replacing the files inside it
+  during a run is noticed before and after each commit and `create`, but not in the instant between
+  that check and the rename of a new `catalog` or `log`, which then replaces the one that was put
+  there. Copying over the files in place, as `cp backup/* db` does, is only noticed once `catalog`
+  has been copied, and a save that's under way by then still writes into them.
 - Thousands of waiters take seconds, since each tries again after every line. 2,000 take a few
   seconds, and 5,000 take 10 to 20.
 - Folding to fit a lower budget works on a copy of the locks. With ten million row locks, memory
@@ -235,6 +240,7 @@ Only tested:
 - Which fold is chosen.
 - Through simulated kills, power cuts and failing disks, a reported commit is kept, and no commit or
   new table is half saved. Two runs on one folder take turns.
+- Whenever its folder is replaced, a run saves all that it reports in the one that it opened.
 - Damage to the log, its length or the blocks after a crash is reported, or costs nothing. A full
   disk leaves the tables readable.
 - The scripts in test/crowds.sh, where 900 to 2,000 sessions compete for rows or lock memory, finish

@@ -6,6 +6,7 @@
 // In between, it saves the log's length in a file of its own. The log alone couldn't tell a commit
 // that a crash cut off, which never reached the blocks, from one that was damaged afterward.
 import io
+import ./folders { Folder }
 import ./sealed { Damaged, seal_bytes }
 
 pub const block_bytes = 4096 - seal_bytes
@@ -21,11 +22,11 @@ pub type BlockNumber = Size
 data Frame { commit: Size, left: Size, block: BlockNumber, contents: List<u8> }
 
 pub type BlockStore {
+  pub folder: Folder,
   blocks: io.File,
   log: io.File,
   // How many of the log's frames the blocks depend on.
   log_length: io.File,
-  log_path: Path,
   checkpoint_frames: Size,
   frames: Size = 0,
   commits: Size = 0,
@@ -67,16 +68,19 @@ fn count_committed_frames(log: io.File) -> Size {
 
 // Opens the store, and finishes any commits that a crash interrupted. The log is emptied whenever
 // it reaches `checkpoint_frames` blocks.
-pub fn open(folder: Path, checkpoint_frames: Size = default_checkpoint_frames) -> BlockStore {
-  log_path: Path = "{folder}/log"
+pub fn open(
+  take folder: Folder,
+  checkpoint_frames: Size = default_checkpoint_frames,
+) -> BlockStore {
   var store = BlockStore {
-    blocks: io.open_to_write("{folder}/blocks"),
-    log: io.open_to_write(log_path),
-    log_length: io.open_to_write("{folder}/log_length"),
-    log_path,
+    blocks: folder.open_to_write(:blocks),
+    log: folder.open_to_write(:log),
+    log_length: folder.open_to_write(:log_length),
+    folder,
     checkpoint_frames,
   }
 
+  store.folder.check_unchanged()
   length = store.read_log_length()
   if store.log.size() > 0 or length != 0 { store.recover(length) }
   store
@@ -108,11 +112,11 @@ fn BlockStore.recover(edit self, log_length: Size?) {
 
 // Replaces the log with a new file that has just its first frames.
 fn BlockStore.restart_log(edit self, kept_frames: Size) {
-  io.save_with(
-    @log_path,
+  @folder.save_with(
+    :log,
     add => @log.read_with(max_bytes: kept_frames * (frame_bytes + seal_bytes), add),
   )
-  @log = io.open_to_write(@log_path)
+  @log = @folder.open_to_write(:log)
 }
 
 // Writes these frames in place. They have to be on disk already.
@@ -126,6 +130,7 @@ fn BlockStore.redo(self, from: Size, to: Size) {
 
 fn BlockStore.checkpoint(edit self) {
   @blocks.sync()
+  @folder.check_unchanged()
   @save_log_length(0)
   @restart_log(0)
   (@frames, @commits) = (0, 0)
@@ -151,6 +156,7 @@ pub fn BlockStore.trim(self, in_use: Size) {
 pub fn BlockStore.extend(self, in_use: Size, count: Size, contents: [u8]) {
   require contents.size == block_bytes
 
+  @folder.check_unchanged()
   for block in in_use..in_use + count { sealed.write(@blocks, block, contents) }
   @blocks.sync()
 }
@@ -165,6 +171,7 @@ pub fn BlockStore.commit<E>(
   if blocks.is_empty() { return }
   if @frames >= @checkpoint_frames { @checkpoint() }
 
+  @folder.check_unchanged()
   for at, block in blocks {
     var contents = @read(block)
     change(block, edit contents)
@@ -176,4 +183,7 @@ pub fn BlockStore.commit<E>(
   @redo(@frames, @frames + blocks.size)
   @frames += blocks.size
   @commits += 1
+
+  // It's only saved if these are still the folder's files.
+  @folder.check_unchanged()
 }

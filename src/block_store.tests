@@ -4,8 +4,7 @@ with Fs, Disk, FileInfo, FileControl = FakeDisk.new()
 
 // A store of three blocks, which are all zeros.
 fn new_store(checkpoint_frames: Size = 99) -> BlockStore {
-  io.make_folders("db")
-  store = open("db", checkpoint_frames)
+  store = open(folders.open_or_create("db"), checkpoint_frames)
   store.extend(0, 3, List.filled(block_bytes, u8(0)))
   store
 }
@@ -15,7 +14,7 @@ fn BlockStore.fill(edit self, blocks: [BlockNumber], byte: u8) {
 }
 
 fn first_bytes() -> List<u8> {
-  store = open("db")
+  store = open(folders.open("db"))
   List.filled_by(3, block => store.read(block)[0])
 }
 

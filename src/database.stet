@@ -2,6 +2,7 @@
 import bytes { Bytes }
 import io
 import ./block_store { BlockNumber, BlockStore, block_bytes }
+import ./folders { FileName, Folder }
 import ./sealed { Damaged }
 import ./spans { Row, RowNumber }
 import ./tables { Definition, Table, block_rows, load_value, store_value }
@@ -14,7 +15,6 @@ Catalog is Bytes { is_saved = true }
 data CachedBlock { number: BlockNumber, values: List<u8> }
 
 pub type Database {
-  folder: Path,
   lock: io.Lock,
   store: BlockStore,
   pub readonly tables: List<Table> = [],
@@ -27,42 +27,44 @@ pub type Database {
     }
   }
 
-fn save_catalog(folder: Path, catalog: Catalog) {
-  io.save("{folder}/catalog", sealed.seal(bytes.encode(catalog), 0))
+fn save_catalog(edit folder: Folder, catalog: Catalog) {
+  folder.save_with(:catalog, add => add(sealed.seal(bytes.encode(catalog), 0)))
+  _ = folder.open(:catalog)
 }
 
-fn load_catalog(folder: Path) -> Catalog {
-  file = io.open("{folder}/catalog")
+fn load_catalog(edit folder: Folder) -> Catalog {
+  file = folder.open(:catalog)
   encoded = sealed.unseal(file.read_all(), 0) else fail Damaged { file: file.name }
   bytes.try_decode<Catalog>(encoded) else fail Damaged { file: file.name }
 }
 
 // Waits until no other run is using the folder.
-pub fn open(folder: Path) -> Database { open_locked(folder, io.lock("{folder}/")) }
+pub fn open(path: Path) -> Database {
+  folder = folders.open("{path}/")
+  open_locked(folder.lock(), folder)
+}
 
-pub fn open_or_create(folder: Path) -> Database {
-  io.make_folders(folder)
-  lock = io.lock("{folder}/")
+pub fn open_or_create(path: Path) -> Database {
+  var folder = folders.open_or_create(path)
+  lock = folder.lock()
 
   // The catalog is the first file to be made. If one of the others is there without it, the
   // catalog was lost or the files are somebody else's, and they mustn't be written over.
-  if not ["catalog", "blocks", "log", "log_length", "touched"].any(
-    name => io.exists("{folder}/{name}")
-  ) {
-    save_catalog(folder, Catalog {})
-  }
+  if not FileName.all.any(file => folder.has(file)) { save_catalog(edit folder, Catalog {}) }
 
-  database = open_locked(folder, lock)
+  database = open_locked(lock, folder)
   database.store.trim(database.blocks_in_use())
   database
 }
 
-fn open_locked(folder: Path, take lock: io.Lock) -> Database {
-  catalog = load_catalog(folder)
-  var database = Database { folder, lock, store: block_store.open(folder) }
+fn open_locked(take lock: io.Lock, take folder: Folder) -> Database {
+  catalog = load_catalog(edit folder)
+  var database = Database { lock, store: block_store.open(folder) }
   for definition in catalog.definitions { database.tables.push(database.next_table(definition)) }
   database
 }
+
+pub fn Database.folder(self) -> read Folder { @store.folder }
 
 pub fn Database.close(take self) { (take @store).close() }
 
@@ -98,7 +100,7 @@ pub fn Database.create(edit self, definition: Definition, value: Int) -> ignorab
 
   created = @next_table(definition)
   @store.extend(created.first_block, created.blocks(), values)
-  save_catalog(@folder, Catalog {
+  save_catalog(edit @store.folder, Catalog {
     definitions: @tables.map(each => each.definition) + [definition],
   })
 

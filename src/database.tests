@@ -1,3 +1,4 @@
+import file_details
 import system { FakeDisk }
 
 with Fs, Disk, FileInfo, FileControl = FakeDisk.new()
@@ -75,4 +76,21 @@ test "a database whose files are replaced while it's open saves nothing more" {
   before = replaced.map(name => io.read("db/{name}"))
   expect database.save(each(Save.all)) fails io.Error { reason: :changed, .. }
   expect replaced.map(name => io.read("db/{name}")) == before
+}
+
+test "a file may be a link to another place in the folder" {
+  create_two_tables()
+  name = each("catalog", "blocks", "log", "log_length")
+  io.make_folders("db/moved")
+  io.rename("db/{name}", "db/moved/{name}")
+  file_details.make_symlink_below(io.Folder.open_to_edit("db"), name, "moved/{name}")
+
+  var database = open_or_create("db")
+  database.create(Definition { name: "c", rows: 1, page_rows: 1 }, 3)
+  database.commit([1], (_, edit values) => store_value(edit values, 0, 42))
+  database.close()
+
+  io.rename("db/moved/{name}", "db/{name}")
+  var again = open("db")
+  expect again.get("a", 512) == 42 and again.get("c", 1) == 3
 }

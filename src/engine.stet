@@ -147,8 +147,8 @@ fn Engine.new(folder: Path, budget: Budget, retry_limit: RetryLimit) -> Engine {
   opened = database.open_or_create(folder)
   Engine {
     transcript: Transcript(budget, retry_limit, opened.tables),
+    record: touches.open(opened.folder()),
     database: opened,
-    record: touches.open(folder),
     manager: LockManager(budget),
     retry_limit,
   }

@@ -1,6 +1,6 @@
-import io
 import system { FakeDisk }
 import ./fixtures { page_lock, reads, table_lock, writes }
+import ./folders
 import ./tables { Definition }
 import ./touches
 
@@ -32,8 +32,8 @@ fn Bench.set_budget(edit self, budget: Budget) -> Bool {
 }
 
 fn bench_with(budget: Budget, accesses: [Access]) -> Bench {
-  io.make_folders("db")
-  var bench = Bench { manager: LockManager(budget), record: touches.open("db") }
+  folder = folders.open_or_create("db")
+  var bench = Bench { manager: LockManager(budget), record: touches.open(folder) }
   for access in accesses {
     wait = bench.touch(access)
     expect wait is none

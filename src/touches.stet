@@ -7,6 +7,7 @@
 import io
 import ./block_store { BlockNumber, block_bytes }
 import ./database { Database }
+import ./folders { Folder }
 import ./lock_table { Access, TransactionId }
 import ./sealed { Damaged }
 import ./spans { Mode, RowNumber }
@@ -94,11 +95,7 @@ fn Sheet.written_value(self, slot: Size) -> Int? {
 }
 
 // Starts an empty record. Only open it while you have the folder's database open.
-pub fn open(folder: Path) -> TouchRecord {
-  file = io.open_to_write("{folder}/touched", durable: false)
-  file.resize(0)
-  TouchRecord { file }
-}
+pub fn open(folder: Folder) -> TouchRecord { TouchRecord { file: folder.open_scratch(:touched) } }
 
 // Gives the disk space back.
 pub fn TouchRecord.close(take self) { @file.resize(0) }

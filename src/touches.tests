@@ -26,8 +26,7 @@ fn TouchRecord.list(edit self, owner: TransactionId, first: RowNumber, last: Row
 
 // Transaction 1 has touched three blocks, and transaction 2 one of the same.
 fn busy_record() -> TouchRecord {
-  io.make_folders("db")
-  var record = open("db")
+  var record = open(folders.open_or_create("db"))
   record.note_write(1, numbers.place(512), 7)
   _ = record.note_read(2, numbers.place(511))
   _ = record.note_read(1, numbers.place(511))

@@ -1,0 +1,89 @@
+// A database's folder, held open. Its files are only found through this, since the path that it was
+// opened by may come to lead to another database.
+import file_details
+import io
+
+pub table FileName {
+  catalog
+  blocks
+  log
+  log_length
+  touched
+}
+
+pub type Folder {
+  opened: io.Folder,
+  // Where the files that are links lead, inside the folder.
+  targets: Map<FileName, Text>,
+  // The files that have been opened to write, and those that have only been read.
+  written: Map<FileName, io.Stat> = Map(),
+  was_read: Map<FileName, io.Stat> = Map(),
+}
+
+pub fn open(path: Path) -> Folder {
+  opened = io.Folder.open_to_edit(path)
+  var targets = Map<FileName, Text>()
+  for file in FileName.all {
+    if opened.stat(file.name)?.kind is some(:link) {
+      targets[file] = file_details.resolve_inside_text(path, file.name, :follow)
+    }
+  }
+
+  Folder { opened, targets }
+}
+
+pub fn open_or_create(path: Path) -> Folder {
+  io.make_folders(path)
+  open(path)
+}
+
+// Waits until no other run is using the folder.
+pub fn Folder.lock(self) -> io.Lock { @opened.lock() }
+
+fn Folder.path_of(self, file: FileName) -> Str {
+  if @targets.get(file) is some(target) { target } else { file.name }
+}
+
+pub fn Folder.has(self, file: FileName) -> Bool { @opened.exists(@path_of(file)) }
+
+pub fn Folder.open(edit self, file: FileName) -> io.File {
+  opened = @opened.open(@path_of(file))
+  @was_read[file] = opened.stat()
+  opened
+}
+
+// Makes the file if it's missing.
+pub fn Folder.open_to_write(edit self, file: FileName) -> io.File {
+  opened = @opened.open_to_write(@path_of(file))
+  @written[file] = opened.stat()
+  opened
+}
+
+// Opens a file that only matters until it's closed, and empties it.
+pub fn Folder.open_scratch(self, file: FileName) -> io.File {
+  opened = @opened.open_to_write(@path_of(file), durable: false)
+  opened.resize(0)
+  opened
+}
+
+// Fails if another file has taken the place of one that was opened, or if one that was only read
+// has been written over. The folder may then hold some other database.
+pub fn Folder.check_unchanged(self) {
+  for file, before in @written {
+    if @opened.stat(@path_of(file))?.is_same_file(before) != true { fail @changed(file) }
+  }
+
+  for file, before in @was_read {
+    if @opened.stat(@path_of(file)) != before { fail @changed(file) }
+  }
+}
+
+fn Folder.changed(self, file: FileName) -> io.Error { @opened.error(file.name, :changed) }
+
+// Replaces a file, whole or not at all, with the bytes that `fill` passes on. Open it again next.
+pub fn Folder.save_with(self, file: FileName, fill: fn(fn([u8]) fails io.Error) fails io.Error) {
+  @opened.save_with(@path_of(file), add => {
+    fill(add)
+    @check_unchanged()
+  })
+}
