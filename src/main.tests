@@ -1252,3 +1252,28 @@ test "whenever its folder is replaced, a run saves all that it reports in one da
     }
   })
 }
+
+test "an out-of-date catalog is called damaged, and costs no table" with scenarios {
+  with_table(() => {
+    out_of_date = io.read("db/catalog")
+    _ = events(9, ["create u rows 2 page 2 value 5"])
+    right = io.read("db/catalog")
+    io.save("db/catalog", out_of_date)
+
+    refusal = CommandResult { exit_code: 1, stderr: "rowlocks: db/catalog is damaged\n" }
+    expect run_command("dump db") == refusal
+    expect run_command("run db -", input: "a: scan u") == refusal
+
+    io.save("db/catalog", right)
+    expect run_command("dump db").stdout.ends_with("t 12 10\nu 1 5\nu 2 5\n")
+  })
+}
+
+test "a refused script makes no database" with scenarios {
+  scenarios.run(main, autostart: false, () => {
+    script = "create t rows 2 page 2 value 0\na: update accounts 1 add 5\n"
+    expect run_command("run db -", input: script)
+      == CommandResult { exit_code: 2, stderr: "rowlocks: line 2: there's no such table\n" }
+    expect run_command("dump db").exit_code == 1 and not io.exists("db")
+  })
+}
