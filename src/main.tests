@@ -1277,3 +1277,63 @@ test "a refused script makes no database" with scenarios {
     expect run_command("dump db").exit_code == 1 and not io.exists("db")
   })
 }
+
+// Kills a run just before one of its file operations, or lets it finish. A test that calls this
+// runs once for each.
+fn interrupt(script: Str) {
+  operation = each(1..=130)
+  (_, paused) = sim.pause_at_file_operation(
+    operation,
+    1m,
+    () => run_command("run db -", input: script),
+    caller => sim.kill(caller),
+  )
+
+  if operation == 130 { expect paused is none }  // So no operation was left out.
+}
+
+const two_more_tables = """
+  create u rows 600 page 9 value 3
+  a: update u 2 add 1
+  a: commit
+  create v rows 1 page 1 value 3
+  """
+
+test "wherever a run was killed, any older catalog is refused and no file changes" with scenarios {
+  set_time_limit(120s)
+  scenarios.run(main, autostart: false, () => {
+    var catalogs = List<List<u8>>()
+    for script in ["", "create t rows 1 page 1 value 3"] {
+      expect run_command("run db -", input: script).exit_code == 0
+      catalogs.push(io.read("db/catalog"))
+    }
+
+    interrupt(two_more_tables)
+    right = io.read("db/catalog")
+    for older in catalogs.filter(catalog => catalog != right) {
+      io.save("db/catalog", older)
+      before = files_in("db")
+      for (command, input) in [("dump db", ""), ("run db -", "?"), ("run db -", two_more_tables)] {
+        expect run_command(command, input: input)
+          == CommandResult { exit_code: 1, stderr: "rowlocks: db/catalog is damaged\n" }
+        expect files_in("db") == before
+      }
+    }
+
+    // The right catalog is never taken for an old one, and only its tables take up space.
+    io.save("db/catalog", right)
+    expect run_command("run db -").exit_code == 0
+    rows = run_command("dump db").stdout.lines().size
+    expect (rows, io.read("db/blocks").size / 4096) is (1, 1) | (601, 3) | (602, 4)
+  })
+}
+
+test "wherever the last run was killed, a refused script changes nothing" with scenarios {
+  set_time_limit(120s)
+  scenarios.run(main, autostart: false, () => {
+    interrupt(two_more_tables)
+    before = if io.exists("db") { files_in("db") } else { none }
+    expect run_command("run db -", input: "create w rows 1 page 1 value 0\n?").exit_code == 2
+    expect (if io.exists("db") { files_in("db") } else { none }) == before
+  })
+}
