@@ -29,6 +29,7 @@
 12. A script with no `budget` line prints just what it did before there were such lines.
 13. Each table and commit that a run reports is saved in the database that it opened, and it changes
     no other.
+14. Putting the right catalog back restores every table, whatever was run with an older one.
 
 ## Other rules
 - A page or table lock counts as one lock. Waits take no lock memory.
@@ -79,7 +80,10 @@
   or `abort`. Those that are queued are reported at once. The run still exits with 0.
 - When the script ends, open transactions that aren't waiting are rolled back, oldest first. Those
   that were waiting or standing aside for them go on, and may commit.
-- The whole script is checked first, and nothing runs if a line is wrong.
+- The whole script is checked first. If a line is wrong, nothing runs, and no file or folder is made
+  or changed. A damaged catalog or log is reported before a wrong line.
+- If `catalog` is from before a table was made, each run and dump says that it's damaged, changes no
+  file, and exits with 1.
 - `create` is saved at once, outside any transaction, and refuses a name that's taken. A table has 1
   to 4,294,967,295 rows. Names are ASCII letters, digits and underscores. `#` begins a comment.
 - If a run is killed or its disk fails during a commit or a `create`, that one may be saved without

@@ -146,6 +146,9 @@ no holder has touched the row in a conflicting way.
 
 **Files.** The folder has a `catalog`, the tables' `blocks`, a redo `log` with its `log_length`, and
 `touched`, which holds open transactions' touched rows and uncommitted values. All are checksummed.
+While a table is being made there's also a `next_catalog`, which is how the rows of an unfinished
+`create` are told from those of a table that an out-of-date catalog leaves out. The empty file
+`uses_next_catalog` says that this folder keeps to that.
 Besides the locks, memory holds the script and an index entry for each 511-row block that an open
 transaction has touched. For a retry, it holds the transaction's lines and whom it stands aside for,
 and nothing for each row.
@@ -157,6 +160,10 @@ Updating ten million rows within 1,000 locks takes about a second and under 15 M
   roll back two transactions where one would do.
 - An out-of-date copy of the rows isn't noticed. If `blocks` is replaced by an older copy, or the disk
   loses a write that it said was synced, the old rows are read without a warning.
+- A database from an earlier version has no `uses_next_catalog` until a script has run on it. Until
+  then, an old catalog isn't noticed if all the rows that it leaves out hold one value, as in a table
+  that was never updated. A dump leaves those out, and a run erases them as an unfinished `create`.
+  So run an empty script on such a database while its catalog is right.
 - Replacing the whole folder, or a link to it, is safe at any instant. Replacing the files inside it
   during a run is noticed before and after each commit and `create`, but not in the instant between
   that check and the rename of a new `catalog` or `log`, which then replaces the one that was put
@@ -240,6 +247,8 @@ Only tested:
 - Which fold is chosen.
 - Through simulated kills, power cuts and failing disks, a reported commit is kept, and no commit or
   new table is half saved. Two runs on one folder take turns.
+- Wherever a run was killed, an older catalog is refused, and so is a wrong script, with no file
+  changed.
 - Whenever its folder is replaced, a run saves all that it reports in the one that it opened.
 - Damage to the log, its length or the blocks after a crash is reported, or costs nothing. A full
   disk leaves the tables readable.

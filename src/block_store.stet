@@ -66,6 +66,33 @@ fn count_committed_frames(log: io.File) -> Size {
   committed
 }
 
+// Fails if the log has lost a commit that the blocks depend on. It changes no file.
+pub fn check_log(folder: Folder) {
+  whole = if folder.peek(:log) is some(log) { count_committed_frames(log) } else { 0 }
+  length = if folder.peek(:log_length) is some(file) { read_log_length(file) } else { none }
+  if length is some(needed) and whole < needed { fail folder.damaged(:log) }
+}
+
+// Whether the log has a change to any block after the first `in_use`.
+pub fn is_logged_after(folder: Folder, in_use: Size) -> Bool {
+  log = folder.peek(:log) else return false
+  for position in 0..log.size() / (frame_bytes + seal_bytes) {
+    if read_frame(log, position) is some(frame) and frame.block >= in_use { return true }
+  }
+
+  false
+}
+
+// Whether any undamaged block after the first `in_use` passes the test.
+pub fn has_block_after(folder: Folder, in_use: Size, is_wanted: fn([u8]) -> Bool) -> Bool {
+  blocks = folder.peek(:blocks) else return false
+  for block in in_use..blocks.size() / (block_bytes + seal_bytes) {
+    if sealed.read(blocks, block, block_bytes) is some(found) and is_wanted(found) { return true }
+  }
+
+  false
+}
+
 // Opens the store, and finishes any commits that a crash interrupted. The log is emptied whenever
 // it reaches `checkpoint_frames` blocks.
 pub fn open(
@@ -81,14 +108,14 @@ pub fn open(
   }
 
   store.folder.check_unchanged()
-  length = store.read_log_length()
+  length = read_log_length(store.log_length)
   if store.log.size() > 0 or length != 0 { store.recover(length) }
   store
 }
 
 // Returns none if the length was never saved, or a crash tore it. The log then has to do without.
-fn BlockStore.read_log_length(self) -> Size? {
-  encoded = try sealed.read(@log_length, 0, log_length_bytes)
+fn read_log_length(file: io.File) -> Size? {
+  encoded = try sealed.read(file, 0, log_length_bytes)
   Size.of(encoded.load_le64(0))
 }
 
@@ -149,6 +176,7 @@ pub fn BlockStore.read(self, block: BlockNumber) -> List<u8> {
 pub fn BlockStore.trim(self, in_use: Size) {
   size = in_use * (block_bytes + seal_bytes)
   if @blocks.size() > size { @blocks.resize(size) }
+  @blocks.sync()
 }
 
 // Adds `count` copies of a block after the first `in_use`. It needs no log, since nothing refers to
@@ -156,7 +184,6 @@ pub fn BlockStore.trim(self, in_use: Size) {
 pub fn BlockStore.extend(self, in_use: Size, count: Size, contents: [u8]) {
   require contents.size == block_bytes
 
-  @folder.check_unchanged()
   for block in in_use..in_use + count { sealed.write(@blocks, block, contents) }
   @blocks.sync()
 }

@@ -1,4 +1,9 @@
 // The committed tables in a folder. A catalog lists them, and their rows are in a block store.
+//
+// A `create` saves the catalog that it's going to need as `next_catalog`, adds its blocks, and then
+// renames that file. So there are only blocks after the last table's while `next_catalog` is there
+// to account for them, or else the catalog is out of date. Earlier versions didn't keep to that, so
+// the empty file `uses_next_catalog` says that it holds in this folder.
 import bytes { Bytes }
 import io
 import ./block_store { BlockNumber, BlockStore, block_bytes }
@@ -27,41 +32,99 @@ pub type Database {
     }
   }
 
-fn save_catalog(edit folder: Folder, catalog: Catalog) {
-  folder.save_with(:catalog, add => add(sealed.seal(bytes.encode(catalog), 0)))
-  _ = folder.open(:catalog)
+fn Catalog.encode(self) -> List<u8> { sealed.seal(bytes.encode(self), 0) }
+
+fn read_catalog(file: io.File) -> Catalog? {
+  bytes.try_decode<Catalog>(try sealed.unseal(file.read_all(), 0))
 }
 
-fn load_catalog(edit folder: Folder) -> Catalog {
-  file = folder.open(:catalog)
-  encoded = sealed.unseal(file.read_all(), 0) else fail Damaged { file: file.name }
-  bytes.try_decode<Catalog>(encoded) else fail Damaged { file: file.name }
+// Reads the catalog, and makes sure that the rest of the folder can be used with it. It changes no
+// file.
+fn inspect(edit folder: Folder) -> Catalog {
+  catalog = read_catalog(folder.open(:catalog)) else fail folder.damaged(:catalog)
+  if catalog.is_out_of_date(folder) { fail folder.damaged(:catalog) }
+  block_store.check_log(folder)
+  catalog
+}
+
+// Whether the folder has rows after these tables' that aren't those of an unfinished `create`.
+fn Catalog.is_out_of_date(self, folder: Folder) -> Bool {
+  if folder.peek(:next_catalog) is some(file)
+      and read_catalog(file) is some(next)
+      and next.definitions is [.., _]
+      and next.definitions[..next.definitions.size - 1] == @definitions {
+    return false
+  }
+
+  in_use = @definitions.sum(definition => definition.blocks())
+  if folder.has(:uses_next_catalog) {
+    return block_store.has_block_after(folder, in_use, _ => true)
+  }
+
+  // An earlier version left no word of its `create`, which wrote one value to every row and logged
+  // nothing.
+  var unfinished: [u8; block_bytes]? = none
+  block_store.is_logged_after(folder, in_use)
+    or block_store.has_block_after(folder, in_use, values => {
+      expected = unfinished else filled_block(load_value(values, 0))
+      unfinished = expected
+      values != expected
+    })
+}
+
+fn filled_block(value: Int) -> [u8; block_bytes] {
+  var values = [u8(0); block_bytes]
+  for slot in 0..block_rows { store_value(edit values, slot, value) }
+  values
 }
 
 // Waits until no other run is using the folder.
 pub fn open(path: Path) -> Database {
-  folder = folders.open("{path}/")
-  open_locked(folder.lock(), folder)
+  var folder = folders.open("{path}/")
+  lock = folder.lock()
+  catalog = inspect(edit folder)
+  open_locked(lock, folder, catalog)
 }
 
-pub fn open_or_create(path: Path) -> Database {
+// Passes the tables that there are to `check`, and makes or changes nothing if that fails.
+pub fn open_or_create<E>(
+  path: Path,
+  check: fn([Definition]) fails E | io.Error | Damaged,
+) -> Database {
+  was_missing = not io.exists(path)
+  if was_missing { check([]) }
+
   var folder = folders.open_or_create(path)
   lock = folder.lock()
 
   // The catalog is the first file to be made. If one of the others is there without it, the
   // catalog was lost or the files are somebody else's, and they mustn't be written over.
-  if not FileName.all.any(file => folder.has(file)) { save_catalog(edit folder, Catalog {}) }
+  is_new = not FileName.all.any(file => file is not :uses_next_catalog and folder.has(file))
+  catalog = if is_new { Catalog {} } else { inspect(edit folder) }
 
-  database = open_locked(lock, folder)
-  database.store.trim(database.blocks_in_use())
+  // Another run may have made the database since it was found missing.
+  if not (was_missing and is_new) { check(catalog.definitions) }
+  if is_new {
+    folder.save_with(:catalog, add => add(catalog.encode()))
+    _ = folder.open(:catalog)
+  }
+
+  database = open_locked(lock, folder, catalog)
+  database.drop_unfinished_table()
   database
 }
 
-fn open_locked(take lock: io.Lock, take folder: Folder) -> Database {
-  catalog = load_catalog(edit folder)
+fn open_locked(take lock: io.Lock, take folder: Folder, catalog: Catalog) -> Database {
   var database = Database { lock, store: block_store.open(folder) }
   for definition in catalog.definitions { database.tables.push(database.next_table(definition)) }
   database
+}
+
+// The blocks go first, since they'd make the catalog look out of date once the rest is done.
+fn Database.drop_unfinished_table(self) {
+  @store.trim(@blocks_in_use())
+  if @store.folder.has(:next_catalog) { @store.folder.remove(:next_catalog) }
+  if not @store.folder.has(:uses_next_catalog) { @store.folder.make_empty(:uses_next_catalog) }
 }
 
 pub fn Database.folder(self) -> read Folder { @store.folder }
@@ -95,14 +158,12 @@ pub fn Database.find(self, name: Str) -> Table? {
 pub fn Database.create(edit self, definition: Definition, value: Int) -> ignorable Table {
   require @find(definition.name) is none
 
-  var values = [u8(0); block_bytes]
-  for slot in 0..block_rows { store_value(edit values, slot, value) }
-
   created = @next_table(definition)
-  @store.extend(created.first_block, created.blocks(), values)
-  save_catalog(edit @store.folder, Catalog {
-    definitions: @tables.map(each => each.definition) + [definition],
-  })
+  next = Catalog { definitions: @tables.map(each => each.definition) + [definition] }
+  @store.folder.check_unchanged()
+  @store.folder.stage(:catalog, next.encode(), at: :next_catalog)
+  @store.extend(created.first_block, created.blocks(), filled_block(value))
+  @store.folder.rename(:next_catalog, :catalog)
 
   @tables.push(created)
   created

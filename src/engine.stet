@@ -137,14 +137,15 @@ pub fn run(folder: Path, source: [u8], budget: Budget, retry_limit: RetryLimit) 
   claim never uses Sidelines.note_end except [Engine.end]
   claim never uses Transcript.budget_set except [Engine.set_budget]
 
-  var engine = Engine(folder, budget, retry_limit)
-  for line in engine.parse(source) { engine.run_line(line) }
+  var lines = List<Line>()
+  opened = database.open_or_create(folder, existing => lines = script.parse(source, existing))
+  var engine = Engine(opened, budget, retry_limit)
+  for line in lines { engine.run_line(line) }
   engine.roll_back_unfinished()
   engine.close()
 }
 
-fn Engine.new(folder: Path, budget: Budget, retry_limit: RetryLimit) -> Engine {
-  opened = database.open_or_create(folder)
+fn Engine.new(take opened: Database, budget: Budget, retry_limit: RetryLimit) -> Engine {
   Engine {
     transcript: Transcript(budget, retry_limit, opened.tables),
     record: touches.open(opened.folder()),
@@ -152,10 +153,6 @@ fn Engine.new(folder: Path, budget: Budget, retry_limit: RetryLimit) -> Engine {
     manager: LockManager(budget),
     retry_limit,
   }
-}
-
-fn Engine.parse(self, source: [u8]) -> List<Line> {
-  script.parse(source, @database.tables.map(existing => existing.definition))
 }
 
 fn Engine.close(take self) {

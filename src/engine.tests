@@ -782,8 +782,8 @@ test "random scripts reach every outcome of a budget line" {
 }
 
 test "an ended transaction's touches take no more disk space" {
-  var engine = Engine("db", 9, 0)
+  var engine = Engine(database.open_or_create("db", _ => {}), 9, 0)
   source = "create t rows 1 page 1 value 0\n" + "a: update t add 1\na: commit\n".repeat(9)
-  for line in engine.parse(source) { engine.run_line(line) }
+  for line in script.parse(source, []) { engine.run_line(line) }
   expect Fs.files["db/touched"].size < 2 * 4096
 }

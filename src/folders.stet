@@ -2,9 +2,12 @@
 // opened by may come to lead to another database.
 import file_details
 import io
+import ./sealed { Damaged }
 
 pub table FileName {
   catalog
+  next_catalog
+  uses_next_catalog
   blocks
   log
   log_length
@@ -45,6 +48,15 @@ fn Folder.path_of(self, file: FileName) -> Str {
 }
 
 pub fn Folder.has(self, file: FileName) -> Bool { @opened.exists(@path_of(file)) }
+
+// Opens a file to read, for a look before anything is changed. Returns none if it's missing.
+pub fn Folder.peek(self, file: FileName) -> io.File? {
+  @opened.open(@path_of(file)) catch io.Error { reason: :missing, .. } { none }
+}
+
+pub fn Folder.damaged(self, file: FileName) -> Damaged {
+  Damaged { file: @opened.name_of(file.name) }
+}
 
 pub fn Folder.open(edit self, file: FileName) -> io.File {
   opened = @opened.open(@path_of(file))
@@ -87,3 +99,18 @@ pub fn Folder.save_with(self, file: FileName, fill: fn(fn([u8]) fails io.Error) 
     @check_unchanged()
   })
 }
+
+// Saves a new file named `at`, which can later take the place of `file` by a rename.
+pub fn Folder.stage(self, file: FileName, contents: [u8], at: FileName) {
+  @opened.stage(@path_of(file), contents, at: @path_of(at))
+}
+
+pub fn Folder.rename(edit self, from: FileName, to: FileName) {
+  @check_unchanged()
+  @opened.rename(@path_of(from), @path_of(to))
+  _ = @open(to)
+}
+
+pub fn Folder.remove(self, file: FileName) { @opened.remove(@path_of(file)) }
+
+pub fn Folder.make_empty(self, file: FileName) { _ = @opened.open_to_write(@path_of(file)) }

@@ -1201,6 +1201,9 @@ fn files_in(folder: Str) -> Map<Text, List<u8>> {
   Map.of(io.list_names("./{folder}"), name => (name, io.read("./{folder}/{name}")))
 }
 
+// More file operations than any run below makes. The tests check that, so that none is left out.
+const most_operations = 260
+
 type Replacement = folder_moved | link_repointed
 
 test "whenever its folder is replaced, a run saves all that it reports in one database"
@@ -1220,7 +1223,7 @@ test "whenever its folder is replaced, a run saves all that it reports in one da
       :link_repointed => file_details.make_symlink("first", "db")
     }
 
-    operation = each(1..=120)
+    operation = each(1..=most_operations)
     (result, paused) = sim.pause_at_file_operation(
       operation,
       1m,
@@ -1240,7 +1243,7 @@ test "whenever its folder is replaced, a run saves all that it reports in one da
       },
     )
 
-    if operation == 120 { expect paused is none }  // So no operation was left out.
+    if operation == most_operations { expect paused is none }
     if paused is none { return }
     expect result.exit_code == 0 and result.stdout.contains("a committed")
 
@@ -1260,7 +1263,7 @@ test "an out-of-date catalog is called damaged, and costs no table" with scenari
     right = io.read("db/catalog")
     io.save("db/catalog", out_of_date)
 
-    refusal = CommandResult { exit_code: 1, stderr: "rowlocks: db/catalog is damaged\n" }
+    refusal = CommandResult { exit_code: 1, stderr: "rowlocks: \"db/catalog\" is damaged\n" }
     expect run_command("dump db") == refusal
     expect run_command("run db -", input: "a: scan u") == refusal
 
@@ -1281,7 +1284,7 @@ test "a refused script makes no database" with scenarios {
 // Kills a run just before one of its file operations, or lets it finish. A test that calls this
 // runs once for each.
 fn interrupt(script: Str) {
-  operation = each(1..=130)
+  operation = each(1..=most_operations)
   (_, paused) = sim.pause_at_file_operation(
     operation,
     1m,
@@ -1289,7 +1292,7 @@ fn interrupt(script: Str) {
     caller => sim.kill(caller),
   )
 
-  if operation == 130 { expect paused is none }  // So no operation was left out.
+  if operation == most_operations { expect paused is none }
 }
 
 const two_more_tables = """
@@ -1315,7 +1318,7 @@ test "wherever a run was killed, any older catalog is refused and no file change
       before = files_in("db")
       for (command, input) in [("dump db", ""), ("run db -", "?"), ("run db -", two_more_tables)] {
         expect run_command(command, input: input)
-          == CommandResult { exit_code: 1, stderr: "rowlocks: db/catalog is damaged\n" }
+          == CommandResult { exit_code: 1, stderr: "rowlocks: \"db/catalog\" is damaged\n" }
         expect files_in("db") == before
       }
     }

@@ -22,7 +22,9 @@ pub type Slot = Int where 0 <= it < block_rows
 
 pub data Place { block: BlockNumber, slot: Slot }
 
-pub fn Table.blocks(self) -> Size { Int(@definition.rows).ceil_div(block_rows) }
+pub fn Definition.blocks(self) -> Size { Int(@rows).ceil_div(block_rows) }
+
+pub fn Table.blocks(self) -> Size { @definition.blocks() }
 
 // The first block after this table's.
 pub fn Table.end_block(self) -> BlockNumber { @first_block + @blocks() }

@@ -58,7 +58,7 @@ test "an ended transaction's sheets are used again, with nothing left on them" {
 }
 
 test "a commit changes the written rows and no others" {
-  var tables = database.open_or_create("db")
+  var tables = database.open_or_create("db", _ => {})
   tables.create(numbers.definition, 1)
   var record = busy_record()
   record.commit(1, edit tables)
