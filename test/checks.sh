@@ -7,3 +7,18 @@ expect_line() {
   tail -n 20 "$2" >&2
   exit 1
 }
+
+# Prints a line for each of the sessions $1 numbered 1 to $2. In the statement $3, %d stands for
+# the session's number times $4, plus $5.
+each() {
+  seq "$2" | awk -v name="$1" -v statement="$3" -v step="${4:-1}" -v offset="${5:-0}" \
+    '{ printf name $1 ": " statement "\n", $1 * step + offset }'
+}
+
+# Runs the script on standard input in a new database, at the budget $2, and leaves its transcript
+# in `out`. It fails after 30 s, so it's for scripts that should take a few at most. $1 describes it.
+run_briskly() {
+  echo "$1" >&2
+  rm -rf db
+  timeout 30 "$PROGRAM" run db - --budget "$2" > out || { echo "exit code $?" >&2; exit 1; }
+}
