@@ -1,4 +1,4 @@
-// Finds the locks on a span, or those of an owner, without reading the rest.
+// Finds the owners of a span, or the spans of an owner, without reading the rest.
 import ./lock_table { TransactionId }
 import ./spans { Span }
 
@@ -17,10 +17,10 @@ pub spec fn LockIndex.has(self, owner: TransactionId, span: Span) -> Bool {
   @by_span.get(span) is some(owners) and owners.has(owner)
 }
 
-pub fn LockIndex.owners_of(self, span: Span) -> List<TransactionId> {
+pub fn LockIndex.owners_of(self, span: Span) -> [TransactionId] {
   claim every owner: TransactionId { result.has(owner) == @has(owner, span) }
 
-  @by_span.get(span) else []
+  if @by_span.get(span) is some(owners) { owners } else { [] }
 }
 
 pub fn LockIndex.spans_of(self, owner: TransactionId) -> List<Span> {

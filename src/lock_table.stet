@@ -1,6 +1,6 @@
 // The locks that are in memory. Other modules decide which locks to ask for, and this one refuses
 // whatever would break the rules.
-import ./lock_index { LockIndex }
+import ./lock_store { Key, LockStore }
 import ./spans { Mode, Row, Span }
 
 // Transactions are numbered in the order that they begin.
@@ -12,31 +12,23 @@ pub data Lock { owner: TransactionId, span: Span, mode: Mode }
 // One transaction's need to read or write one row.
 pub data Access { owner: TransactionId, row: Row, mode: Mode }
 
-data Key { owner: TransactionId, span: Span }
-
 pub type LockTable {
   pub readonly budget: Budget,
-  locks: Map<Key, Mode> = Map(),
-  index: LockIndex = LockIndex(),
+  locks: LockStore = LockStore(),
   // The transactions that hold locks.
   pub readonly owners: Set<TransactionId> = Set(),
 }
   claim @locks.size <= @budget
-  claim is_indexed(@locks, @index)
-  claim every key, _ in @locks { @owners.has(key.owner) }
-  claim every key, mode in @locks {
-    every other, other_mode in @locks {
+  claim every key, _ in @locks.modes { @owners.has(key.owner) }
+  claim every key, mode in @locks.modes {
+    every other, other_mode in @locks.modes {
       not lock_at(key, mode).conflicts_with(lock_at(other, other_mode))
     }
   }
 
-spec fn is_indexed(locks: Map<Key, Mode>, index: LockIndex) -> Bool {
-  every key: Key { index.has(key.owner, key.span) == locks.has(key) }
-}
+spec fn lock_at(key: Key, mode: Mode) -> Lock { Lock { owner: key.owner, span: key.span, mode } }
 
-fn lock_at(key: Key, mode: Mode) -> Lock { Lock { owner: key.owner, span: key.span, mode } }
-
-fn Lock.key(self) -> Key { Key { owner: @owner, span: @span } }
+pub fn Lock.key(self) -> Key { Key { owner: @owner, span: @span } }
 
 pub fn Access.row_lock(self) -> Lock { Lock { owner: @owner, span: :row(@row), mode: @mode } }
 
@@ -72,7 +64,7 @@ pub fn LockTable.set_budget(edit self, budget: Budget) -> Bool {
 pub fn LockTable.list(self) -> List<Lock> {
   claim every lock: Lock { result.has(lock) == @holds(lock) }
 
-  @locks.map((key, mode) => lock_at(key, mode))
+  @locks.list()
 }
 
 pub fn LockTable.holds(self, lock: Lock) -> Bool { @locks.get(lock.key()) == lock.mode }
@@ -107,26 +99,7 @@ pub proof fn a_writer_is_alone(locks: LockTable, write: Access, other: Access) {
 pub fn LockTable.held_by(self, owner: TransactionId) -> List<Lock> {
   claim every lock: Lock { result.has(lock) == (@holds(lock) and lock.owner == owner) }
 
-  @index.spans_of(owner).map(span => Lock { owner, span, mode: @locks[Key { owner, span }] })
-}
-
-// Every transaction's lock on just this span, in the order of `owners`.
-fn LockTable.held_at(self, span: Span) -> List<Lock> {
-  claim every lock: Lock { result.has(lock) == (@holds(lock) and lock.span == span) }
-
-  @index.owners_of(span)
-    .sorted_by(owner => @owners.position(owner) else panic("it holds a lock"))
-    .map(owner => Lock { owner, span, mode: @locks[Key { owner, span }] })
-}
-
-// Every transaction's locks on exactly these spans.
-fn LockTable.held_on(self, spans: [Span]) -> List<Lock> {
-  claim every lock: Lock { result.has(lock) == (@holds(lock) and spans.has(lock.span)) }
-
-  var found = List<Lock>()
-  for span in spans { found.append(@held_at(span)) }
-
-  found
+  @locks.held_by(owner)
 }
 
 // Every transaction's locks on any part of the span.
@@ -135,10 +108,25 @@ fn LockTable.overlapping(self, span: Span) -> List<Lock> {
     result.has(lock) == (@holds(lock) and lock.span.overlaps(span))
   }
 
-  // It's quicker to look up a page's rows than to read a full lock table.
-  if span is :page(page) and page.size() < @locks.size { return @held_on(page.overlapping_spans()) }
+  var found = @locks.inside(span)
+  if span is :page(page) { found.append(@locks.held_on(:whole(page.table_id))) }
+  found
+}
 
-  @list().filter(lock => lock.span.overlaps(span))
+// The locks on just this span that stand in the way of the access, in the order of `owners`.
+fn LockTable.blockers_on(self, span: Span, access: Access) -> List<Lock> {
+  var found = List<Lock>()
+  for owner in @locks.owners_near(span) {
+    if owner == access.owner { continue }
+    mode = @locks.get(Key { owner, span }) else continue
+
+    // Where one transaction has a shared lock, so have all the others.
+    if not mode.conflicts_with(access.mode) { return [] }
+    found.push(Lock { owner, span, mode })
+  }
+
+  found.sort_by_int(lock => @owners.position(lock.owner) else panic("it holds a lock"))
+  found
 }
 
 // The other transactions' locks that stand in the way of this access.
@@ -147,12 +135,14 @@ pub fn LockTable.blockers(self, access: Access) -> List<Lock> {
     result.has(lock) == (@holds(lock) and lock.conflicts_with(access.row_lock()))
   }
 
-  @held_on(access.row.spans()).filter(lock => lock.conflicts_with(access.row_lock()))
+  var found = List<Lock>()
+  for span in access.row.spans() { found.append(@blockers_on(span, access)) }
+  found
 }
 
 // Whether a lock on this row would fit. Making a row's lock stronger takes no more memory.
 pub fn LockTable.has_room_for(self, access: Access) -> Bool {
-  @locks.size < @budget or @locks.has(access.row_lock().key())
+  @locks.size < @budget or @locks.get(access.row_lock().key()) is not none
 }
 
 // Locks the row, unless it's protected already. Returns false if it's blocked or there's no room.
@@ -167,13 +157,14 @@ pub fn LockTable.grant(edit self, access: Access) -> Bool {
 
   if @protects(access) { return true }
   if not @has_room_for(access) or not @blockers(access).is_empty() { return false }
-  prove every key, mode in @locks { not lock_at(key, mode).conflicts_with(access.row_lock()) } by {
+  prove every key, mode in @locks.modes {
+    not lock_at(key, mode).conflicts_with(access.row_lock())
+  } by {
     prove @holds(lock_at(key, mode))
   }
 
   @owners.add(access.owner)
-  @locks[access.row_lock().key()] = access.mode
-  @index.add(access.owner, :row(access.row))
+  @locks.add(access.row_lock())
   true
 }
 
@@ -194,32 +185,32 @@ pub fn LockTable.fold(edit self, broad: Lock) -> List<Lock>? {
   claim if result is none { identical(self, old self) }
   claim @budget == old @budget
 
-  if @allows(broad.owner, broad.span, broad.mode) { return none }
+  if broad.span is :row(_) or @allows(broad.owner, broad.span, broad.mode) { return none }
   nearby = @overlapping(broad.span)
   if nearby.any(lock => lock.conflicts_with(broad)) { return none }
   folded = nearby.filter(lock => broad.covers(lock))
   if folded.is_empty() { return none }
 
-  prove every key, mode in @locks { not lock_at(key, mode).conflicts_with(broad) } by {
+  prove every key, mode in @locks.modes { not lock_at(key, mode).conflicts_with(broad) } by {
     prove @holds(lock_at(key, mode))
     prove if key.span.overlaps(broad.span) { nearby.has(lock_at(key, mode)) }
   }
 
   prove folded.has(folded[0]) and nearby.has(folded[0]) and @holds(folded[0])
-  remove_all(edit @locks, edit @index, folded)
-  @locks[broad.key()] = broad.mode
-  @index.add(broad.owner, broad.span)
+  remove_all(edit @locks, folded)
+  @locks.add(broad)
   folded
 }
 
-fn remove_all(edit locks: Map<Key, Mode>, edit index: LockIndex, removed: [Lock]) {
-  claim if is_indexed(old locks, old index) { is_indexed(locks, index) }
+fn remove_all(edit locks: LockStore, removed: [Lock]) {
   claim every key: Key {
     locks.get(key)
       == if removed.any(lock => lock.key() == key) { none } else { (old locks).get(key) }
   }
 
-  claim if removed.size > 0 and (old locks).has(removed[0].key()) { locks.size < old locks.size }
+  claim if removed.size > 0 and (old locks).modes.has(removed[0].key()) {
+    locks.size < old locks.size
+  }
 
   for at, lock in removed {
     invariant every key: Key {
@@ -227,10 +218,9 @@ fn remove_all(edit locks: Map<Key, Mode>, edit index: LockIndex, removed: [Lock]
         == if removed[..at].any(done => done.key() == key) { none } else { (old locks).get(key) }
     }
 
-    invariant if at > 0 and (old locks).has(removed[0].key()) { locks.size < old locks.size }
+    invariant if at > 0 and (old locks).modes.has(removed[0].key()) { locks.size < old locks.size }
 
-    locks.swap_remove(lock.key())
-    index.remove(lock.owner, lock.span)
+    locks.remove(lock.key())
   }
 }
 
@@ -255,29 +245,28 @@ pub fn LockTable.split(edit self, broad: Lock, pieces: [Lock]) {
 
   claim @budget == old @budget
 
-  @locks.swap_remove(broad.key())
-  @index.remove(broad.owner, broad.span)
-  add_all(edit @locks, edit @index, pieces)
+  @locks.remove(broad.key())
+  add_all(edit @locks, pieces)
 }
 
-// A lock that's there already is only replaced by a stronger one.
-fn add_all(edit locks: Map<Key, Mode>, edit index: LockIndex, added: [Lock]) {
-  claim if is_indexed(old locks, old index) { is_indexed(locks, index) }
+fn add_all(edit locks: LockStore, added: [Lock]) {
   claim locks.size <= old locks.size + added.size
   claim every lock in added {
     locks.get(lock.key()) is some(mode) and mode.allows(lock.mode)
   }
 
-  claim every key, before in old locks { locks.get(key) is some(mode) and mode.allows(before) }
-  claim every key, mode in locks {
+  claim every key, before in (old locks).modes {
+    locks.get(key) is some(mode) and mode.allows(before)
+  }
+
+  claim every key, mode in locks.modes {
     (old locks).get(key) == mode or added.has(lock_at(key, mode))
   }
 
   for at, lock in added {
     invariant locks.size <= old locks.size + at
 
-    if locks.get(lock.key()) != Mode.writing { locks[lock.key()] = lock.mode }
-    index.add(lock.owner, lock.span)
+    locks.add(lock)
   }
 }
 
@@ -289,6 +278,6 @@ pub fn LockTable.release_all(edit self, owner: TransactionId) {
   claim @budget == old @budget
 
   held = @held_by(owner)
-  remove_all(edit @locks, edit @index, held)
+  remove_all(edit @locks, held)
   @owners.swap_remove(owner)
 }

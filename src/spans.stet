@@ -45,23 +45,6 @@ pub fn Mode.conflicts_with(self, other: Mode) -> Bool { self is :writing or othe
 
 pub fn Page.size(self) -> Int { Int(@last) - @first + 1 }
 
-// The page, its table and each of its rows.
-pub fn Page.overlapping_spans(self) -> List<Span> {
-  claim every span: Span { result.has(span) == span.overlaps(:page(self)) }
-
-  var spans: List<Span> = [:page(self), :whole(@table_id)]
-  for number in Int(@first)..Int(@last) + 1 {
-    invariant every span: Span {
-      spans.has(span)
-        == (span.overlaps(:page(self)) and not (span is :row(row) and row.number >= number))
-    }
-
-    spans.push(:row(Row { page: self, number: u32(number) }))
-  }
-
-  spans
-}
-
 // A key that sorts spans by their table and first row, with broad ones before what's inside them.
 pub fn Span.position(self) -> (TableId, RowNumber, Int) {
   match self {
