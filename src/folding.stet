@@ -1,106 +1,224 @@
 // Chooses whose locks to fold when memory is full. It only proposes, and the lock table decides.
-import ./lock_table { Access, Lock }
+import ./lock_table { Access, Lock, LockTable, TransactionId }
 import ./spans { Mode, Span }
 
-// What could be folded among the held locks, whoever asks. It's worked out once for all the
-// waiters, so that each of them doesn't have to read every lock to learn that it still has to wait.
-pub type Openings {
-  // The broad locks that cover some of their owner's, and conflict with nobody else's inside them.
-  unopposed: Set<Lock>,
-  // Those of them that cover two or more.
-  savers: List<Lock>,
+// How many locks a transaction has inside some span.
+data Tally { reads: Int = 0, writes: Int = 0 }
+
+// The tallies of those who have any there. `writers` is how many have an exclusive one.
+data Tallies { by_owner: Map<TransactionId, Tally> = Map(), writers: Int = 0 }
+
+// A broad lock that would cover two or more. It's opposed if another's lock inside it conflicts.
+pub data Candidate { broad: Lock, covered: Int, is_opposed: Bool }
+
+// Counts the locks inside each page and table. Only the pages whose locks have changed are counted
+// again, so choosing a fold doesn't read every lock.
+pub type Census {
+  // For each page, the locks on it and on its rows. For each table, just those on the whole of it.
+  parts: Map<Span, Tallies> = Map(),
+  // For each table, the sum of its parts.
+  tables: Map<Span, Tallies> = Map(),
+  // The unopposed candidates of each page that has any.
+  page_savers: Map<Span, List<Candidate>> = Map(),
+  // Those of the tables. They're kept from when a waiter needs them until any lock changes.
+  table_savers: List<Candidate>? = none,
+  changed: Set<Span> = Set(),
 }
 
-pub fn Openings.new(held: [Lock]) -> Openings {
-  covered = count_covered(held)
+fn Tally.of(mode: Mode) -> Tally {
+  if mode is :reading { Tally { reads: 1 } } else { Tally { writes: 1 } }
+}
 
-  // How many owners have a lock inside each span, and how many have an exclusive one.
-  var holders = Map<Span, Int>(), writers = Map<Span, Int>()
-  for broad, _ in covered {
-    if broad.mode is :reading { continue }
-    holders.increment(broad.span)
-    if not is_stronger_than_needed(broad, covered) { writers.increment(broad.span) }
+fn Tally.plus(self, other: Tally) -> Tally {
+  Tally { reads: @reads + other.reads, writes: @writes + other.writes }
+}
+
+fn Tally.negated(self) -> Tally { Tally { reads: -@reads, writes: -@writes } }
+
+fn Tallies.of(locks: [Lock]) -> Tallies {
+  var tallies = Tallies {}
+  for run in locks.chunks_by(lock => lock.owner) {
+    writes = run.count(lock => lock.mode is :writing)
+    tallies.add(run[0].owner, Tally { reads: run.size - writes, writes })
   }
 
-  unopposed = covered.keys().filter(broad => match broad.mode {
-    :writing => holders[broad.span] == 1
-    :reading => {
-      is_writer = not is_stronger_than_needed(Lock { ..broad, mode: :writing }, covered)
-      (writers.get(broad.span) else 0) == if is_writer { 1 } else { 0 }
-    }
-  })
-
-  Openings { unopposed: Set.of(unopposed), savers: unopposed.filter(broad => covered[broad] >= 2) }
+  tallies
 }
 
-// If this is false, the lock table would refuse each of the request's `candidates`.
-pub fn Openings.may_help(self, request: Access) -> Bool {
-  @savers.any(broad => not broad.conflicts_with(request.row_lock()))
-    or count_covered([request.row_lock()]).any((broad, _) => @unopposed.has(broad))
+fn Tallies.add(edit self, owner: TransactionId, more: Tally) {
+  before = @by_owner.get(owner) else Tally {}
+  after = before.plus(more)
+  @writers += after.writes.sign() - before.writes.sign()
+  if after == Tally {} { @by_owner.swap_remove(owner) } else { @by_owner[owner] = after }
+}
+
+// The owner's candidates for the span that these tallies are of, if it had `more` locks there.
+fn Tallies.candidates_of(self, span: Span, owner: TransactionId, more: Tally) -> List<Candidate> {
+  own = @by_owner.get(owner) else Tally {}
+  Tally { reads, writes } = own.plus(more)
+  var found = List<Candidate>()
+  if reads >= 2 {
+    is_opposed = @writers > own.writes.sign()
+    found.push(Candidate {
+      broad: Lock { owner, span, mode: :reading },
+      covered: reads,
+      is_opposed,
+    })
+  }
+
+  // An exclusive lock that covered no more than a shared one would only keep readers out.
+  if writes >= 1 and reads + writes >= 2 {
+    is_opposed = @by_owner.size > (own.reads + own.writes).sign()
+    broad = Lock { owner, span, mode: :writing }
+    found.push(Candidate { broad, covered: reads + writes, is_opposed })
+  }
+
+  found
+}
+
+fn Tallies.candidates(self, span: Span) -> List<Candidate> {
+  var found = List<Candidate>()
+  for owner, _ in @by_owner { found.append(@candidates_of(span, owner, Tally {})) }
+  found
+}
+
+pub fn Census.new() -> Census { Census {} }
+
+// Call this for each lock that's added or removed.
+pub fn Census.note_change(edit self, span: Span) {
+  part = if span is :row(row) { Span.page(row.page) } else { span }
+
+  // A sweep stays on one page for many rows, and this is quicker than adding it again.
+  if @changed.is_empty() or @changed.key_at(@changed.size - 1) != part { @changed.add(part) }
+}
+
+// Keeps the list of changes from growing while no fold is needed.
+pub fn Census.tidy(edit self, locks: LockTable) {
+  if @changed.size > locks.used() { @update(locks) }
+}
+
+fn Census.update(edit self, locks: LockTable) {
+  if @changed.is_empty() { return }
+  for part in replace(edit @changed, Set()) { @recount(part, locks) }
+  @table_savers = none
+}
+
+fn Census.recount(edit self, part: Span, locks: LockTable) {
+  tallies = Tallies.of(if part is :page(_) { locks.inside(part) } else { locks.held_on(part) })
+
+  edit total = @tables.get_or_insert(:whole(part.table_id()), Tallies {})
+  for owner, tally in tallies.by_owner { total.add(owner, tally) }
+  if @parts.swap_remove(part) is some(before) {
+    for owner, tally in before.by_owner { total.add(owner, tally.negated()) }
+  }
+
+  if total.by_owner.is_empty() { @tables.swap_remove(:whole(part.table_id())) }
+  if part is :page(_) {
+    savers = unopposed(tallies.candidates(part))
+    if savers.is_empty() { @page_savers.swap_remove(part) } else { @page_savers[part] = savers }
+  }
+
+  if not tallies.by_owner.is_empty() { @parts[part] = tallies }
+}
+
+fn unopposed(candidates: [Candidate]) -> List<Candidate> {
+  candidates.filter(candidate => not candidate.is_opposed)
+}
+
+fn Census.page_candidates(self) -> List<Candidate> {
+  var found = List<Candidate>()
+  for _, savers in @page_savers { found.extend(savers) }
+  found
+}
+
+fn Census.table_candidates(self) -> List<Candidate> {
+  var found = List<Candidate>()
+  for span, tallies in @tables { found.append(tallies.candidates(span)) }
+  found
+}
+
+// The request counts as a lock, since a fold that covers it saves the memory that it would take.
+fn Census.own_candidates(self, span: Span, request: Access) -> List<Candidate> {
+  counted = if span is :page(_) { @parts.get(span) } else { @tables.get(span) }
+  tallies = counted else return []
+  tallies.candidates_of(span, request.owner, Tally.of(request.mode))
+}
+
+// Counts the request under the span, which has its row, and leaves out those that would block it.
+fn Census.for_request(
+  self,
+  take held: List<Candidate>,
+  span: Span,
+  request: Access,
+) -> List<Candidate> {
+  held.retain(candidate => {
+    not candidate.blocks(request)
+      and (candidate.broad.owner != request.owner or candidate.broad.span != span)
+  })
+
+  held + @own_candidates(span, request)
+}
+
+fn Candidate.blocks(self, access: Access) -> Bool { @broad.conflicts_with(access.row_lock()) }
+
+// If this is false, each of the request's `candidates` is opposed.
+pub fn Census.may_help(edit self, locks: LockTable, request: Access) -> Bool {
+  @update(locks)
+  if @table_savers is none { @table_savers = unopposed(@table_candidates()) }
+  table_savers = @table_savers else panic("they were just found")
+
+  table_savers.any(saver => not saver.blocks(request))
+    or @page_savers.any((_, savers) => savers.any(saver => not saver.blocks(request)))
+    or request.row.spans()[1..].any(span => {
+      @own_candidates(span, request).any(candidate => not candidate.is_opposed)
+    })
 }
 
 // Returns the broad locks that would help `request` fit, best first.
-pub fn candidates(held: [Lock], request: Access, waiting: [Access]) -> List<Lock> {
-  // The request counts as a lock, since a fold that covers it saves the memory that it would take.
-  var covered = count_covered(held)
-  count_under_broader_locks(edit covered, request.row_lock())
-  rank(covered, waiting, broad => not broad.conflicts_with(request.row_lock()))
+pub fn Census.candidates(
+  edit self,
+  locks: LockTable,
+  request: Access,
+  waiting: [Access],
+) -> List<Candidate> {
+  @update(locks)
+  [_, page, whole] = request.row.spans()
+  pages = unopposed(@for_request(@page_candidates(), page, request))
+
+  // The tables would all come after these pages, the first of which makes room.
+  if not pages.is_empty() and not pages.any(candidate => candidate.blocks_any(waiting)) {
+    return rank(pages, [])
+  }
+
+  // An opposed table keeps its place, since the folding stops there once the request fits.
+  rank(pages + @for_request(@table_candidates(), whole, request), waiting)
 }
 
 // Returns the table locks, or else the page locks, that would save memory, best first.
-pub fn savers(held: [Lock], of_tables: Bool, waiting: [Access]) -> List<Lock> {
-  // The lock table would refuse the others, but it may read every lock to do so.
-  unopposed = Openings(held).unopposed
-  rank(count_covered(held), waiting, broad => {
-    (broad.span is :whole(_)) == of_tables and unopposed.has(broad)
-  })
+pub fn Census.savers(
+  edit self,
+  locks: LockTable,
+  of_tables: Bool,
+  waiting: [Access],
+) -> List<Candidate> {
+  @update(locks)
+  rank(if of_tables { unopposed(@table_candidates()) } else { @page_candidates() }, waiting)
 }
 
-// Returns the wanted broad locks that cover two or more, in this order:
+fn Candidate.blocks_any(self, waiting: [Access]) -> Bool { waiting.any(access => @blocks(access)) }
+
+// Returns the candidates in this order:
 // 1. those that don't stand in the way of a transaction that's waiting,
 // 2. then pages before tables,
 // 3. then those that save the most memory,
 // 4. then those of the oldest transaction, on the earliest rows.
-fn rank(covered: Map<Lock, Int>, waiting: [Access], is_wanted: fn(Lock) -> Bool) -> List<Lock> {
-  var ranked = covered.filter_map((broad, count) => {
-    is_useful = count >= 2 and is_wanted(broad)
-    if not is_useful or is_stronger_than_needed(broad, covered) { return none }
-    blocks_a_waiter = waiting.any(access => broad.conflicts_with(access.row_lock()))
-    (broad, (blocks_a_waiter, broad.span is :whole(_), -count, broad.owner, broad.span.position()))
+fn rank(candidates: [Candidate], waiting: [Access]) -> List<Candidate> {
+  var ranked = candidates.map(candidate => {
+    Lock { owner, span, .. } = candidate.broad
+    blocks_a_waiter = candidate.blocks_any(waiting)
+    (candidate, (blocks_a_waiter, span is :whole(_), -candidate.covered, owner, span.position()))
   })
 
   ranked.sort_by(((_, order)) => order)
-  ranked.map(((broad, _)) => broad)
-}
-
-// How many of these locks each page or table lock would cover.
-fn count_covered(locks: [Lock]) -> Map<Lock, Int> {
-  var covered = Map<Lock, Int>()
-  for lock in locks { count_under_broader_locks(edit covered, lock) }
-  covered
-}
-
-fn count_under_broader_locks(edit covered: Map<Lock, Int>, lock: Lock) {
-  match lock.span {
-    :row(row) => {
-      count_under(edit covered, :page(row.page), lock)
-      count_under(edit covered, :whole(row.page.table_id), lock)
-    }
-    :page(page) => {
-      count_under(edit covered, lock.span, lock)
-      count_under(edit covered, :whole(page.table_id), lock)
-    }
-    :whole(_) => count_under(edit covered, lock.span, lock)
-  }
-}
-
-fn count_under(edit covered: Map<Lock, Int>, span: Span, lock: Lock) {
-  for mode in Mode.all {
-    if mode.allows(lock.mode) { covered.increment(Lock { owner: lock.owner, span, mode }) }
-  }
-}
-
-// An exclusive lock that covers no more than a shared one would only keep readers out.
-fn is_stronger_than_needed(broad: Lock, covered: Map<Lock, Int>) -> Bool {
-  broad.mode is :writing and covered.get(Lock { ..broad, mode: :reading }) == covered.get(broad)
+  ranked.map(((candidate, _)) => candidate)
 }

@@ -1,14 +1,14 @@
 // Gets a transaction the lock for a row, trading other locks if it has to, or else makes it wait.
 import ./deadlock { Needs, Waiters }
-import ./folding { Openings }
+import ./folding { Candidate, Census }
 import ./lock_table { Access, Budget, Lock, LockTable, TransactionId }
 import ./spans { Page, Span }
 import ./splitting { Detail, Plan }
 import ./tables { Table }
 import ./touches { TouchRecord }
 
-// Ranking the folds reads every lock. Freeing this fraction of the budget at once, where page locks
-// can, keeps that from happening every few rows.
+// Ranking the folds reads every page that could be folded. Freeing this fraction of the budget at
+// once, where page locks can, keeps that from happening every few rows.
 const spare_fraction = 16
 
 // Folds are numbered from 1.
@@ -38,8 +38,7 @@ pub type LockManager {
   // For each owner, the room that was too little to split one of its locks for a page's sake. More
   // touches only need more, so that holds until the owner's locks change.
   failed_splits: Map<TransactionId, Map<(Span, Page), Int>> = Map(),
-  // Kept from when a waiter needs it until any lock changes.
-  openings: Openings? = none,
+  census: Census = Census(),
 }
 
 pub fn Wait.is_needless(self) -> Bool {
@@ -100,6 +99,12 @@ pub fn LockManager.acquire(
     return none
   }
 
+  if @locks.lock_row(access) {
+    @note_new_lock(access.row_lock())
+    @stop_waiting(access.owner)
+    return none
+  }
+
   for lock in @locks.blockers(access) {
     invariant if record.is_intact { keeps_touched(old @locks, @locks, of, record) }
 
@@ -127,7 +132,7 @@ pub fn LockManager.acquire(
     return wait
   }
 
-  @note_new_locks(access.owner)
+  @note_new_lock(access.row_lock())
   @stop_waiting(access.owner)
   none
 }
@@ -137,10 +142,10 @@ pub fn LockManager.release_all(edit self, owner: TransactionId) {
     @locks.protects(access) == ((old @locks).protects(access) and access.owner != owner)
   }
 
-  for lock in @locks.held_by(owner) { @origins.swap_remove(lock) }
+  for lock in @locks.held_by(owner) { @note_lock_gone(lock) }
   @locks.release_all(owner)
   @failed_splits.swap_remove(owner)
-  @openings = none
+  @census.tidy(@locks)
   @stop_waiting(owner)
 }
 
@@ -179,19 +184,24 @@ fn LockManager.fold_down_to(edit self, budget: Budget) -> List<Trade> {
   waiting = @waits.map((_, wait) => wait.access)
   var trades = List<Trade>()
   for of_tables in [false, true] {
-    for broad in folding.savers(@locks.list(), of_tables, waiting) {
+    for saver in @census.savers(@locks, of_tables, waiting) {
       if @locks.used() <= budget { return trades }
-      if @fold(broad) is some(trade) { trades.push(trade) }
+      if @fold(saver.broad) is some(trade) { trades.push(trade) }
     }
   }
 
   trades
 }
 
-fn LockManager.note_new_locks(edit self, owner: TransactionId) {
+fn LockManager.note_new_lock(edit self, lock: Lock) {
   @peak = max(@peak, @locks.used())
-  @failed_splits.swap_remove(owner)
-  @openings = none
+  @failed_splits.swap_remove(lock.owner)
+  @census.note_change(lock.span)
+}
+
+fn LockManager.note_lock_gone(edit self, lock: Lock) {
+  if lock.span is not :row(_) { @origins.swap_remove(lock) }
+  @census.note_change(lock.span)
 }
 
 fn LockManager.stop_waiting(edit self, owner: TransactionId) {
@@ -202,27 +212,20 @@ fn LockManager.can_fit(self, access: Access) -> Bool {
   @locks.has_room_for(access) or @locks.protects(access)
 }
 
-fn LockManager.may_fold_for(edit self, access: Access) -> Bool {
-  if @openings is some(known) { return known.may_help(access) }
-  openings = Openings(@locks.list())
-  may_help = openings.may_help(access)
-  @openings = openings
-  may_help
-}
-
 fn LockManager.make_room(edit self, access: Access, report: fn(Trade)) {
   claim every other: Access {
     if (old @locks).protects(other) { @locks.protects(other) }
   }
 
-  if @waits.has(access.owner) and not @may_fold_for(access) { return }
+  if @waits.has(access.owner) and not @census.may_help(@locks, access) { return }
 
   waiting = @waits.map((_, wait) => wait.access)
-  for broad in folding.candidates(@locks.list(), access, waiting) {
+  for candidate in @census.candidates(@locks, access, waiting) {
+    Candidate { broad, is_opposed, .. } = candidate
     has_spare = @locks.free() >= @locks.budget / spare_fraction
     if @can_fit(access) and (has_spare or broad.span is :whole(_)) { return }
 
-    if @fold(broad) is some(trade) { report(trade) }
+    if not is_opposed and @fold(broad) is some(trade) { report(trade) }
   }
 }
 
@@ -230,8 +233,12 @@ fn LockManager.make_room(edit self, access: Access, report: fn(Trade)) {
 fn LockManager.fold(edit self, broad: Lock) -> Trade? {
   replaced = try @locks.fold(broad)
   @folds += 1
-  @note_new_locks(broad.owner)
-  for lock in replaced { @origins.swap_remove(lock) }
+  for lock in replaced {
+    // A page's rows are counted with the page.
+    if lock.span is not :row(_) or broad.span is :whole(_) { @note_lock_gone(lock) }
+  }
+
+  @note_new_lock(broad)
   @origins[broad] = @folds
   :fold(@folds, broad, replaced.size, @locks.used())
 }
@@ -280,10 +287,12 @@ fn LockManager.split(edit self, plan: Plan) -> Trade {
 
   plan.carry_out(edit @locks)
   @splits += 1
-  @note_new_locks(plan.broad.owner)
 
-  origin = @origins.swap_remove(plan.broad) else panic("every broad lock came from a fold")
-  pages = plan.locks().filter(piece => piece.span is :page(_))
+  origin = @origins.get(plan.broad) else panic("every broad lock came from a fold")
+  pieces = plan.locks()
+  @note_lock_gone(plan.broad)
+  for piece in pieces { @note_new_lock(piece) }
+  pages = pieces.filter(piece => piece.span is :page(_))
   for piece in pages { @origins[piece] = origin }
   :split(origin, plan.broad, plan.size() - pages.size, pages.size, @locks.used())
 }

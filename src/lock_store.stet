@@ -14,6 +14,8 @@ pub data Key { owner: TransactionId, span: Span }
 pub type LockStore {
   groups: Map<Key, Map<RowNumber, Lock>> = Map(),
   index: LockIndex = LockIndex(),
+  // Where the group that last changed was. Sweeps and folds go through a group's rows in turn.
+  recent: Size = 0,
   pub readonly size: Int = 0,
   // The same locks as one plain map.
   pub readonly modes: ProofOnly<Map<Key, Mode>> = proof_only(Map()),
@@ -36,8 +38,13 @@ fn Key.group(self) -> Key { Key { owner: @owner, span: group_of(@span) } }
 
 pub fn LockStore.new() -> LockStore { LockStore {} }
 
+fn LockStore.position(self, group: Key) -> Size? {
+  if @recent < @groups.size and @groups.key_at(@recent) == group { return @recent }
+  Size.of(try @groups.position(group))
+}
+
 pub fn LockStore.get(self, key: Key) -> Mode? {
-  @groups.get(key.group())?.get(slot_of(key.span))?.mode
+  @groups.value_at(try @position(key.group())).get(slot_of(key.span))?.mode
 }
 
 // Those who may have a lock on just this span.
@@ -82,12 +89,16 @@ pub fn LockStore.inside(self, broad: Span) -> List<Lock> {
   @in_groups(@groups.filter_map((key, _) => if broad.contains(key.span) { key } else { none }))
 }
 
+fn LockStore.add_group(edit self, key: Key) -> Size {
+  @index.add(key.owner, key.span)
+  @groups.position_or_insert(key, Map())
+}
+
 // A lock that's there already is only replaced by a stronger one.
 pub fn LockStore.add(edit self, lock: Lock) {
   key = lock.key().group()
-  edit group = @groups.get_or_insert(key, Map())
-  if group.is_empty() { @index.add(key.owner, key.span) }
-
+  @recent = @position(key) else @add_group(key)
+  edit group = @groups.value_at(@recent)
   before = group.size
   edit held = group.get_or_insert(slot_of(lock.span), lock)
   if lock.mode is :writing { held.mode = :writing }
@@ -96,7 +107,8 @@ pub fn LockStore.add(edit self, lock: Lock) {
 
 pub fn LockStore.remove(edit self, key: Key) {
   group_key = key.group()
-  edit group = @groups.get(group_key) else return
+  @recent = @position(group_key) else return
+  edit group = @groups.value_at(@recent)
   if group.swap_remove(slot_of(key.span)) is none { return }
 
   @size -= 1

@@ -102,6 +102,12 @@ pub fn LockTable.held_by(self, owner: TransactionId) -> List<Lock> {
   @locks.held_by(owner)
 }
 
+// Every transaction's lock on just this page or table.
+pub fn LockTable.held_on(self, broad: Span) -> List<Lock> { @locks.held_on(broad) }
+
+// Every transaction's locks on this page or table, or on a part of it.
+pub fn LockTable.inside(self, broad: Span) -> List<Lock> { @locks.inside(broad) }
+
 // Every transaction's locks on any part of the span.
 fn LockTable.overlapping(self, span: Span) -> List<Lock> {
   claim every lock: Lock {
@@ -136,6 +142,7 @@ pub fn LockTable.blockers(self, access: Access) -> List<Lock> {
   }
 
   var found = List<Lock>()
+  if @owners.size == 1 and @owners.key_at(0) == access.owner { return found }
   for span in access.row.spans() { found.append(@blockers_on(span, access)) }
   found
 }
@@ -155,7 +162,21 @@ pub fn LockTable.grant(edit self, access: Access) -> Bool {
 
   claim @budget == old @budget
 
-  if @protects(access) { return true }
+  @protects(access) or @lock_row(access)
+}
+
+// Like `grant`, for a caller who has just found that the row isn't protected.
+pub fn LockTable.lock_row(edit self, access: Access) -> Bool {
+  proved require not @protects(access)
+
+  claim result == @protects(access)
+  claim if (old self).has_room_for(access) and (old self).blockers(access).is_empty() { result }
+  claim every other: Access {
+    if (old self).protects(other) { @protects(other) }
+  }
+
+  claim @budget == old @budget
+
   if not @has_room_for(access) or not @blockers(access).is_empty() { return false }
   prove every key, mode in @locks.modes {
     not lock_at(key, mode).conflicts_with(access.row_lock())
@@ -188,15 +209,16 @@ pub fn LockTable.fold(edit self, broad: Lock) -> List<Lock>? {
   if broad.span is :row(_) or @allows(broad.owner, broad.span, broad.mode) { return none }
   nearby = @overlapping(broad.span)
   if nearby.any(lock => lock.conflicts_with(broad)) { return none }
-  folded = nearby.filter(lock => broad.covers(lock))
-  if folded.is_empty() { return none }
-
   prove every key, mode in @locks.modes { not lock_at(key, mode).conflicts_with(broad) } by {
     prove @holds(lock_at(key, mode))
     prove if key.span.overlaps(broad.span) { nearby.has(lock_at(key, mode)) }
   }
 
-  prove folded.has(folded[0]) and nearby.has(folded[0]) and @holds(folded[0])
+  var folded = take nearby
+  folded.retain(lock => broad.covers(lock))
+  if folded.is_empty() { return none }
+
+  prove folded.has(folded[0]) and @holds(folded[0])
   remove_all(edit @locks, folded)
   @locks.add(broad)
   folded

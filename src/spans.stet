@@ -15,6 +15,8 @@ pub type Span = row(Row) | page(Page) | whole(TableId)
 // The spans that have this row in them, from the narrowest to the broadest.
 pub fn Row.spans(self) -> [Span; 3] { [:row(self), :page(@page), :whole(@page.table_id)] }
 
+pub fn Span.table_id(self) -> TableId { @position().0 }
+
 pub fn Span.has(self, row: Row) -> Bool {
   match self {
     :row(only) => only == row
