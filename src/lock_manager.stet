@@ -2,7 +2,7 @@
 import ./deadlock { Needs, Waiters }
 import ./folding { Candidate, Census }
 import ./lock_table { Access, Budget, Lock, LockTable, TransactionId }
-import ./spans { Page, Span }
+import ./split_sizes { SplitSizes }
 import ./splitting { Detail, Plan }
 import ./tables { Table }
 import ./touches { TouchRecord }
@@ -35,9 +35,7 @@ pub type LockManager {
   pub readonly splits: Int = 0,
   // For each page or table lock, the fold that it came from.
   origins: Map<Lock, FoldNumber> = Map(),
-  // For each owner, the room that was too little to split one of its locks for a page's sake. More
-  // touches only need more, so that holds until the owner's locks change.
-  failed_splits: Map<TransactionId, Map<(Span, Page), Int>> = Map(),
+  split_sizes: SplitSizes = SplitSizes(),
   census: Census = Census(),
 }
 
@@ -144,7 +142,7 @@ pub fn LockManager.release_all(edit self, owner: TransactionId) {
 
   for lock in @locks.held_by(owner) { @note_lock_gone(lock) }
   @locks.release_all(owner)
-  @failed_splits.swap_remove(owner)
+  @split_sizes.forget(owner)
   @census.tidy(@locks)
   @stop_waiting(owner)
 }
@@ -195,7 +193,7 @@ fn LockManager.fold_down_to(edit self, budget: Budget) -> List<Trade> {
 
 fn LockManager.note_new_lock(edit self, lock: Lock) {
   @peak = max(@peak, @locks.used())
-  @failed_splits.swap_remove(lock.owner)
+  @split_sizes.note_new_lock(lock)
   @census.note_change(lock.span)
 }
 
@@ -266,8 +264,7 @@ fn LockManager.plan_split(
   // The broad lock's own memory is left for the blocked access, unless that has a row lock already.
   is_upgrade = @locks.holds(Lock { ..blocked.row_lock(), mode: :reading })
   room = @locks.free() + if is_upgrade { 1 } else { 0 }
-  attempt = (broad.span, blocked.row.page)
-  if @failed_splits.get(broad.owner)?.get(attempt) is some(too_little) and room <= too_little {
+  if @split_sizes.least(broad, blocked.row.page, room, @locks, of, edit record) > room {
     return none
   }
 
@@ -276,7 +273,6 @@ fn LockManager.plan_split(
     if plan.add_recorded(@locks, of, edit record, room) { return plan }
   }
 
-  @failed_splits.get_or_insert(broad.owner, Map())[attempt] = room
   none
 }
 

@@ -45,6 +45,11 @@ pub spec fn Plan.keeps_recorded(self, locks: LockTable, of: Table, record: Touch
   }
 }
 
+// Whether the broad lock is all that protects this touch.
+pub fn needs_piece(broad: Lock, locks: LockTable, touch: Access) -> Bool {
+  broad.covers(touch.row_lock()) and not locks.protects_without(broad, touch)
+}
+
 pub fn Plan.add(edit self, locks: LockTable, touch: Access) {
   claim @keeps(locks, touch)
   claim every earlier: Access {
@@ -53,7 +58,7 @@ pub fn Plan.add(edit self, locks: LockTable, touch: Access) {
 
   claim @broad == old @broad
 
-  if not @broad.covers(touch.row_lock()) or locks.protects_without(@broad, touch) { return }
+  if not needs_piece(@broad, locks, touch) { return }
   span = match @detail {
     :rows_of(page) if page != touch.row.page => Span.page(touch.row.page)
     :rows_of(_) | :every_row => Span.row(touch.row)
