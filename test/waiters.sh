@@ -41,3 +41,17 @@ for event in 'its owner locks rows of another table' 'its owner locks rows under
     expect_line '^trades: .*, 0 splits$' out
   done
 done
+
+{
+  echo 'create t rows 10000 page 8 value 0'
+  each r 200 'scan t 1..2000'; each w 200 'update t %d add 1' 8 5000
+  each r 200 commit; each w 200 commit
+} | run_briskly "writers behind readers' table locks" 1000
+expect_line '^transactions: 400 committed, 0 rolled back$' out
+
+{
+  echo 'create t rows 8 page 8 value 0'
+  each r 900 'scan t 1'; each w 900 'update t 1 add 1'
+  each r 900 commit; each w 900 commit
+} | run_briskly 'writers behind readers of one row' 1000
+expect_line 'w900 updated 1 row of t, sum 900 ' out
