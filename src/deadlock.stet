@@ -1,28 +1,30 @@
 // Finds the transactions that can never go on, and chooses one to roll back.
 import ./lock_table { TransactionId }
 
-// Who has to end before a waiting transaction can go on. Memory can come from any one holder of
-// locks, so a transaction that needs memory is only stuck if all of them are.
-pub type Needs = all_of(List<TransactionId>) | memory
+// Those who have touched the row that a waiter wants in a conflicting way. They all have to end
+// first. A waiter with no rivals needs memory, which can come from any one holder of locks, so it's
+// only stuck if all of them are.
+pub type Rivals = Set<TransactionId>
 
 // Transactions that aren't keys here are running, and will end.
-pub type Waiters = Map<TransactionId, Needs>
+pub type Waiters = Map<TransactionId, Rivals>
 
 // The transactions that hold locks.
 pub type Holders = Set<TransactionId>
 
-// Whether these needs can't be met until a member of the group has ended.
-pub spec fn Needs.depend_on(self, group: Set<TransactionId>, holders: Holders) -> Bool {
-  match self {
-    :all_of(ids) => any id in ids { group.has(id) }
-    :memory => every id in holders { group.has(id) }
+// Whether a waiter with these rivals can't go on until a member of the group has ended.
+pub spec fn depends_on(rivals: Rivals, group: Set<TransactionId>, holders: Holders) -> Bool {
+  if rivals.is_empty() {
+    every id in holders { group.has(id) }
+  } else {
+    any id in rivals { group.has(id) }
   }
 }
 
 // Whether no member of the group can be the first to go on.
 pub spec fn is_stuck(group: Set<TransactionId>, waiters: Waiters, holders: Holders) -> Bool {
   every id in group {
-    waiters.get(id) is some(needs) and needs.depend_on(group, holders)
+    waiters.get(id) is some(rivals) and depends_on(rivals, group, holders)
   }
 }
 
@@ -46,7 +48,7 @@ fn find_stuck(waiters: Waiters, holders: Holders) -> Set<TransactionId> {
     before = stuck.size
     spec start = stuck
     can_free_memory = holders.any(id => not stuck.has(id))
-    for id, needs in waiters {
+    for id, rivals in waiters {
       invariant every member in stuck { waiters.has(member) }
       invariant every group: Set<TransactionId> {
         if is_stuck(group, waiters, holders) {
@@ -57,13 +59,14 @@ fn find_stuck(waiters: Waiters, holders: Holders) -> Set<TransactionId> {
       invariant stuck.size <= before
       invariant if stuck.size == before {
         identical(stuck, start) and every member, its in waiters {
-          if start.has(member) and not _rest.has(member) { its.depend_on(start, holders) }
+          if start.has(member) and not _rest.has(member) { depends_on(its, start, holders) }
         }
       }
 
-      can_go_on = match needs {
-        :all_of(ids) => ids.all(awaited => not stuck.has(awaited))
-        :memory => can_free_memory
+      can_go_on = if rivals.is_empty() {
+        can_free_memory
+      } else {
+        rivals.all(rival => not stuck.has(rival))
       }
 
       if can_go_on { stuck.swap_remove(id) }
@@ -83,8 +86,12 @@ fn reach(
   var reached = Set.of([start]), pending: List<TransactionId> = [start]
   while pending.pop() is some(id) {
     // A wait for memory reaches every holder, and only holders are waited for.
-    :all_of(ids) = waiters[id] else return holders.size + if holders.has(start) { 0 } else { 1 }
-    for next in ids {
+    rivals = waiters[id]
+    if rivals.is_empty() {
+      return holders.size + if holders.has(start) { 0 } else { 1 }
+    }
+
+    for next in rivals {
       if stuck.has(next) and reached.add(next) { pending.push(next) }
     }
   }

@@ -1,22 +1,26 @@
-fn victim_of(waits: [(TransactionId, Needs)], holders: [TransactionId]) -> TransactionId? {
-  victim(Map.of_pairs(waits), Set.of(holders))
+// Each waiter comes with its rivals, and has none if it waits for memory.
+fn victim_of(
+  waits: [(TransactionId, List<TransactionId>)],
+  holders: [TransactionId],
+) -> TransactionId? {
+  victim(Map.of(waits, ((id, rivals)) => (id, Set.of(rivals))), Set.of(holders))
 }
 
 test "a chain that ends at a running transaction is no deadlock" {
   expect victim_of([], []) is none
-  expect victim_of([(1, :all_of([2])), (2, :all_of([3])), (3, :all_of([4]))], [2, 3, 4]) is none
+  expect victim_of([(1, [2]), (2, [3]), (3, [4])], [2, 3, 4]) is none
 }
 
 test "the youngest in the cycle goes, and not a younger one behind it" {
-  expect victim_of([(1, :all_of([2, 9])), (2, :all_of([1])), (3, :all_of([1]))], [1, 2, 9]) == 2
+  expect victim_of([(1, [2, 9]), (2, [1]), (3, [1])], [1, 2, 9]) == 2
 }
 
 test "a wait for memory is only stuck once every holder is" {
-  expect victim_of([(1, :memory), (2, :all_of([1]))], [1, 2, 9]) is none
-  expect victim_of([(1, :memory), (2, :all_of([1]))], [1, 2]) == 2
-  expect victim_of([(1, :memory)], [1]) == 1
+  expect victim_of([(1, []), (2, [1])], [1, 2, 9]) is none
+  expect victim_of([(1, []), (2, [1])], [1, 2]) == 2
+  expect victim_of([(1, [])], [1]) == 1
 }
 
 test "a deadlock over rows is broken before anybody who needs its memory is given up" {
-  expect victim_of([(1, :all_of([2])), (2, :all_of([1])), (3, :memory)], [1, 2]) == 2
+  expect victim_of([(1, [2]), (2, [1]), (3, [])], [1, 2]) == 2
 }

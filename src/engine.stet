@@ -419,6 +419,8 @@ fn Engine.settle(edit self) {
   claim if succeeds { has_settled() and LockManager.deadlock_victim returned none }
 
   loop {
+    @manager.catch_up(@database.tables, edit @record)
+
     // After any change it starts again from the longest wait, so that one gets the first chance.
     if @manager.waits.keys().any(id => @try_again(id)) { continue }
     victim = @manager.deadlock_victim() else return
@@ -428,6 +430,8 @@ fn Engine.settle(edit self) {
 
 // Returns whether that changed anything.
 fn Engine.try_again(edit self, id: TransactionId) -> Bool {
+  if not @manager.should_try_again(id) { return false }
+
   before = (@rows_touched, @manager.folds, @manager.splits)
   @advance(copy @open[id])
   before != (@rows_touched, @manager.folds, @manager.splits)

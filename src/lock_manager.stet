@@ -1,11 +1,13 @@
 // Gets a transaction the lock for a row, trading other locks if it has to, or else makes it wait.
-import ./deadlock { Needs, Waiters }
+import ./deadlock
 import ./folding { Candidate, Census }
 import ./lock_table { Access, Budget, Lock, LockTable, TransactionId }
+import ./spans { TableId }
 import ./split_sizes { SplitSizes }
 import ./splitting { Detail, Plan }
 import ./tables { Table }
 import ./touches { TouchRecord }
+import ./wait_graph { WaitGraph }
 
 // Ranking the folds reads every page that could be folded. Freeing this fraction of the budget at
 // once, where page locks can, keeps that from happening every few rows.
@@ -26,10 +28,25 @@ pub data Blocker { lock: Lock, blamed: FoldNumber? }
 // A wait with no blockers is for memory.
 pub data Wait { access: Access, blockers: List<Blocker> }
 
+type Obstacle = conflict | broad_locks | memory
+
+// What a waiter's last try found, which tells whether another could turn out differently.
+pub type Waiter {
+  access: Access,
+  obstacle: Obstacle,
+  // No broad lock in its way can be split with less free memory. It's none if there are no such.
+  least_free: Int? = none,
+  // Whether its own locks on the row have been traded since, or those that it's blaming.
+  is_stale: Bool = false,
+}
+
 pub type LockManager {
   pub readonly locks: LockTable,
   // In the order that they began.
-  pub readonly waits: Map<TransactionId, Wait> = Map(),
+  pub readonly waits: Map<TransactionId, Waiter> = Map(),
+  pub readonly graph: WaitGraph = WaitGraph(),
+  // Who has touched rows or got locks in which table since the waiters last caught up.
+  active: Set<(TransactionId, TableId)> = Set(),
   pub readonly peak: Int = 0,
   pub readonly folds: Int = 0,
   pub readonly splits: Int = 0,
@@ -91,8 +108,12 @@ pub fn LockManager.acquire(
     }
   }
 
+  // The deadlock search is told of just those whose locks are in real conflict with it.
+  claim if succeeds and result is some(wait) { @has_rivals_of(wait) }
+
   // A wait can end here too, if a fold for somebody else has widened one of the waiter's locks.
   if @locks.protects(access) {
+    @note_active(access.owner, access.row.page.table_id)
     @stop_waiting(access.owner)
     return none
   }
@@ -126,7 +147,7 @@ pub fn LockManager.acquire(
     }
 
     wait = Wait { access, blockers }
-    @waits[access.owner] = wait
+    @start_waiting(wait, of, edit record)
     return wait
   }
 
@@ -140,6 +161,14 @@ pub fn LockManager.release_all(edit self, owner: TransactionId) {
     @locks.protects(access) == ((old @locks).protects(access) and access.owner != owner)
   }
 
+  for _, edit waiter in @waits {
+    if waiter.obstacle is :broad_locks
+        and not @locks.blockers_from(owner, waiter.access).is_empty() {
+      waiter.is_stale = true
+    }
+  }
+
+  @graph.note_end(owner)
   for lock in @locks.held_by(owner) { @note_lock_gone(lock) }
   @locks.release_all(owner)
   @split_sizes.forget(owner)
@@ -195,6 +224,7 @@ fn LockManager.note_new_lock(edit self, lock: Lock) {
   @peak = max(@peak, @locks.used())
   @split_sizes.note_new_lock(lock)
   @census.note_change(lock.span)
+  @note_active(lock.owner, lock.span.table_id())
 }
 
 fn LockManager.note_lock_gone(edit self, lock: Lock) {
@@ -202,8 +232,99 @@ fn LockManager.note_lock_gone(edit self, lock: Lock) {
   @census.note_change(lock.span)
 }
 
+fn LockManager.note_active(edit self, owner: TransactionId, table_id: TableId) {
+  if not @waits.is_empty() { @active.add((owner, table_id)) }
+}
+
+// A real conflict outlasts any trade of the holder's locks, but other reasons to wait may not.
+fn LockManager.note_trade(edit self, broad: Lock) {
+  for owner, edit waiter in @waits {
+    is_affected = owner == broad.owner or waiter.obstacle is not :conflict
+    if is_affected and broad.span.has(waiter.access.row) { waiter.is_stale = true }
+  }
+}
+
+spec fn LockManager.has_rivals_of(self, wait: Wait) -> Bool {
+  @graph.waiters.get(wait.access.owner) is some(rivals) and every id: TransactionId {
+    rivals.has(id)
+      == any blocker in wait.blockers { blocker.blamed is none and blocker.lock.owner == id }
+  }
+}
+
+fn LockManager.start_waiting(edit self, wait: Wait, of: Table, edit record: TouchRecord) {
+  claim identical(@locks, old @locks) and record.has_touches_of(old record)
+  claim if succeeds { @has_rivals_of(wait) }
+
+  Wait { access, blockers } = wait
+  conflicts = blockers.filter(blocker => blocker.blamed is none)
+  obstacle = if blockers.is_empty() {
+    Obstacle.memory
+  } else if conflicts.is_empty() {
+    :broad_locks
+  } else {
+    :conflict
+  }
+
+  @waits[access.owner] = Waiter { access, obstacle }
+  for blocker in blockers { @watch_for_split(blocker.lock, access, of, edit record) }
+  @graph.set(access.owner, Set.of(conflicts.map(blocker => blocker.lock.owner)))
+}
+
+// Has the waiter try again once there may be the memory to split this lock in its way.
+fn LockManager.watch_for_split(
+  edit self,
+  lock: Lock,
+  blocked: Access,
+  of: Table,
+  edit record: TouchRecord,
+) {
+  claim identical(@locks, old @locks) and record.has_touches_of(old record)
+
+  if lock.span is :row(_) { return }
+  room = @room_to_split_for(blocked)
+  pieces = @split_sizes.least(lock, blocked.row.page, room, @locks, of, edit record)
+  needed = pieces - (room - @locks.free())
+  edit waiter = @waits[blocked.owner]
+  waiter.least_free = min(waiter.least_free else needed, needed)
+}
+
 fn LockManager.stop_waiting(edit self, owner: TransactionId) {
-  if @waits.has(owner) { @waits.retain((waiter, _) => waiter != owner) }
+  if not @waits.has(owner) { return }
+  @waits.retain((waiter, _) => waiter != owner)
+  @graph.stop_waiting(owner)
+}
+
+// Tells each waiter of what has come into its way. Only those who have been active are looked at.
+pub fn LockManager.catch_up(edit self, tables: [Table], edit record: TouchRecord) {
+  claim identical(@locks, old @locks) and record.has_touches_of(old record)
+
+  for (owner, table_id) in replace(edit @active, Set()) {
+    of = tables[table_id]
+    for at in 0..@waits.size {
+      access = @waits.value_at(at).access
+      if access.row.page.table_id != table_id { continue }
+      for lock in @locks.blockers_from(owner, access) {
+        if not @graph.waiters[access.owner].has(owner)
+            and @blame(lock, access, of, edit record) is none {
+          @graph.add_rival(access.owner, owner)
+        }
+
+        @watch_for_split(lock, access, of, edit record)
+      }
+    }
+  }
+}
+
+// If this is false, the waiter would trade nothing and wait for the same cause. Catch up first.
+pub fn LockManager.should_try_again(edit self, id: TransactionId) -> Bool {
+  claim identical(@locks, old @locks)
+
+  Waiter { access, obstacle, least_free, is_stale } = @waits[id]
+  if is_stale or @graph.waiters[id].is_empty() == (obstacle is :conflict) { return true }
+  match obstacle {
+    :memory => @can_fit(access) or @census.may_help(@locks, access)
+    :conflict | :broad_locks => least_free is some(needed) and @locks.free() >= needed
+  }
 }
 
 fn LockManager.can_fit(self, access: Access) -> Bool {
@@ -214,8 +335,6 @@ fn LockManager.make_room(edit self, access: Access, report: fn(Trade)) {
   claim every other: Access {
     if (old @locks).protects(other) { @locks.protects(other) }
   }
-
-  if @waits.has(access.owner) and not @census.may_help(@locks, access) { return }
 
   waiting = @waits.map((_, wait) => wait.access)
   for candidate in @census.candidates(@locks, access, waiting) {
@@ -231,6 +350,7 @@ fn LockManager.make_room(edit self, access: Access, report: fn(Trade)) {
 fn LockManager.fold(edit self, broad: Lock) -> Trade? {
   replaced = try @locks.fold(broad)
   @folds += 1
+  @note_trade(broad)
   for lock in replaced {
     // A page's rows are counted with the page.
     if lock.span is not :row(_) or broad.span is :whole(_) { @note_lock_gone(lock) }
@@ -239,6 +359,12 @@ fn LockManager.fold(edit self, broad: Lock) -> Trade? {
   @note_new_lock(broad)
   @origins[broad] = @folds
   :fold(@folds, broad, replaced.size, @locks.used())
+}
+
+// The broad lock's own memory is left for the blocked access, unless that has a row lock already.
+fn LockManager.room_to_split_for(self, blocked: Access) -> Int {
+  is_upgrade = @locks.holds(Lock { ..blocked.row_lock(), mode: :reading })
+  @locks.free() + if is_upgrade { 1 } else { 0 }
 }
 
 // Reads the owner's touches back from the disk, and returns the narrowest locks for them that fit
@@ -261,9 +387,7 @@ fn LockManager.plan_split(
     :whole(_) => [Detail.every_row, :rows_of(blocked.row.page)].list()
   }
 
-  // The broad lock's own memory is left for the blocked access, unless that has a row lock already.
-  is_upgrade = @locks.holds(Lock { ..blocked.row_lock(), mode: :reading })
-  room = @locks.free() + if is_upgrade { 1 } else { 0 }
+  room = @room_to_split_for(blocked)
   if @split_sizes.least(broad, blocked.row.page, room, @locks, of, edit record) > room {
     return none
   }
@@ -283,6 +407,7 @@ fn LockManager.split(edit self, plan: Plan) -> Trade {
 
   plan.carry_out(edit @locks)
   @splits += 1
+  @note_trade(plan.broad)
 
   origin = @origins.get(plan.broad) else panic("every broad lock came from a fold")
   pieces = plan.locks()
@@ -300,37 +425,25 @@ fn LockManager.blame(
   of: Table,
   edit record: TouchRecord,
 ) -> FoldNumber? {
-  proved require of.has(blocked.row)
-
   claim record.has_touches_of(old record)
-  claim if succeeds and record.is_intact {
+  claim if succeeds and record.is_intact and of.has(blocked.row) {
     (result is none)
       == (lock.span is :row(_) or has_conflicting_touch(lock.owner, blocked, of, record))
   }
 
   if lock.span is :row(_) { return none }
-  number = blocked.row.number
-  touches = record.read_back(lock.owner, of, number, number)
-  if touches.any(touch => touch.mode.conflicts_with(blocked.mode)) { none } else { @origins[lock] }
+  touch = record.look_up(lock.owner, of.place(blocked.row.number))
+  if touch is some(mode) and mode.conflicts_with(blocked.mode) { none } else { @origins[lock] }
 }
 
-// Whether the wait can't end until a member of the group has. Without a real conflict, that takes
-// every holder of locks.
-spec fn LockManager.depends_on(self, wait: Wait, group: Set<TransactionId>) -> Bool {
-  if any blocker in wait.blockers { blocker.blamed is none } {
-    any blocker in wait.blockers { blocker.blamed is none and group.has(blocker.lock.owner) }
-  } else {
-    every holder in @locks.owners { group.has(holder) }
-  }
-}
-
-// Whether all of these transactions wait, and none of them can be the first to go on.
+// Whether all of these transactions wait, and none of them can be the first to go on. A needless
+// wait is a wait for memory too, since any holder that ends may free enough for a split.
 pub spec fn LockManager.is_stuck(self, group: Set<TransactionId>) -> Bool {
-  every id in group { @waits.get(id) is some(wait) and @depends_on(wait, group) }
+  deadlock.is_stuck(group, @graph.waiters, @locks.owners)
 }
 
-// Only ask this once every waiting transaction has just tried again in vain.
-pub fn LockManager.deadlock_victim(self) -> TransactionId? {
+// Only ask this once the waiters have caught up, and none of them can get any further.
+pub fn LockManager.deadlock_victim(edit self) -> TransactionId? {
   // Nobody is given up who could go on without a rollback, and no deadlock is missed.
   claim if result is some(id) {
     any group: Set<TransactionId> { @is_stuck(group) and group.has(id) }
@@ -342,62 +455,29 @@ pub fn LockManager.deadlock_victim(self) -> TransactionId? {
     }
   }
 
-  deadlock.victim(@waiters(), @locks.owners)
-}
-
-fn LockManager.waiters(self) -> Waiters {
-  claim every group: Set<TransactionId> {
-    deadlock.is_stuck(group, result, @locks.owners) == @is_stuck(group)
-  }
-
-  var waiters = Waiters()
-  for owner, wait in @waits {
-    invariant every id: TransactionId { waiters.has(id) == (@waits.has(id) and not _rest.has(id)) }
-    invariant every id, needs in waiters {
-      every group: Set<TransactionId> {
-        needs.depend_on(group, @locks.owners) == @depends_on(@waits[id], group)
-      }
-    }
-
-    waiters[owner] = @needs(wait)
-  }
-
-  waiters
-}
-
-// A needless wait is a wait for memory too, since any holder that ends may free enough for a split.
-fn LockManager.needs(self, wait: Wait) -> Needs {
-  claim every group: Set<TransactionId> {
-    result.depend_on(group, @locks.owners) == @depends_on(wait, group)
-  }
-
-  conflicts = wait.blockers.filter(blocker => blocker.blamed is none)
-  if conflicts.is_empty() { :memory } else { :all_of(conflicts.map(blocker => blocker.lock.owner)) }
+  @graph.victim(@locks.owners)
 }
 
 // A waiter waits for the holders in real conflict with it, or else for all the other holders.
 pub spec fn LockManager.waits_for(self, waiter: TransactionId, id: TransactionId) -> Bool {
-  wait = @waits.get(waiter) else return false
-  if any blocker in wait.blockers { blocker.blamed is none } {
-    any blocker in wait.blockers { blocker.blamed is none and blocker.lock.owner == id }
-  } else {
-    @locks.owners.has(id) and id != waiter
-  }
+  rivals = @graph.waiters.get(waiter) else return false
+  if rivals.is_empty() { @locks.owners.has(id) and id != waiter } else { rivals.has(id) }
 }
 
 // The transactions that this waiter is waiting for, oldest first.
 pub fn LockManager.awaited_by(self, waiter: TransactionId) -> List<TransactionId> {
-  require @waits.has(waiter)
+  require @graph.waiters.has(waiter)
 
   claim every id: TransactionId { result.has(id) == @waits_for(waiter, id) }
   claim if result.is_empty() {
     every holder in @locks.owners { holder == waiter }
   }
 
-  awaited = match @needs(@waits[waiter]) {
-    // One owner can have several locks in the way.
-    :all_of(ids) => Set.of(ids).keys()
-    :memory => @locks.owners.keys().filter(owner => owner != waiter)
+  rivals = @graph.waiters[waiter]
+  awaited = if rivals.is_empty() {
+    @locks.owners.keys().filter(owner => owner != waiter)
+  } else {
+    rivals.keys()
   }
 
   awaited.sorted()

@@ -147,6 +147,14 @@ pub fn LockTable.blockers(self, access: Access) -> List<Lock> {
   found
 }
 
+// Those of them that are this transaction's.
+pub fn LockTable.blockers_from(self, owner: TransactionId, access: Access) -> List<Lock> {
+  access.row.spans().filter_map(span => {
+    lock = Lock { owner, span, mode: try @locks.get(Key { owner, span }) }
+    if lock.conflicts_with(access.row_lock()) { lock } else { none }
+  })
+}
+
 // Whether a lock on this row would fit. Making a row's lock stronger takes no more memory.
 pub fn LockTable.has_room_for(self, access: Access) -> Bool {
   @locks.size < @budget or @locks.get(access.row_lock().key()) is not none

@@ -22,7 +22,14 @@ data Sheet { owner: TransactionId, block: BlockNumber, contents: List<u8>, is_di
 
 // Without a sync, nothing reports a write that the disk has lost. So each write has a serial
 // number, which goes into its checksum, and what was at that position before can't pass for it.
-data StoredSheet { position: Size, serial: Size, has_writes: Bool, contents: ProofOnly<List<u8>> }
+data StoredSheet {
+  position: Size,
+  serial: Size,
+  has_writes: Bool,
+  contents: ProofOnly<List<u8>>,
+  // What was read back for the rows that others have waited for.
+  looked_up: Map<Slot, Mode?> = Map(),
+}
 
 pub type TouchRecord {
   file: io.File,
@@ -39,6 +46,16 @@ pub type TouchRecord {
   claim if @is_intact and @current is some(sheet) and not sheet.is_dirty {
     every slot: Slot {
       mode_at(sheet.contents, slot) == @stored_mode(sheet.owner, sheet.block, slot)
+    }
+  }
+
+  // What has been looked up is never out of date.
+  claim if @is_intact {
+    every owner: TransactionId, block: BlockNumber, slot: Slot {
+      if @stored.get(owner)?.get(block) is some(stored)
+          and stored.looked_up.get(slot) is some(mode) {
+        mode == mode_at(stored.contents, slot)
+      }
     }
   }
 
@@ -131,7 +148,7 @@ fn TouchRecord.flush(edit self) {
 
 // Reads what's on disk, so flush first.
 fn TouchRecord.load(edit self, owner: TransactionId, block: BlockNumber) -> Sheet? {
-  stored = copy try @stored.get(owner)?.get(block)
+  stored = try @stored.get(owner)?.get(block)
   contents = sealed.read(@file, stored.position, sheet_bytes, label: stored.serial)
     else fail Damaged { file: @file.name }
   @is_intact = proof_only(@is_intact and contents == stored.contents)
@@ -190,6 +207,21 @@ pub fn TouchRecord.note_write(edit self, owner: TransactionId, place: Place, val
   sheet.mark(place.slot) = was_written
   store_value(edit sheet.contents, place.slot, value)
   sheet.is_dirty = true
+}
+
+// How the transaction has touched this place. It's only read back once while its sheet is the same.
+pub fn TouchRecord.look_up(edit self, owner: TransactionId, place: Place) -> Mode? {
+  claim @has_touches_of(old self)
+  claim if succeeds and @is_intact { result == @mode(owner, place) }
+
+  @flush()
+  stored = try @stored.get(owner)?.get(place.block)
+  if stored.looked_up.get(place.slot) is some(mode) { return mode }
+
+  sheet = @load(owner, place.block) else panic("it was just seen")
+  mode = sheet.mode(place.slot)
+  @stored[owner][place.block].looked_up[place.slot] = mode
+  mode
 }
 
 // Reads the transaction's touches among these rows of one block back from the disk, in order.
