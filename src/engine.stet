@@ -430,7 +430,7 @@ fn Engine.settle(edit self) {
 
 // Returns whether that changed anything.
 fn Engine.try_again(edit self, id: TransactionId) -> Bool {
-  if not @manager.should_try_again(id) { return false }
+  if not @manager.should_try_again(id, @database.tables, edit @record) { return false }
 
   before = (@rows_touched, @manager.folds, @manager.splits)
   @advance(copy @open[id])

@@ -34,7 +34,9 @@ type Obstacle = conflict | broad_locks | memory
 pub type Waiter {
   access: Access,
   obstacle: Obstacle,
-  // No broad lock in its way can be split with less free memory. It's none if there are no such.
+  // For each broad lock in its way, free memory that a split can't do without, and the least of
+  // those.
+  split_needs: Map<Lock, Int> = Map(),
   least_free: Int? = none,
   // Whether its own locks on the row have been traded since, or those that it's blaming.
   is_stale: Bool = false,
@@ -285,6 +287,7 @@ fn LockManager.watch_for_split(
   pieces = @split_sizes.least(lock, blocked.row.page, room, @locks, of, edit record)
   needed = pieces - (room - @locks.free())
   edit waiter = @waits[blocked.owner]
+  waiter.split_needs[lock] = needed
   waiter.least_free = min(waiter.least_free else needed, needed)
 }
 
@@ -316,15 +319,39 @@ pub fn LockManager.catch_up(edit self, tables: [Table], edit record: TouchRecord
 }
 
 // If this is false, the waiter would trade nothing and wait for the same cause. Catch up first.
-pub fn LockManager.should_try_again(edit self, id: TransactionId) -> Bool {
-  claim identical(@locks, old @locks)
+pub fn LockManager.should_try_again(
+  edit self,
+  id: TransactionId,
+  tables: [Table],
+  edit record: TouchRecord,
+) -> Bool {
+  claim identical(@locks, old @locks) and record.has_touches_of(old record)
 
-  Waiter { access, obstacle, least_free, is_stale } = @waits[id]
-  if is_stale or @graph.waiters[id].is_empty() == (obstacle is :conflict) { return true }
-  match obstacle {
-    :memory => @can_fit(access) or @census.may_help(@locks, access)
-    :conflict | :broad_locks => least_free is some(needed) and @locks.free() >= needed
+  waiter = @waits[id]
+  access = waiter.access
+  has_rivals = not @graph.waiters[id].is_empty()
+  if waiter.is_stale or has_rivals != (waiter.obstacle is :conflict) { return true }
+  if waiter.obstacle is :memory { return @can_fit(access) or @census.may_help(@locks, access) }
+  if not waiter.may_split(@locks.free()) { return false }
+
+  // Those needs were only lower bounds, so the ones that have been reached are worked out again.
+  for lock in @waits[id].take_reached(@locks.free()) {
+    if @locks.holds(lock) {
+      @watch_for_split(lock, access, tables[lock.span.table_id()], edit record)
+    }
   }
+
+  @waits[id].may_split(@locks.free())
+}
+
+fn Waiter.may_split(self, free: Int) -> Bool { @least_free is some(needed) and needed <= free }
+
+// Stops watching the locks that this much free memory may be enough to split, and returns them.
+fn Waiter.take_reached(edit self, free: Int) -> List<Lock> {
+  reached = @split_needs.filter_map((lock, needed) => if needed <= free { lock } else { none })
+  for lock in reached { @split_needs.swap_remove(lock) }
+  @least_free = @split_needs.values().min()
+  reached
 }
 
 fn LockManager.can_fit(self, access: Access) -> Bool {
