@@ -171,6 +171,7 @@ fn Engine.run_line(edit self, line: Line) {
 
   @transcript.line = line.number
   match line.command {
+    // allow(slow-guard): saving the catalog goes through every table anyway.
     :create(definition, value) => @transcript.created(@database.create(definition, value))
     :show_locks => @transcript.show_locks(@manager.locks)
     :set_budget(budget) => {

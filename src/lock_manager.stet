@@ -132,23 +132,10 @@ pub fn LockManager.acquire(
     if @plan_split(lock, access, of, edit record) is some(plan) { report(@split(plan)) }
   }
 
-  blocking = @locks.blockers(access)
-  if blocking.is_empty() and not @can_fit(access) { @make_room(access, report) }
+  if @locks.blockers(access).is_empty() and not @can_fit(access) { @make_room(access, report) }
 
   if not @locks.grant(access) {
-    var blockers = List<Blocker>()
-    for at, lock in blocking {
-      invariant blockers.size == at
-      invariant every done in 0..at {
-        if record.is_intact and blockers[done].blamed is not none {
-          not has_conflicting_touch(blocking[done].owner, access, of, record)
-        }
-      }
-
-      blockers.push(Blocker { lock, blamed: @blame(lock, access, of, edit record) })
-    }
-
-    wait = Wait { access, blockers }
+    wait = Wait { access, blockers: @find_blockers(access, of, edit record) }
     @start_waiting(wait, of, edit record)
     return wait
   }
@@ -156,6 +143,39 @@ pub fn LockManager.acquire(
   @note_new_lock(access.row_lock())
   @stop_waiting(access.owner)
   none
+}
+
+fn LockManager.find_blockers(
+  self,
+  access: Access,
+  of: Table,
+  edit record: TouchRecord,
+) -> List<Blocker> {
+  proved require of.has(access.row)
+
+  claim record.has_touches_of(old record)
+  claim if succeeds and record.is_intact and result.all(blocker => blocker.blamed is not none) {
+    every lock: Lock {
+      if @locks.holds(lock) and lock.conflicts_with(access.row_lock()) {
+        not has_conflicting_touch(lock.owner, access, of, record)
+      }
+    }
+  }
+
+  blocking = @locks.blockers(access)
+  var blockers = List<Blocker>()
+  for at, lock in blocking {
+    invariant blockers.size == at
+    invariant every done in 0..at {
+      if record.is_intact and blockers[done].blamed is not none {
+        not has_conflicting_touch(blocking[done].owner, access, of, record)
+      }
+    }
+
+    blockers.push(Blocker { lock, blamed: @blame(lock, access, of, edit record) })
+  }
+
+  blockers
 }
 
 pub fn LockManager.release_all(edit self, owner: TransactionId) {

@@ -19,14 +19,12 @@ pub type LockTable {
   pub readonly owners: Set<TransactionId> = Set(),
 }
   claim @locks.size <= @budget
-  claim every key, _ in @locks.modes { @owners.has(key.owner) }
-  claim every key, mode in @locks.modes {
-    every other, other_mode in @locks.modes {
-      not lock_at(key, mode).conflicts_with(lock_at(other, other_mode))
-    }
+  claim every lock: Lock {
+    if @locks.holds(lock) { @owners.has(lock.owner) }
   }
-
-spec fn lock_at(key: Key, mode: Mode) -> Lock { Lock { owner: key.owner, span: key.span, mode } }
+  claim every lock: Lock, other: Lock {
+    if @locks.holds(lock) and @locks.holds(other) { not lock.conflicts_with(other) }
+  }
 
 pub fn Lock.key(self) -> Key { Key { owner: @owner, span: @span } }
 
@@ -110,6 +108,8 @@ pub fn LockTable.inside(self, broad: Span) -> List<Lock> { @locks.inside(broad) 
 
 // Every transaction's locks on any part of the span.
 fn LockTable.overlapping(self, span: Span) -> List<Lock> {
+  proved require span is not :row(_)
+
   claim every lock: Lock {
     result.has(lock) == (@holds(lock) and lock.span.overlaps(span))
   }
@@ -121,14 +121,32 @@ fn LockTable.overlapping(self, span: Span) -> List<Lock> {
 
 // The locks on just this span that stand in the way of the access, in the order of `owners`.
 fn LockTable.blockers_on(self, span: Span, access: Access) -> List<Lock> {
+  proved require span.has(access.row)
+
+  claim every lock: Lock {
+    result.has(lock)
+      == (@holds(lock) and lock.span == span and lock.conflicts_with(access.row_lock()))
+  }
+
   var found = List<Lock>()
-  for owner in @locks.owners_near(span) {
+  near = @locks.owners_near(span)
+  for at, owner in near {
+    invariant every lock: Lock {
+      found.has(lock)
+        == (@holds(lock)
+          and lock.span == span
+          and lock.conflicts_with(access.row_lock())
+          and near[..at].has(lock.owner))
+    }
+
     if owner == access.owner { continue }
     mode = @locks.get(Key { owner, span }) else continue
 
     // Where one transaction has a shared lock, so have all the others.
+    lock = Lock { owner, span, mode }
+    prove @locks.holds(lock)
     if not mode.conflicts_with(access.mode) { return [] }
-    found.push(Lock { owner, span, mode })
+    found.push(lock)
   }
 
   found.sort_by_int(lock => @owners.position(lock.owner) else panic("it holds a lock"))
@@ -141,10 +159,9 @@ pub fn LockTable.blockers(self, access: Access) -> List<Lock> {
     result.has(lock) == (@holds(lock) and lock.conflicts_with(access.row_lock()))
   }
 
-  var found = List<Lock>()
-  if @owners.size == 1 and @owners.key_at(0) == access.owner { return found }
-  for span in access.row.spans() { found.append(@blockers_on(span, access)) }
-  found
+  if @owners.size == 1 and @owners.key_at(0) == access.owner { return [] }
+  [row, page, whole] = access.row.spans()
+  @blockers_on(row, access) + @blockers_on(page, access) + @blockers_on(whole, access)
 }
 
 // Those of them that are this transaction's.
@@ -160,10 +177,16 @@ pub fn LockTable.has_room_for(self, access: Access) -> Bool {
   @locks.size < @budget or @locks.get(access.row_lock().key()) is not none
 }
 
+spec fn LockTable.is_clear_for(self, access: Access) -> Bool {
+  every lock: Lock {
+    if @holds(lock) { not lock.conflicts_with(access.row_lock()) }
+  }
+}
+
 // Locks the row, unless it's protected already. Returns false if it's blocked or there's no room.
 pub fn LockTable.grant(edit self, access: Access) -> Bool {
   claim result == @protects(access)
-  claim if (old self).has_room_for(access) and (old self).blockers(access).is_empty() { result }
+  claim if (old self).has_room_for(access) and (old self).is_clear_for(access) { result }
   claim every other: Access {
     if (old self).protects(other) { @protects(other) }
   }
@@ -178,7 +201,7 @@ pub fn LockTable.lock_row(edit self, access: Access) -> Bool {
   proved require not @protects(access)
 
   claim result == @protects(access)
-  claim if (old self).has_room_for(access) and (old self).blockers(access).is_empty() { result }
+  claim if (old self).has_room_for(access) and (old self).is_clear_for(access) { result }
   claim every other: Access {
     if (old self).protects(other) { @protects(other) }
   }
@@ -186,11 +209,6 @@ pub fn LockTable.lock_row(edit self, access: Access) -> Bool {
   claim @budget == old @budget
 
   if not @has_room_for(access) or not @blockers(access).is_empty() { return false }
-  prove every key, mode in @locks.modes {
-    not lock_at(key, mode).conflicts_with(access.row_lock())
-  } by {
-    prove @holds(lock_at(key, mode))
-  }
 
   @owners.add(access.owner)
   @locks.add(access.row_lock())
@@ -198,7 +216,7 @@ pub fn LockTable.lock_row(edit self, access: Access) -> Bool {
 }
 
 // Trades all the locks that `broad` covers for that one, and returns them. It refuses if there are
-// none, if the owner has such a lock already, or if another transaction's lock conflicts.
+// none, if it's only a row lock, if the owner has it already, or if another's lock conflicts.
 pub fn LockTable.fold(edit self, broad: Lock) -> List<Lock>? {
   claim every access: Access {
     if (old self).protects(access) { @protects(access) }
@@ -217,9 +235,8 @@ pub fn LockTable.fold(edit self, broad: Lock) -> List<Lock>? {
   if broad.span is :row(_) or @allows(broad.owner, broad.span, broad.mode) { return none }
   nearby = @overlapping(broad.span)
   if nearby.any(lock => lock.conflicts_with(broad)) { return none }
-  prove every key, mode in @locks.modes { not lock_at(key, mode).conflicts_with(broad) } by {
-    prove @holds(lock_at(key, mode))
-    prove if key.span.overlaps(broad.span) { nearby.has(lock_at(key, mode)) }
+  prove every lock: Lock {
+    if @locks.holds(lock) { not lock.conflicts_with(broad) }
   }
 
   var folded = take nearby
@@ -234,21 +251,25 @@ pub fn LockTable.fold(edit self, broad: Lock) -> List<Lock>? {
 
 fn remove_all(edit locks: LockStore, removed: [Lock]) {
   claim every key: Key {
-    locks.get(key)
-      == if removed.any(lock => lock.key() == key) { none } else { (old locks).get(key) }
+    locks.modes.get(key)
+      == if removed.any(lock => lock.key() == key) { none } else { (old locks).modes.get(key) }
   }
 
-  claim if removed.size > 0 and (old locks).modes.has(removed[0].key()) {
-    locks.size < old locks.size
-  }
+  claim locks.size <= old locks.size
+  claim if removed.size > 0 and (old locks).holds(removed[0]) { locks.size < old locks.size }
 
   for at, lock in removed {
     invariant every key: Key {
-      locks.get(key)
-        == if removed[..at].any(done => done.key() == key) { none } else { (old locks).get(key) }
+      locks.modes.get(key)
+        == if removed[..at].any(done => done.key() == key) {
+          none
+        } else {
+          (old locks).modes.get(key)
+        }
     }
 
-    invariant if at > 0 and (old locks).modes.has(removed[0].key()) { locks.size < old locks.size }
+    invariant locks.size <= old locks.size
+    invariant if at > 0 and (old locks).holds(removed[0]) { locks.size < old locks.size }
 
     locks.remove(lock.key())
   }
@@ -282,15 +303,17 @@ pub fn LockTable.split(edit self, broad: Lock, pieces: [Lock]) {
 fn add_all(edit locks: LockStore, added: [Lock]) {
   claim locks.size <= old locks.size + added.size
   claim every lock in added {
-    locks.get(lock.key()) is some(mode) and mode.allows(lock.mode)
+    locks.modes.get(lock.key()) is some(mode) and mode.allows(lock.mode)
   }
 
-  claim every key, before in (old locks).modes {
-    locks.get(key) is some(mode) and mode.allows(before)
+  claim every key: Key {
+    if (old locks).modes.get(key) is some(before) {
+      locks.modes.get(key) is some(mode) and mode.allows(before)
+    }
   }
 
-  claim every key, mode in locks.modes {
-    (old locks).get(key) == mode or added.has(lock_at(key, mode))
+  claim every lock: Lock {
+    if locks.holds(lock) { (old locks).holds(lock) or added.has(lock) }
   }
 
   for at, lock in added {
