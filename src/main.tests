@@ -1087,6 +1087,162 @@ test "a budget that the locks can't fit in is refused, and the run goes on" with
   })
 }
 
+test "each lone row lock is folded when its page gets a second" with scenarios {
+  script = """
+    create t rows 50 page 10 value 0
+    a: update t by 10 add 1
+    a: update t 2..50 by 10 add 1
+    locks
+    a: commit
+    """
+  transcript = """
+       1  created t: 50 rows in 5 pages
+       2  a updated 5 rows of t, sum 5 [5/5 locks]
+       3  FOLD #1: 1 lock -> a's X lock on t page 1 (rows 1..10) [5/5 locks]
+       3  FOLD #2: 1 lock -> a's X lock on t page 2 (rows 11..20) [5/5 locks]
+       3  FOLD #3: 1 lock -> a's X lock on t page 3 (rows 21..30) [5/5 locks]
+       3  FOLD #4: 1 lock -> a's X lock on t page 4 (rows 31..40) [5/5 locks]
+       3  FOLD #5: 1 lock -> a's X lock on t page 5 (rows 41..50) [5/5 locks]
+       3  a updated 5 rows of t, sum 5 [5/5 locks]
+       4  in memory [5/5 locks]
+            a's X lock on t page 1 (rows 1..10)
+            a's X lock on t page 2 (rows 11..20)
+            a's X lock on t page 3 (rows 21..30)
+            a's X lock on t page 4 (rows 31..40)
+            a's X lock on t page 5 (rows 41..50)
+       5  a committed
+
+    transactions: 1 committed, 0 rolled back
+    locks: at most 5 of 5
+    trades: 5 folds, 0 splits
+    waits: 0, of which 0 needless
+    """
+  check_transcript(5, script, transcript)
+}
+
+test "writers behind readers' table locks are told of each that goes" with scenarios {
+  script = """
+    create t rows 64 page 4 value 0
+    r1: scan t 1..20
+    r2: scan t 1..20
+    w1: update t 44 add 1
+    w2: update t 48 add 1
+    r1: commit
+    r2: commit
+    w1: commit
+    w2: commit
+    """
+  transcript = """
+       1  created t: 64 rows in 16 pages
+       2  FOLD #1: 4 locks -> r1's S lock on t page 1 (rows 1..4) [1/4 locks]
+       2  FOLD #2: 3 locks -> r1's S lock on t page 2 (rows 5..8) [2/4 locks]
+       2  FOLD #3: 2 locks -> r1's S lock on t page 3 (rows 9..12) [3/4 locks]
+       2  FOLD #4: 1 lock -> r1's S lock on t page 4 (rows 13..16) [4/4 locks]
+       2  FOLD #5: 4 locks -> r1's S lock on table t [1/4 locks]
+       2  r1 scanned 20 rows of t, sum 0 [1/4 locks]
+       3  FOLD #6: 3 locks -> r2's S lock on t page 1 (rows 1..4) [2/4 locks]
+       3  FOLD #7: 2 locks -> r2's S lock on t page 2 (rows 5..8) [3/4 locks]
+       3  FOLD #8: 1 lock -> r2's S lock on t page 3 (rows 9..12) [4/4 locks]
+       3  FOLD #9: 3 locks -> r2's S lock on table t [2/4 locks]
+       3  r2 scanned 20 rows of t, sum 0 [2/4 locks]
+       4  w1 waits NEEDLESSLY to write t row 44: blocked by r1's S lock on table t from fold #5 and r2's S lock on table t from fold #9
+       5  w2 waits NEEDLESSLY to write t row 48: blocked by r1's S lock on table t from fold #5 and r2's S lock on table t from fold #9
+       6  r1 committed
+       4  w1 waits NEEDLESSLY to write t row 44: blocked by r2's S lock on table t from fold #9
+       5  w2 waits NEEDLESSLY to write t row 48: blocked by r2's S lock on table t from fold #9
+       7  r2 committed
+       4  w1 resumes
+       4  w1 updated 1 row of t, sum 1 [1/4 locks]
+       5  w2 resumes
+       5  w2 updated 1 row of t, sum 1 [2/4 locks]
+       8  w1 committed
+       9  w2 committed
+
+    transactions: 4 committed, 0 rolled back
+    locks: at most 4 of 4
+    trades: 9 folds, 0 splits
+    waits: 2, of which 2 needless
+      fold #5 caused 2 needless waits
+      fold #9 caused 2 needless waits
+    """
+  check_transcript(4, script, transcript)
+}
+
+test "writers behind readers of one row go in turn" with scenarios {
+  script = """
+    create t rows 8 page 8 value 0
+    r1: scan t 1
+    r2: scan t 1
+    r3: scan t 1
+    w1: update t 1 add 1
+    w2: update t 1 add 1
+    w3: update t 1 add 1
+    r1: commit
+    r2: commit
+    r3: commit
+    w1: commit
+    w2: commit
+    w3: commit
+    """
+  transcript = """
+       1  created t: 8 rows in 1 page
+       2  r1 scanned 1 row of t, sum 0 [1/1000 locks]
+       3  r2 scanned 1 row of t, sum 0 [2/1000 locks]
+       4  r3 scanned 1 row of t, sum 0 [3/1000 locks]
+       5  w1 waits to write t row 1: blocked by r1's S lock on t row 1 and r2's S lock on t row 1 and r3's S lock on t row 1
+       6  w2 waits to write t row 1: blocked by r1's S lock on t row 1 and r2's S lock on t row 1 and r3's S lock on t row 1
+       7  w3 waits to write t row 1: blocked by r1's S lock on t row 1 and r2's S lock on t row 1 and r3's S lock on t row 1
+       8  r1 committed
+       9  r2 committed
+      10  r3 committed
+       5  w1 resumes
+       5  w1 updated 1 row of t, sum 1 [1/1000 locks]
+      11  w1 committed
+       6  w2 resumes
+       6  w2 updated 1 row of t, sum 2 [1/1000 locks]
+      12  w2 committed
+       7  w3 resumes
+       7  w3 updated 1 row of t, sum 3 [1/1000 locks]
+      13  w3 committed
+
+    transactions: 6 committed, 0 rolled back
+    locks: at most 3 of 1000
+    trades: 0 folds, 0 splits
+    waits: 3, of which 0 needless
+    """
+  check_transcript(1000, script, transcript)
+}
+
+test "a budget that no folds can meet is refused and forgotten, and one that they can is set"
+    with scenarios {
+  script = """
+    create t rows 8 page 4 value 1
+    a: scan t 1..3
+    b: update t 5..6 add 1
+    budget 1
+    budget 2
+    a: commit
+    b: commit
+    """
+  transcript = """
+       1  created t: 8 rows in 2 pages
+       2  a scanned 3 rows of t, sum 3 [3/9 locks]
+       3  b updated 2 rows of t, sum 4 [5/9 locks]
+       4  budget stays 9: the locks in memory can't fit in 1 [5/9 locks]
+       5  FOLD #1: 3 locks -> a's S lock on t page 1 (rows 1..4) [3/9 locks]
+       5  FOLD #2: 2 locks -> b's X lock on t page 2 (rows 5..8) [2/9 locks]
+       5  budget is now 2 [2/2 locks]
+       6  a committed
+       7  b committed
+
+    transactions: 2 committed, 0 rolled back
+    locks: at most 5 of 9
+    trades: 2 folds, 0 splits
+    waits: 0, of which 0 needless
+    """
+  check_transcript(9, script, transcript)
+}
+
 test "a script with a mistake runs no line at all" with scenarios {
   with_table(() => {
     expect run_command("run db -", input: "a: update t set 0\na: commit\na: scan t 13")

@@ -14,6 +14,18 @@ set -e
 } | run_briskly 'readers behind a huge update that goes on in another table' 1000
 expect_line '^waits: 100, of which 0 needless$' out
 
+{
+  echo 'create t rows 3000000 page 100000 value 0'
+  echo 'create u rows 20 page 10 value 0'
+  echo 'big: update t add 1'
+  each s 20 'scan t %d' 150000
+  seq 15 | sed 's/.*/big: update u & add 1/'
+  echo 'big: commit'
+  each s 20 commit
+} | run_briskly 'the same with large pages and a small budget' 20
+cksum < out > sum
+expect_line '^232648826 6064$' sum
+
 # A table lock is too large to split, whatever happens next while 100 writers wait for it.
 meanwhile() {
   case $1 in
