@@ -139,9 +139,12 @@ fn Census.table_candidates(self) -> List<Candidate> {
 
 // The request counts as a lock, since a fold that covers it saves the memory that it would take.
 fn Census.own_candidates(self, span: Span, request: Access) -> List<Candidate> {
-  counted = if span is :page(_) { @parts.get(span) } else { @tables.get(span) }
-  tallies = counted else return []
-  tallies.candidates_of(span, request.owner, Tally.of(request.mode))
+  more = Tally.of(request.mode)
+  if span is :page(_) {
+    return @parts.get(span)?.candidates_of(span, request.owner, more) else []
+  }
+
+  @tables.get(span)?.candidates_of(span, request.owner, more) else []
 }
 
 // Counts the request under the span, which has its row, and leaves out those that would block it.

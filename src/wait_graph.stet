@@ -4,7 +4,7 @@ import ./lock_table { TransactionId }
 
 pub type WaitGraph {
   pub readonly waiters: Waiters = Map(),
-  // Whether a waiter has been given a waiting rival since the last search that found nothing.
+  // Whether one may have formed since the last search that found nothing.
   may_have_cycle: Bool = false,
 }
   claim @may_have_cycle or every group: Set<TransactionId> {
@@ -23,8 +23,46 @@ pub fn WaitGraph.new() -> WaitGraph { WaitGraph {} }
 pub fn WaitGraph.set(edit self, waiter: TransactionId, take rivals: Rivals) {
   claim @waiters.get(waiter) == old rivals
 
-  if rivals.any(rival => rival == waiter or @waiters.has(rival)) { @may_have_cycle = true }
+  // To be in a cycle, it has to wait for a waiter, and be waited for.
+  if rivals.has(waiter)
+      or (rivals.any(rival => @waiters.has(rival)) and @waiters.any((_, its) => its.has(waiter))) {
+    @may_have_cycle = true
+  }
+
+  spec before = @waiters
   @waiters[waiter] = rivals
+  prove every group: Set<TransactionId> {
+    if not @may_have_cycle and is_knot(group, @waiters) { group.is_empty() }
+  } by {
+    rest_of_knot(group, waiter, before, @waiters)
+  }
+}
+
+spec fn without(group: Set<TransactionId>, id: TransactionId) -> Set<TransactionId> {
+  var rest = copy group
+  rest.swap_remove(id)
+  rest
+}
+
+// If nobody waits for a member of a knot, the others were a knot before it began to wait.
+proof fn rest_of_knot(
+  group: Set<TransactionId>,
+  id: TransactionId,
+  before: Waiters,
+  after: Waiters,
+) {
+  require every other: TransactionId { other == id or after.get(other) == before.get(other) }
+
+  claim if is_knot(group, after) and every _, rivals in before { not rivals.has(id) } {
+    any rest: Set<TransactionId> {
+      is_knot(rest, before) and every member in group { member == id or rest.has(member) }
+    }
+  }
+
+  rest = without(group, id)
+  prove if is_knot(group, after) and every _, rivals in before { not rivals.has(id) } {
+    is_knot(rest, before)
+  }
 }
 
 pub fn WaitGraph.add_rival(edit self, waiter: TransactionId, rival: TransactionId) {
