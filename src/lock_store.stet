@@ -75,12 +75,12 @@ pub fn LockStore.owners_near(self, span: Span) -> [TransactionId] {
   @index.owners_of(group_of(span))
 }
 
-fn LockStore.in_group(self, key: Key) -> List<Lock> {
+fn push_values(edit found: List<Lock>, group: Map<RowNumber, Lock>) {
   claim every lock: Lock {
-    result.has(lock) == (@holds(lock) and lock.key().group() == key)
+    found.has(lock) == ((old found).has(lock) or any _, held in group { held == lock })
   }
 
-  @groups.get(key)?.values() else []
+  for _, lock in group { found.push(lock) }
 }
 
 fn LockStore.in_groups(self, keys: [Key]) -> List<Lock> {
@@ -94,7 +94,7 @@ fn LockStore.in_groups(self, keys: [Key]) -> List<Lock> {
       found.has(lock) == (@holds(lock) and keys[..at].has(lock.key().group()))
     }
 
-    found.append(@in_group(key))
+    if @groups.get(key) is some(group) { push_values(edit found, group) }
   }
 
   found
@@ -161,7 +161,19 @@ pub fn LockStore.inside(self, broad: Span) -> List<Lock> {
     return @in_groups(@groups_in_page(page))
   }
 
-  @in_groups(@groups.keys().filter(key => broad.contains(key.span)))
+  var found = List<Lock>()
+  for key, group in @groups {
+    invariant every lock: Lock {
+      found.has(lock)
+        == (@holds(lock)
+          and broad.contains(group_of(lock.span))
+          and not _rest.has(lock.key().group()))
+    }
+
+    if broad.contains(key.span) { push_values(edit found, group) }
+  }
+
+  found
 }
 
 fn LockStore.add_group(edit self, key: Key) -> Size {
