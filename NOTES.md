@@ -1,11 +1,7 @@
 # Notes
 
 ## Open questions about the spec
-- What should `budget N` do when more than N locks are in memory? The ticket says that the budget is
-  N from then on, but rules 1 and 2 forbid both keeping those locks and dropping them. For now they
-  are folded until they fit. If no folds can make them fit, the line is refused, the budget stays as
-  it was, and the run goes on. The other ways would be to roll transactions back, or to lower the
-  budget later, as they end.
+None.
 
 ## Rules that must always hold
 1. The number of locks in memory never exceeds the budget, even when a `budget` line lowers it.
@@ -29,7 +25,10 @@
 12. A script with no `budget` line prints just what it did before there were such lines.
 13. Each table and commit that a run reports is saved in the database that it opened, and it changes
     no other.
-14. Putting the right catalog back restores every table, whatever was run with an older one.
+14. Putting the right catalog back restores every table, whatever was run with an older one. (README.md's
+    limits give the one exception, in a database from an earlier version.)
+15. Skipping work never shows: a script prints what it would if every fold ranked every lock, and
+    every waiter tried again after every line.
 
 ## Other rules
 - A page or table lock counts as one lock. Waits take no lock memory.
@@ -48,10 +47,11 @@
 - A `budget` line takes effect when it's read, and is printed even if it changes nothing. Then the
   waiters and held-back sessions go on, as when a transaction ends. A rollback doesn't undo it, and
   it isn't saved for the next run. Its N is written in digits alone.
-- To fit a lower budget, pages are folded before any table, and otherwise in the usual order. That
-  stops as soon as the locks fit. These folds are printed first, with the old budget in their
+- Locks are folded down to fit a lower budget, pages before any table, and otherwise in the usual
+  order. That stops as soon as they fit. These folds are printed first, with the old budget in their
   brackets, and are counted, blamed and split like any others.
-- A refused `budget` line folds nothing, and isn't tried again. The run still exits with 0.
+- A `budget` line that no folds can meet is refused and forgotten: it folds nothing, the budget stays
+  as it was, and it isn't tried again. The run still exits with 0.
 - Being held back isn't a wait: it prints nothing and isn't counted. Otherwise, a request that
   conflicts with no held lock goes ahead of waiters.
 - A wait is printed again when it becomes needless or stops being so, or other folds are to blame,

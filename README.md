@@ -150,8 +150,8 @@ While a table is being made there's also a `next_catalog`, which is how the rows
 `create` are told from those of a table that an out-of-date catalog leaves out. The empty file
 `uses_next_catalog` says that this folder keeps to that.
 Besides the locks, memory holds the script and an index entry for each 511-row block that an open
-transaction has touched. For a retry, it holds the transaction's lines and whom it stands aside for,
-and nothing for each row.
+transaction has touched. For a waiter, it holds who is in its way. For a retry, it holds the
+transaction's lines and whom it stands aside for, and nothing for each row.
 Updating ten million rows within 1,000 locks takes about a second and under 15 MB.
 
 ## Limits
@@ -169,11 +169,20 @@ Updating ten million rows within 1,000 locks takes about a second and under 15 M
   that check and the rename of a new `catalog` or `log`, which then replaces the one that was put
   there. Copying over the files in place, as `cp backup/* db` does, is only noticed once `catalog`
   has been copied, and a save that's under way by then still writes into them.
-- Thousands of waiters take seconds, since each tries again after every line. 2,000 take a few
-  seconds, and 5,000 take 10 to 20.
-- Folding to fit a lower budget works on a copy of the locks. With ten million row locks, memory
-  goes from 2.5 GB to 4.2 GB meanwhile. Each table fold reads every lock, so a line that folds the
-  tables of 20,000 transactions takes about 10 seconds.
+- Thousands of waiters take seconds, since each is looked at after every line. 2,000 take a second or
+  two, and 5,000 take 2 to 10. So do 900 writers behind 900 readers.
+- A needless wait is printed again, with all who are still in its way, each time one of them ends.
+  With 200 writers behind 200 readers' table locks, that's 185 MB of transcript and 3 seconds. Twice
+  as many of each print eight times as much.
+- A long chain of sessions, each waiting for the next, makes each search for a deadlock slow. A chain
+  of 5,000 takes a few seconds by itself, but there's a search whenever a session that others wait
+  for joins it. 500 of those behind a chain of 2,000 take 40 seconds, and a longer chain takes minutes.
+- At a budget too large for a table lock to be needed, every row gets a lock of its own before its
+  page is folded. Updating 100 million rows takes about 25 seconds at 100,000, and 12 at 1,000.
+- Folding to fit a lower budget works on a copy of the locks. With ten million row locks in pages of
+  64, memory peaks at 1.6 GB. A lock that's alone on its page takes about 400 bytes. Each table fold
+  reads that table's locks, so a line that folds the tables of 20,000 transactions takes about 10
+  seconds.
 
 ## What's proved, and what's tested
 
@@ -208,8 +217,10 @@ Where the proofs stop:
   the rows, the budget and the number of retries that you asked for.
 - Those about touched rows, needless waits and what a try begins with assume that the `touched` file
   gives back what was last written to it, or else an error.
-- The deadlock search goes by the reason that each waiter was last given. That the waiters try again
-  first, longest wait first, and so get the memory that's freed or added, is only tested.
+- The deadlock search goes by whom each waiter is on record as waiting for. That record matches its
+  wait whenever it has just tried. Keeping it up to date between tries is only tested, and so is
+  that a waiter tries again whenever that could help, longest wait first, and so gets the memory
+  that's freed or added.
 - One who merely waits behind a deadlock is stuck too. That the victim is in the deadlock itself, and
   is its youngest member, is only tested.
 - Those about retries go by the engine's own ids and counts. That just the victim's lines are run
@@ -244,7 +255,9 @@ Only tested:
   - With `budget` lines, the brackets and the summary show the right budget, and added memory goes
     to the longest wait first. A line is refused just when no folds could make the locks fit, and
     its folds stop as soon as they do.
-- Which fold is chosen.
+- Which fold is chosen, against a ranking of every lock, and that a split is only passed over if it
+  wouldn't fit.
+- 400 larger random scripts print just what they did before the engine learned to skip work.
 - Through simulated kills, power cuts and failing disks, a reported commit is kept, and no commit or
   new table is half saved. Two runs on one folder take turns.
 - Wherever a run was killed, an older catalog is refused, and so is a wrong script, with no file
@@ -252,7 +265,8 @@ Only tested:
 - Whenever its folder is replaced, a run saves all that it reports in the one that it opened.
 - Damage to the log, its length or the blocks after a crash is reported, or costs nothing. A full
   disk leaves the tables readable.
-- The scripts in test/crowds.sh, where 900 to 2,000 sessions compete for rows or lock memory, finish
-  in seconds. Some others, with as few as 100 waiters, take minutes (see REVIEWS.md).
+- The scripts in test/crowds.sh and test/waiters.sh, where up to 5,000 sessions wait for rows, splits
+  or lock memory, finish in seconds. So do those in test/large_budgets.sh, which fold thousands of
+  times beside up to 200,000 other locks.
 - With enough retries, 600 transfers among 20 tellers are each saved once, at budgets of 1,000 and 6.
 - Half a million row locks are folded to fit a lower budget, and split again under a higher one.

@@ -429,7 +429,7 @@ fn Engine.settle(edit self) {
   }
 }
 
-// Returns whether that changed anything.
+// Returns whether that changed anything. It does nothing if it's sure to be in vain.
 fn Engine.try_again(edit self, id: TransactionId) -> Bool {
   if not @manager.should_try_again(id, @database.tables, edit @record) { return false }
 
