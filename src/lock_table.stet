@@ -258,21 +258,7 @@ fn remove_all(edit locks: LockStore, removed: [Lock]) {
   claim locks.size <= old locks.size
   claim if removed.size > 0 and (old locks).holds(removed[0]) { locks.size < old locks.size }
 
-  for at, lock in removed {
-    invariant every key: Key {
-      locks.modes.get(key)
-        == if removed[..at].any(done => done.key() == key) {
-          none
-        } else {
-          (old locks).modes.get(key)
-        }
-    }
-
-    invariant locks.size <= old locks.size
-    invariant if at > 0 and (old locks).holds(removed[0]) { locks.size < old locks.size }
-
-    locks.remove(lock.key())
-  }
+  for lock in removed { locks.remove(lock.key()) }
 }
 
 // Trades a lock for narrower ones. They lie inside it, so they can't conflict with anybody.
@@ -316,11 +302,7 @@ fn add_all(edit locks: LockStore, added: [Lock]) {
     if locks.holds(lock) { (old locks).holds(lock) or added.has(lock) }
   }
 
-  for at, lock in added {
-    invariant locks.size <= old locks.size + at
-
-    locks.add(lock)
-  }
+  for lock in added { locks.add(lock) }
 }
 
 pub fn LockTable.release_all(edit self, owner: TransactionId) {
