@@ -178,9 +178,9 @@ Updating ten million rows within 1,000 locks takes about a second and under 15 M
   of 5,000 takes a few seconds by itself, but there's a search whenever a session that others wait
   for joins it. 500 of those behind a chain of 2,000 take 40 seconds, and a longer chain takes minutes.
 - At a budget too large for a table lock to be needed, every row gets a lock of its own before its
-  page is folded. Updating 100 million rows takes about 25 seconds at 100,000, and 12 at 1,000.
+  page is folded. Updating 100 million rows takes about 16 seconds at 100,000, and 10 at 1,000.
 - Folding to fit a lower budget works on a copy of the locks. With ten million row locks in pages of
-  64, memory peaks at 1.6 GB. A lock that's alone on its page takes about 400 bytes. Each table fold
+  64, memory peaks at 220 MB. A lock that's alone on its page takes about 330 bytes. Each table fold
   reads that table's locks, so a line that folds the tables of 20,000 transactions takes about 10
   seconds.
 

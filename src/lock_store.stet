@@ -1,6 +1,6 @@
 // Holds locks, and finds them by span or owner. It knows nothing of the rules.
 //
-// A transaction's locks on nearby rows share a small map, and only those groups are indexed. So a
+// A transaction's locks on nearby rows share a short list, and only those groups are indexed. So a
 // row lock costs about the same to add or remove, however many others there are.
 import ./lock_index { LockIndex }
 import ./lock_table { Lock, TransactionId }
@@ -11,8 +11,11 @@ const group_rows = 256
 
 pub data Key { owner: TransactionId, span: Span }
 
+// The mode of the lock in each slot, as far as the last that has one.
+type Group = List<Mode?>
+
 pub type LockStore {
-  groups: Map<Key, Map<RowNumber, Lock>> = Map(),
+  groups: Map<Key, Group> = Map(),
   index: LockIndex = LockIndex(),
   // Where the group that last changed was. Sweeps and folds go through a group's rows in turn.
   recent: Size = 0,
@@ -21,15 +24,26 @@ pub type LockStore {
   pub readonly modes: ProofOnly<SpecMap<Key, Mode>> = proof_only(SpecMap()),
 }
   claim @size == @modes.size()
-  claim every key: Key {
-    @modes.get(key) == @groups.get(key.group())?.get(slot_of(key.span))?.mode
-  }
-  claim every key: Key, slot: RowNumber {
-    if @groups.get(key)?.get(slot) is some(lock) {
-      lock.key().group() == key and slot_of(lock.span) == slot
-    }
+  claim every key: Key { @modes.get(key) == @mode_in(key.group(), slot_of(key.span)) }
+  claim every group: Key, slot: Size {
+    if @mode_in(group, slot) is not none { is_slot_of(group.span, slot) }
   }
   claim every key: Key { @index.has(key.owner, key.span) == @groups.has(key) }
+
+spec fn mode_at(group: [Mode?], slot: Int) -> Mode? { group.get(slot) else none }
+
+spec fn LockStore.mode_in(self, group: Key, slot: Int) -> Mode? {
+  mode_at(try @groups.get(group), slot)
+}
+
+// Whether some span has this slot in this group.
+spec fn is_slot_of(group: Span, slot: Int) -> Bool {
+  :row(first) = group else return slot == 0
+  number = first.number + slot
+  group_of(group) == group
+    and number <= first.page.last
+    and number / group_rows == first.number / group_rows
+}
 
 pub spec fn LockStore.holds(self, lock: Lock) -> Bool { @modes.get(lock.key()) == lock.mode }
 
@@ -44,8 +58,14 @@ fn row_group(page: Page, nth: RowNumber) -> Span {
   :row(Row { page, number: max(nth * group_rows, page.first) })
 }
 
-fn slot_of(span: Span) -> RowNumber {
-  if span is :row(row) { row.number } else { 0 }
+fn slot_of(span: Span) -> Size {
+  :row(row) = span else return 0
+  row.number - max(row.number / group_rows * group_rows, row.page.first)
+}
+
+fn span_at(group: Span, slot: Size) -> Span {
+  :row(first) = group else return group
+  :row(Row { page: first.page, number: u32(first.number + slot) })
 }
 
 fn Key.group(self) -> Key { Key { owner: @owner, span: group_of(@span) } }
@@ -63,7 +83,7 @@ fn LockStore.position(self, group: Key) -> Size? {
 pub fn LockStore.get(self, key: Key) -> Mode? {
   claim result == @modes.get(key)
 
-  @groups.value_at(try @position(key.group())).get(slot_of(key.span))?.mode
+  try @groups.value_at(try @position(key.group())).get(slot_of(key.span))
 }
 
 // Those who may have a lock on just this span.
@@ -75,12 +95,30 @@ pub fn LockStore.owners_near(self, span: Span) -> [TransactionId] {
   @index.owners_of(group_of(span))
 }
 
-fn push_values(edit found: List<Lock>, group: Map<RowNumber, Lock>) {
-  claim every lock: Lock {
-    found.has(lock) == ((old found).has(lock) or any _, held in group { held == lock })
+fn push_locks(edit found: List<Lock>, key: Key, group: Group) {
+  proved require every slot: Size {
+    if mode_at(group, slot) is not none { is_slot_of(key.span, slot) }
   }
 
-  for _, lock in group { found.push(lock) }
+  claim every lock: Lock {
+    found.has(lock)
+      == ((old found).has(lock)
+        or (lock.key().group() == key and mode_at(group, slot_of(lock.span)) == lock.mode))
+  }
+
+  for slot, held in group {
+    invariant every lock: Lock {
+      found.has(lock)
+        == ((old found).has(lock)
+          or (lock.key().group() == key
+            and slot_of(lock.span) < slot
+            and mode_at(group, slot_of(lock.span)) == lock.mode))
+    }
+
+    mode = held else continue
+    prove mode_at(group, slot) == mode
+    found.push(Lock { owner: key.owner, span: span_at(key.span, slot), mode })
+  }
 }
 
 fn LockStore.in_groups(self, keys: [Key]) -> List<Lock> {
@@ -94,7 +132,7 @@ fn LockStore.in_groups(self, keys: [Key]) -> List<Lock> {
       found.has(lock) == (@holds(lock) and keys[..at].has(lock.key().group()))
     }
 
-    if @groups.get(key) is some(group) { push_values(edit found, group) }
+    if @groups.get(key) is some(group) { push_locks(edit found, key, group) }
   }
 
   found
@@ -170,7 +208,7 @@ pub fn LockStore.inside(self, broad: Span) -> List<Lock> {
           and not _rest.has(lock.key().group()))
     }
 
-    if broad.contains(key.span) { push_values(edit found, group) }
+    if broad.contains(key.span) { push_locks(edit found, key, group) }
   }
 
   found
@@ -183,7 +221,7 @@ fn LockStore.add_group(edit self, key: Key) -> Size {
   claim result < @groups.size and @groups.key_at(result) == key
 
   @index.add(key.owner, key.span)
-  @groups[key] = Map()
+  @groups[key] = []
   @groups.size - 1
 }
 
@@ -203,12 +241,19 @@ pub fn LockStore.add(edit self, lock: Lock) {
   key = lock.key().group()
   @recent = @position(key) else @add_group(key)
   edit group = @groups.value_at(@recent)
-  before = group.size
-  edit held = group.get_or_insert(slot_of(lock.span), lock)
-  if lock.mode is :writing { held.mode = :writing }
-  mode = held.mode
-  @size += group.size - before
+  slot = slot_of(lock.span)
+  group.grow_to(slot + 1, none)
+  before = group[slot]
+  mode = if before == Mode.writing { Mode.writing } else { lock.mode }
+  group[slot] = mode
+  if before is none { @size += 1 }
   @modes = proof_only(@modes.with_entry(lock.key(), mode))
+}
+
+fn trim(edit group: Group) {
+  claim every slot: Size { mode_at(group, slot) == mode_at(old group, slot) }
+
+  while group.size > 0 and group[group.size - 1] is none { _ = group.pop() }
 }
 
 pub fn LockStore.remove(edit self, key: Key) {
@@ -221,8 +266,11 @@ pub fn LockStore.remove(edit self, key: Key) {
   group_key = key.group()
   @recent = @position(group_key) else return
   edit group = @groups.value_at(@recent)
-  if group.swap_remove(slot_of(key.span)) is none { return }
+  slot = slot_of(key.span)
+  if slot >= group.size or group[slot] is none { return }
 
+  group[slot] = none
+  trim(edit group)
   is_last = group.is_empty()
   @size -= 1
   @modes = proof_only(@modes.without(key))

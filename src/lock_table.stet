@@ -68,6 +68,10 @@ pub fn LockTable.list(self) -> List<Lock> {
 pub fn LockTable.holds(self, lock: Lock) -> Bool { @locks.get(lock.key()) == lock.mode }
 
 fn LockTable.allows(self, owner: TransactionId, span: Span, needed: Mode) -> Bool {
+  claim result
+    == (@locks.holds(Lock { owner, span, mode: :writing })
+      or @locks.holds(Lock { owner, span, mode: needed }))
+
   @locks.get(Key { owner, span }) is some(mode) and mode.allows(needed)
 }
 
