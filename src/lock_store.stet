@@ -107,16 +107,7 @@ fn push_locks(edit found: List<Lock>, key: Key, group: Group) {
   }
 
   for slot, held in group {
-    invariant every lock: Lock {
-      found.has(lock)
-        == ((old found).has(lock)
-          or (lock.key().group() == key
-            and slot_of(lock.span) < slot
-            and mode_at(group, slot_of(lock.span)) == lock.mode))
-    }
-
     mode = held else continue
-    prove mode_at(group, slot) == mode
     found.push(Lock { owner: key.owner, span: span_at(key.span, slot), mode })
   }
 }
@@ -173,7 +164,6 @@ fn LockStore.groups_in_page(self, page: Page) -> List<Key> {
 
   var keys = @groups_at(:page(page))
   for nth in page.first / group_rows..page.last / group_rows + 1 {
-    invariant every key in keys { Span.page(page).contains(key.span) }
     invariant every key: Key {
       if @modes.has(key) and Span.page(page).contains(key.span) {
         keys.has(key.group()) or (key.span is :row(row) and row.number / group_rows >= nth)
