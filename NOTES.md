@@ -25,8 +25,8 @@ None.
 12. A script with no `budget` line prints just what it did before there were such lines.
 13. Each table and commit that a run reports is saved in the database that it opened, and it changes
     no other.
-14. Putting the right catalog back restores every table, whatever was run with an older one. (README.md's
-    limits give the one exception, in a database from an earlier version.)
+14. Putting the right catalog back restores every table, whatever was run with an older one.
+    (README.md's limits give the one exception, in a database from an earlier version.)
 15. Skipping work never shows: a script prints what it would if every fold ranked every lock, and
     every waiter tried again after every line.
 
@@ -50,8 +50,8 @@ None.
 - Locks are folded down to fit a lower budget, pages before any table, and otherwise in the usual
   order. That stops as soon as they fit. These folds are printed first, with the old budget in their
   brackets, and are counted, blamed and split like any others.
-- A `budget` line that no folds can meet is refused and forgotten: it folds nothing, the budget stays
-  as it was, and it isn't tried again. The run still exits with 0.
+- A `budget` line that no folds can meet is refused and forgotten: it folds nothing, the budget
+  stays as it was, and it isn't tried again. The run still exits with 0.
 - Being held back isn't a wait: it prints nothing and isn't counted. Otherwise, a request that
   conflicts with no held lock goes ahead of waiters.
 - A wait is printed again when it becomes needless or stops being so, or other folds are to blame,

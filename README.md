@@ -161,22 +161,23 @@ Updating ten million rows within 1,000 locks takes about a second and under 15 M
 - An out-of-date copy of the rows isn't noticed. If `blocks` is replaced by an older copy, or the disk
   loses a write that it said was synced, the old rows are read without a warning.
 - A database from an earlier version has no `uses_next_catalog` until a script has run on it. Until
-  then, an old catalog isn't noticed if all the rows that it leaves out hold one value, as in a table
-  that was never updated. A dump leaves those out, and a run erases them as an unfinished `create`.
-  So run an empty script on such a database while its catalog is right.
+  then, an old catalog isn't noticed if all the rows that it leaves out hold one value, as in a
+  table that was never updated. A dump leaves those out, and a run erases them as an unfinished
+  `create`. So run an empty script on such a database while its catalog is right.
 - Replacing the whole folder, or a link to it, is safe at any instant. Replacing the files inside it
   during a run is noticed before and after each commit and `create`, but not in the instant between
   that check and the rename of a new `catalog` or `log`, which then replaces the one that was put
   there. Copying over the files in place, as `cp backup/* db` does, is only noticed once `catalog`
   has been copied, and a save that's under way by then still writes into them.
-- Thousands of waiters take seconds, since each is looked at after every line. 2,000 take a second or
-  two, and 5,000 take 2 to 10. So do 900 writers behind 900 readers.
+- Thousands of waiters take seconds, since each is looked at after every line. 2,000 take a second
+  or two, and 5,000 take 2 to 10. 900 writers behind 900 readers take 1 to 5.
 - A needless wait is printed again, with all who are still in its way, each time one of them ends.
   With 200 writers behind 200 readers' table locks, that's 185 MB of transcript and 3 seconds. Twice
   as many of each print eight times as much.
-- A long chain of sessions, each waiting for the next, makes each search for a deadlock slow. A chain
-  of 5,000 takes a few seconds by itself, but there's a search whenever a session that others wait
-  for joins it. 500 of those behind a chain of 2,000 take 40 seconds, and a longer chain takes minutes.
+- A long chain of sessions, each waiting for the next, makes each search for a deadlock slow. A
+  chain of 5,000 takes a few seconds by itself, but there's a search whenever a session that others
+  wait for joins it. 500 of those behind a chain of 2,000 take 40 seconds, and a longer chain takes
+  minutes.
 - At a budget too large for a table lock to be needed, every row gets a lock of its own before its
   page is folded. Updating 100 million rows takes about 16 seconds at 100,000, and 10 at 1,000.
 - Folding to fit a lower budget works on a copy of the locks. With ten million row locks in pages of
@@ -265,8 +266,8 @@ Only tested:
 - Whenever its folder is replaced, a run saves all that it reports in the one that it opened.
 - Damage to the log, its length or the blocks after a crash is reported, or costs nothing. A full
   disk leaves the tables readable.
-- The scripts in test/crowds.sh and test/waiters.sh, where up to 5,000 sessions wait for rows, splits
-  or lock memory, finish in seconds. So do those in test/large_budgets.sh, which fold thousands of
-  times beside up to 200,000 other locks.
+- The scripts in test/crowds.sh and test/waiters.sh, where up to 5,000 sessions wait for rows,
+  splits or lock memory, finish in seconds. So do those in test/large_budgets.sh, which fold
+  thousands of times beside up to 200,000 other locks.
 - With enough retries, 600 transfers among 20 tellers are each saved once, at budgets of 1,000 and 6.
 - Half a million row locks are folded to fit a lower budget, and split again under a higher one.
