@@ -1,4 +1,5 @@
 // Short ways to name the rows of a table whose pages have four rows each.
+import io
 import ./lock_table { Access, Lock }
 import ./spans { Mode, Page, Row }
 
@@ -21,3 +22,8 @@ pub fn page_lock(owner: Int, number: u32, mode: Mode) -> Lock {
 }
 
 pub fn table_lock(owner: Int, mode: Mode) -> Lock { Lock { owner, span: :whole(0), mode } }
+
+// The names and contents of the files in a folder.
+pub fn files_in(folder: Str) -> Map<Text, List<u8>> {
+  Map.of(io.list_names("./{folder}"), name => (name, io.read("./{folder}/{name}")))
+}
