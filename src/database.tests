@@ -1,5 +1,6 @@
 import file_details
 import system { FakeDisk }
+import ./fixtures { files_in }
 
 with Fs, Disk, FileInfo, FileControl = FakeDisk.new()
 
@@ -135,7 +136,7 @@ test "an earlier version's newer tables are kept if one create couldn't have lef
     }
   })
 
-  before = io.list_names("db").map(name => (name, io.read("db/{name}")))
+  before = files_in("db")
   expect open_to_run("db") fails Damaged { file: "db/catalog" }
-  expect io.list_names("db").map(name => (name, io.read("db/{name}"))) == before
+  expect files_in("db") == before
 }

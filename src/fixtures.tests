@@ -1,7 +1,15 @@
-// Short ways to name the rows of a table whose pages have four rows each.
+// What the tests of several modules share. Most of it names the rows and locks of `numbers`.
 import io
 import ./lock_table { Access, Lock }
 import ./spans { Mode, Page, Row }
+import ./tables { Definition, Table }
+
+// Its pages have four rows each, and it has four blocks.
+pub const numbers = Table {
+  id: 0,
+  definition: Definition { name: "t", rows: 2000, page_rows: 4 },
+  first_block: 0,
+}
 
 pub fn page(number: u32) -> Page {
   Page { table_id: 0, first: number * 4 - 3, last: number * 4 }

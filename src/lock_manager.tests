@@ -1,16 +1,9 @@
 import system { FakeDisk }
-import ./fixtures { page_lock, reads, table_lock, writes }
+import ./fixtures { numbers, page_lock, reads, table_lock, writes }
 import ./folders
-import ./tables { Definition }
 import ./touches
 
 with Fs, Disk, FileInfo, FileControl = FakeDisk.new()
-
-const numbers = Table {
-  id: 0,
-  definition: Definition { name: "t", rows: 1600, page_rows: 4 },
-  first_block: 0,
-}
 
 type Bench { manager: LockManager, record: TouchRecord, trades: List<Trade> = [] }
 
@@ -152,7 +145,7 @@ test "a split that didn't fit is tried again once its owner needs fewer pieces" 
 }
 
 test "a table lock's split finds the touched rows in every block" {
-  touched = [1, 511, 513, 1022, 1600].map(number => reads(1, u32(number)))
+  touched = [1, 511, 513, 1022, 2000].map(number => reads(1, u32(number)))
   var bench = bench_with(6, [reads(2, 9), reads(3, 13)] + touched)
   expect bench.trades == [:fold(1, table_lock(1, :reading), 4, 3)]
   for owner in [2, 3] { bench.manager.release_all(owner) }

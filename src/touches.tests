@@ -1,14 +1,8 @@
 import system { FakeDisk }
 import ./database
-import ./tables { Definition }
+import ./fixtures { numbers }
 
 with Fs, Disk, FileInfo, FileControl = FakeDisk.new()
-
-const numbers = Table {
-  id: 0,
-  definition: Definition { name: "t", rows: 2000, page_rows: 4 },
-  first_block: 0,
-}
 
 fn TouchRecord.list(edit self, owner: TransactionId, first: RowNumber, last: RowNumber) -> Text {
   var found = List<Text>(), start = first
