@@ -55,3 +55,40 @@ test "a refused script makes no database" with scenarios {
     expect run_command("dump db").exit_code == 1 and not io.exists("db")
   })
 }
+
+test "a later run finds the tables, and just what was committed" with scenarios {
+  script = """
+    create stock rows 3 page 2 value 5
+    create cash rows 1 page 1 value -2
+    a: update stock 1..3 by 2 set 0
+    b: update cash add 100
+    a: commit
+    a: update stock 2 add 1
+    a: abort
+    """
+  transcript = """
+       1  created stock: 3 rows in 2 pages
+       2  created cash: 1 row in 1 page
+       3  a updated 2 rows of stock, sum 0 [2/9 locks]
+       4  b updated 1 row of cash, sum 98 [3/9 locks]
+       5  a committed
+       6  a updated 1 row of stock, sum 6 [2/9 locks]
+       7  a rolled back as asked
+     end  b rolled back because the script ended
+
+    transactions: 1 committed, 2 rolled back
+    locks: at most 3 of 9
+    trades: 0 folds, 0 splits
+    waits: 0, of which 0 needless
+    """
+  with_empty_disk(() => {
+    expect run_command("run db - --budget 9", input: script)
+      == CommandResult { stdout: "{transcript}\n" }
+    expect run_command(
+      "run db -",
+      input: "a: update cash set 7\na: commit\ncreate stock rows 1 page 1 value 0\n",
+    ) == CommandResult { exit_code: 2, stderr: "rowlocks: line 3: that table exists already\n" }
+    expect run_command("dump db")
+      == CommandResult { stdout: "stock 1 0\nstock 2 5\nstock 3 0\ncash 1 -2\n" }
+  })
+}

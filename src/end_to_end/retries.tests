@@ -387,3 +387,44 @@ test "the number of retries is a whole number" with scenarios {
     expect result.exit_code == 2 and result.stdout == "" and result.stderr.contains("retries")
   })
 }
+
+test "two that share no row can deadlock through their broad locks" with scenarios {
+  script = """
+    create t rows 8 page 4 value 0
+    create u rows 8 page 4 value 0
+    a: update t 1..3 add 1
+    b: update u 1..3 add 1
+    a: scan u 4
+    b: scan t 4
+    a: commit
+    b: commit
+    """
+  transcript = """
+       1  created t: 8 rows in 2 pages
+       2  created u: 8 rows in 2 pages
+       3  FOLD #1: 2 locks -> a's X lock on t page 1 (rows 1..4) [1/2 locks]
+       3  a updated 3 rows of t, sum 3 [1/2 locks]
+       4  FOLD #2: 1 lock -> b's X lock on u page 1 (rows 1..4) [2/2 locks]
+       4  b updated 3 rows of u, sum 3 [2/2 locks]
+       5  a waits NEEDLESSLY to read u row 4: blocked by b's X lock on u page 1 (rows 1..4) from fold #2
+       6  b waits NEEDLESSLY to read t row 4: blocked by a's X lock on t page 1 (rows 1..4) from fold #1
+       6  b rolled back to end a deadlock, and will retry after a
+       5  a resumes
+       5  a scanned 1 row of u, sum 0 [2/2 locks]
+       7  a committed
+       4  b begins retry 1 of 1
+       4  FOLD #3: 2 locks -> b's X lock on u page 1 (rows 1..4) [1/2 locks]
+       4  b updated 3 rows of u, sum 3 [1/2 locks]
+       6  b scanned 1 row of t, sum 0 [2/2 locks]
+       8  b committed
+
+    transactions: 2 committed, 0 rolled back
+    retries: 1, and 0 gave up
+    locks: at most 2 of 2
+    trades: 3 folds, 0 splits
+    waits: 2, of which 2 needless
+      fold #1 caused 1 needless wait
+      fold #2 caused 1 needless wait
+    """
+  check_transcript(2, script, transcript, options: "--retries 1")
+}

@@ -245,3 +245,41 @@ test "held-back sessions go on before the next rollback at the script's end" wit
     """
   check_transcript(1000, script, transcript)
 }
+
+test "a needless wait becomes a real one when the holder touches the row" with scenarios {
+  script = """
+    create t rows 12 page 4 value 10
+    a: update t 1..2 add 1
+    b: scan t 5
+    c: scan t 9
+    d: scan t 3
+    d: commit
+    a: update t 3 add 5
+    a: commit
+    b: commit
+    c: commit
+    """
+  transcript = """
+       1  created t: 12 rows in 3 pages
+       2  a updated 2 rows of t, sum 22 [2/3 locks]
+       3  b scanned 1 row of t, sum 10 [3/3 locks]
+       4  FOLD #1: 2 locks -> a's X lock on t page 1 (rows 1..4) [2/3 locks]
+       4  c scanned 1 row of t, sum 10 [3/3 locks]
+       5  d waits NEEDLESSLY to read t row 3: blocked by a's X lock on t page 1 (rows 1..4) from fold #1
+       7  a updated 1 row of t, sum 15 [3/3 locks]
+       5  d waits to read t row 3: blocked by a's X lock on t page 1 (rows 1..4)
+       8  a committed
+       5  d resumes
+       5  d scanned 1 row of t, sum 15 [3/3 locks]
+       6  d committed
+       9  b committed
+      10  c committed
+
+    transactions: 4 committed, 0 rolled back
+    locks: at most 3 of 3
+    trades: 1 fold, 0 splits
+    waits: 1, of which 1 needless
+      fold #1 caused 1 needless wait
+    """
+  check_transcript(3, script, transcript)
+}
