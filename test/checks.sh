@@ -22,3 +22,24 @@ run_briskly() {
   rm -rf db
   timeout 30 "$PROGRAM" run db - --budget "$2" > out || { echo "exit code $?" >&2; exit 1; }
 }
+
+# Starts a run of the script $2 on the database $1, in the background. Its transcript goes to $3.
+start_run() {
+  "$PROGRAM" run "$1" "$2" > "$3" &
+  run=$!
+}
+
+# Kills that run, and waits until it has gone. It fails if the run had ended already.
+kill_run() {
+  kill -KILL "$run" || return 1
+  wait "$run" 2> /dev/null || true
+}
+
+# Waits until the command $1 succeeds, or for about 30 s.
+wait_until() {
+  tries=0
+  until eval "$1" || [ "$tries" -ge 3000 ]; do
+    sleep 0.01
+    tries=$((tries + 1))
+  done
+}

@@ -16,15 +16,9 @@ expect_line 'check scanned 10,000,000 rows of t, sum 15000005 ' out
 expect_line '^locks: at most 1000 of 1000$' out
 
 printf 'big: update t add 1\nbig: commit\n' > update
-"$PROGRAM" run db update > out &
-run=$!
-tries=0
-until [ -s db/log ] || [ "$tries" -ge 3000 ] || grep -q committed out; do
-  sleep 0.01
-  tries=$((tries + 1))
-done
-kill -KILL "$run" 2> /dev/null || true
-wait "$run" 2> /dev/null || true
+start_run db update out
+wait_until '[ -s db/log ] || grep -q committed out'
+kill_run 2> /dev/null || true  # It may have finished.
 
 # The update is there in every row or in none.
 echo 'check: scan t' | "$PROGRAM" run db - > out

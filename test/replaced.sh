@@ -24,10 +24,8 @@ rm -r db
 # This database's last run was killed with a commit in its log.
 { printf 'a: update stock add 1\na: commit\n'; yes locks | head -n 20000; } > script
 mkfifo pipe
-"$PROGRAM" run backup script > pipe &
-run=$!
-{ grep -q committed; kill -KILL "$run"; } < pipe
-wait "$run" 2> /dev/null || true
+start_run backup script pipe
+{ grep -q committed; kill_run; } < pipe
 [ -s backup/log ]
 
 cp -R backup killed

@@ -6,15 +6,9 @@ set -e
 echo 'create t rows 1 page 1 value 0' | "$PROGRAM" run db - > out
 awk 'BEGIN { for (n = 0; n < 100000; n++) print "a: update t add 1\na: commit" }' > script
 
-"$PROGRAM" run db script > out &
-run=$!
-tries=0
-until [ "$(wc -c < db/log)" -gt 100000 ] || [ "$tries" -ge 3000 ]; do
-  sleep 0.01
-  tries=$((tries + 1))
-done
-kill -KILL "$run"
-wait "$run" 2> /dev/null || true
+start_run db script out
+wait_until '[ "$(wc -c < db/log)" -gt 100000 ]'
+kill_run
 
 reported=$(grep -c 'a committed$' out || true)
 "$PROGRAM" dump db > rows
