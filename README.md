@@ -266,8 +266,8 @@ Only tested:
 - Whenever its folder is replaced, a run saves all that it reports in the one that it opened.
 - Damage to the log, its length or the blocks after a crash is reported, or costs nothing. A full
   disk leaves the tables readable.
-- The scripts in test/crowds.sh and test/waiters.sh, where up to 5,000 sessions wait for rows,
-  splits or lock memory, finish in seconds. So do those in test/large_budgets.sh, which fold
+- The scripts in test/many_sessions.sh and test/behind_*.sh, where up to 5,000 sessions wait for rows,
+  splits or lock memory, finish in seconds. So do those in test/folds_among_many_locks.sh, which fold
   thousands of times beside up to 200,000 other locks.
 - With enough retries, 600 transfers among 20 tellers are each saved once, at budgets of 1,000 and 6.
 - Half a million row locks are folded to fit a lower budget, and split again under a higher one.

@@ -1,5 +1,5 @@
 #!/bin/sh
-# Changes the budget at full size. Each run takes a few seconds at most.
+# Runs `budget` lines at full size. Each run takes a few seconds at most.
 set -e
 . "$(dirname "$0")/checks.sh"
 most=9223372036854775807
