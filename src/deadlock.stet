@@ -1,5 +1,5 @@
 // Finds the transactions that can never go on, and chooses one to roll back.
-import ./lock_table { TransactionId }
+import ./locks { TransactionId }
 
 // Those who have touched the row that a waiter wants in a conflicting way. They all have to end
 // first. A waiter with no rivals needs memory, which can come from any one holder of locks, so it's

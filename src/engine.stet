@@ -8,7 +8,8 @@
 // the same id, so that it keeps its age.
 import ./database { Database }
 import ./lock_manager { LockManager }
-import ./lock_table { Access, Budget, TransactionId }
+import ./lock_table { Budget }
+import ./locks { Access, TransactionId }
 import ./script { Action, Line, Statement, Sweep }
 import ./sidelines { RetryLimit, Sidelines }
 import ./tables { Place, Table }

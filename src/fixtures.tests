@@ -1,6 +1,6 @@
 // What the tests of several modules share. Most of it names the rows and locks of `numbers`.
 import io
-import ./lock_table { Access, Lock }
+import ./locks { Access, Lock }
 import ./spans { Mode, Page, Row }
 import ./tables { Definition, Table }
 

@@ -1,5 +1,6 @@
 // Chooses whose locks to fold when memory is full. It only proposes, and the lock table decides.
-import ./lock_table { Access, Lock, LockTable, TransactionId }
+import ./lock_table { LockTable }
+import ./locks { Access, Lock, TransactionId }
 import ./spans { Mode, Span }
 
 // How many locks a transaction has inside some span.

@@ -1,5 +1,5 @@
 // Finds the owners of a span, or the spans of an owner, without reading the rest.
-import ./lock_table { TransactionId }
+import ./locks { TransactionId }
 import ./spans { Span }
 
 pub type LockIndex {

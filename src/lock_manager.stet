@@ -1,7 +1,8 @@
 // Gets a transaction the lock for a row, trading other locks if it has to, or else makes it wait.
 import ./deadlock
 import ./folding { Candidate, Census }
-import ./lock_table { Access, Budget, Lock, LockTable, TransactionId }
+import ./lock_table { Budget, LockTable }
+import ./locks { Access, Lock, TransactionId }
 import ./spans { TableId }
 import ./split_sizes { SplitSizes }
 import ./splitting { Detail, Plan }

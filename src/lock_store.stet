@@ -3,13 +3,11 @@
 // A transaction's locks on nearby rows share a short list, and only those groups are indexed. So a
 // row lock costs about the same to add or remove, however many others there are.
 import ./lock_index { LockIndex }
-import ./lock_table { Lock, TransactionId }
+import ./locks { Key, Lock, TransactionId }
 import ./spans { Mode, Page, Row, RowNumber, Span }
 
 // Finding a row's locks asks each transaction that has a lock in its group.
 const group_rows = 256
-
-pub data Key { owner: TransactionId, span: Span }
 
 // The mode of the lock in each slot, as far as the last that has one.
 type Group = List<Mode?>
@@ -24,7 +22,9 @@ pub type LockStore {
   pub readonly modes: ProofOnly<SpecMap<Key, Mode>> = proof_only(SpecMap()),
 }
   claim @size == @modes.size()
-  claim every key: Key { @modes.get(key) == @mode_in(key.group(), slot_of(key.span)) }
+  claim every key: Key {
+    @modes.get(key) == @mode_in(group_key(key), slot_of(key.span))
+  }
   claim every group: Key, slot: Size {
     if @mode_in(group, slot) is not none { is_slot_of(group.span, slot) }
   }
@@ -68,7 +68,7 @@ fn span_at(group: Span, slot: Size) -> Span {
   :row(Row { page: first.page, number: u32(first.number + slot) })
 }
 
-fn Key.group(self) -> Key { Key { owner: @owner, span: group_of(@span) } }
+fn group_key(key: Key) -> Key { Key { owner: key.owner, span: group_of(key.span) } }
 
 pub fn LockStore.new() -> LockStore { LockStore {} }
 
@@ -83,7 +83,7 @@ fn LockStore.position(self, group: Key) -> Size? {
 pub fn LockStore.get(self, key: Key) -> Mode? {
   claim result == @modes.get(key)
 
-  try @groups.value_at(try @position(key.group())).get(slot_of(key.span))
+  try @groups.value_at(try @position(group_key(key))).get(slot_of(key.span))
 }
 
 // Those who may have a lock on just this span.
@@ -103,7 +103,7 @@ fn push_locks(edit found: List<Lock>, key: Key, group: Group) {
   claim every lock: Lock {
     found.has(lock)
       == ((old found).has(lock)
-        or (lock.key().group() == key and mode_at(group, slot_of(lock.span)) == lock.mode))
+        or (group_key(lock.key()) == key and mode_at(group, slot_of(lock.span)) == lock.mode))
   }
 
   for slot, held in group {
@@ -114,13 +114,13 @@ fn push_locks(edit found: List<Lock>, key: Key, group: Group) {
 
 fn LockStore.in_groups(self, keys: [Key]) -> List<Lock> {
   claim every lock: Lock {
-    result.has(lock) == (@holds(lock) and keys.has(lock.key().group()))
+    result.has(lock) == (@holds(lock) and keys.has(group_key(lock.key())))
   }
 
   var found = List<Lock>()
   for at, key in keys {
     invariant every lock: Lock {
-      found.has(lock) == (@holds(lock) and keys[..at].has(lock.key().group()))
+      found.has(lock) == (@holds(lock) and keys[..at].has(group_key(lock.key())))
     }
 
     if @groups.get(key) is some(group) { push_locks(edit found, key, group) }
@@ -159,14 +159,14 @@ pub fn LockStore.held_on(self, broad: Span) -> List<Lock> {
 fn LockStore.groups_in_page(self, page: Page) -> List<Key> {
   claim every key in result { Span.page(page).contains(key.span) }
   claim every key: Key {
-    if @modes.has(key) and Span.page(page).contains(key.span) { result.has(key.group()) }
+    if @modes.has(key) and Span.page(page).contains(key.span) { result.has(group_key(key)) }
   }
 
   var keys = @groups_at(:page(page))
   for nth in page.first / group_rows..page.last / group_rows + 1 {
     invariant every key: Key {
       if @modes.has(key) and Span.page(page).contains(key.span) {
-        keys.has(key.group()) or (key.span is :row(row) and row.number / group_rows >= nth)
+        keys.has(group_key(key)) or (key.span is :row(row) and row.number / group_rows >= nth)
       }
     }
 
@@ -195,7 +195,7 @@ pub fn LockStore.inside(self, broad: Span) -> List<Lock> {
       found.has(lock)
         == (@holds(lock)
           and broad.contains(group_of(lock.span))
-          and not _rest.has(lock.key().group()))
+          and not _rest.has(group_key(lock.key())))
     }
 
     if broad.contains(key.span) { push_locks(edit found, key, group) }
@@ -228,7 +228,7 @@ pub fn LockStore.add(edit self, lock: Lock) {
 
   claim @size == old @size + if (old @modes).has(lock.key()) { 0 } else { 1 }
 
-  key = lock.key().group()
+  key = group_key(lock.key())
   @recent = @position(key) else @add_group(key)
   edit group = @groups.value_at(@recent)
   slot = slot_of(lock.span)
@@ -253,8 +253,8 @@ pub fn LockStore.remove(edit self, key: Key) {
 
   claim @size == old @size - if (old @modes).has(key) { 1 } else { 0 }
 
-  group_key = key.group()
-  @recent = @position(group_key) else return
+  in_group = group_key(key)
+  @recent = @position(in_group) else return
   edit group = @groups.value_at(@recent)
   slot = slot_of(key.span)
   if slot >= group.size or group[slot] is none { return }
@@ -265,7 +265,7 @@ pub fn LockStore.remove(edit self, key: Key) {
   @size -= 1
   @modes = proof_only(@modes.without(key))
   if is_last {
-    @groups.swap_remove(group_key)
-    @index.remove(group_key.owner, group_key.span)
+    @groups.swap_remove(in_group)
+    @index.remove(in_group.owner, in_group.span)
   }
 }

@@ -1,16 +1,10 @@
 // The locks that are in memory. Other modules decide which locks to ask for, and this one refuses
 // whatever would break the rules.
-import ./lock_store { Key, LockStore }
-import ./spans { Mode, Row, Span }
+import ./lock_store { LockStore }
+import ./locks { Access, Key, Lock, TransactionId }
+import ./spans { Mode, Span }
 
-// Transactions are numbered in the order that they begin.
-pub type TransactionId = Int
 pub type Budget = Int where it >= 1
-
-pub data Lock { owner: TransactionId, span: Span, mode: Mode }
-
-// One transaction's need to read or write one row.
-pub data Access { owner: TransactionId, row: Row, mode: Mode }
 
 pub type LockTable {
   pub readonly budget: Budget,
@@ -25,19 +19,6 @@ pub type LockTable {
   claim every lock: Lock, other: Lock {
     if @locks.holds(lock) and @locks.holds(other) { not lock.conflicts_with(other) }
   }
-
-pub fn Lock.key(self) -> Key { Key { owner: @owner, span: @span } }
-
-pub fn Access.row_lock(self) -> Lock { Lock { owner: @owner, span: :row(@row), mode: @mode } }
-
-pub fn Lock.conflicts_with(self, other: Lock) -> Bool {
-  @owner != other.owner and @span.overlaps(other.span) and @mode.conflicts_with(other.mode)
-}
-
-// Whether this lock protects all that `other` does.
-pub fn Lock.covers(self, other: Lock) -> Bool {
-  @owner == other.owner and @span.contains(other.span) and @mode.allows(other.mode)
-}
 
 pub fn LockTable.new(budget: Budget) -> LockTable { LockTable { budget } }
 

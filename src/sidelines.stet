@@ -1,6 +1,6 @@
 // The deadlocks' victims that are to be retried. Each stands aside until all those that it was
 // waiting for have ended. One of those is always older than it is, so retries can't go on forever.
-import ./lock_table { TransactionId }
+import ./locks { TransactionId }
 
 // How many times each transaction may be retried.
 pub type RetryLimit = Int where it >= 0

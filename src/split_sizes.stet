@@ -2,7 +2,8 @@
 //
 // What it knows are lower bounds. More touches only need more pieces, so those hold until the owner
 // gets another lock in that table.
-import ./lock_table { Lock, LockTable, TransactionId }
+import ./lock_table { LockTable }
+import ./locks { Lock, TransactionId }
 import ./spans { Page, RowNumber, Span }
 import ./splitting { needs_piece }
 import ./tables { Table }

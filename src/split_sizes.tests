@@ -1,7 +1,7 @@
 import random
 import system { FakeDisk }
 import ./folders
-import ./lock_table { Access }
+import ./locks { Access }
 import ./spans { Mode }
 import ./splitting { Detail, Plan }
 import ./tables { Definition }

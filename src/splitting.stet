@@ -1,5 +1,6 @@
 // Works out the narrow locks that can take a broad one's place.
-import ./lock_table { Access, Lock, LockTable }
+import ./lock_table { LockTable }
+import ./locks { Access, Lock }
 import ./spans { Mode, Page, Span }
 import ./tables { Table }
 import ./touches { TouchRecord }

@@ -8,7 +8,7 @@ import io
 import ./block_store { BlockNumber, block_bytes }
 import ./database { Database }
 import ./folders { Folder }
-import ./lock_table { Access, TransactionId }
+import ./locks { Access, TransactionId }
 import ./sealed { Damaged }
 import ./spans { Mode, RowNumber }
 import ./tables { Place, Slot, Table, block_rows, load_value, store_value }

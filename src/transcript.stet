@@ -2,7 +2,8 @@
 import io
 import system { Stdout }
 import ./lock_manager { Blocker, FoldNumber, LockManager, Trade, Wait }
-import ./lock_table { Lock, LockTable, TransactionId }
+import ./lock_table { LockTable }
+import ./locks { Lock, TransactionId }
 import ./script { Sweep }
 import ./spans { Row, Span }
 import ./tables { Table }

@@ -1,6 +1,6 @@
 // Who waits for whom. It's kept from line to line, and only searched when it may have a deadlock.
 import ./deadlock { Holders, Rivals, Waiters, is_stuck }
-import ./lock_table { TransactionId }
+import ./locks { TransactionId }
 
 pub type WaitGraph {
   pub readonly waiters: Waiters = Map(),
