@@ -1,20 +1,20 @@
 // Holds locks, and finds them by span or owner. It knows nothing of the rules.
 //
-// A transaction's locks on nearby rows share a short list, and only those groups are indexed. So a
-// row lock costs about the same to add or remove, however many others there are.
-import ./lock_index { LockIndex }
+// A transaction's locks in one stretch are a group, and only the groups are indexed. So a row lock
+// costs about the same to add or remove, however many others there are.
+import ./group_index { GroupIndex }
 import ./locks { Key, Lock, TransactionId }
-import ./spans { Mode, Page, Row, RowNumber, Span }
+import ./spans { Mode, Page, Span }
+import ./stretches { Stretch, slot_of, stretch_rows }
 
-// Finding a row's locks asks each transaction that has a lock in its group.
-const group_rows = 256
+data GroupKey { owner: TransactionId, stretch: Stretch }
 
-// The mode of the lock in each slot, as far as the last that has one.
+// The mode of the lock in each of the stretch's slots, as far as the last that has one.
 type Group = List<Mode?>
 
 pub type LockStore {
-  groups: Map<Key, Group> = Map(),
-  index: LockIndex = LockIndex(),
+  groups: Map<GroupKey, Group> = Map(),
+  index: GroupIndex = GroupIndex(),
   // Where the group that last changed was. Sweeps and folds go through a group's rows in turn.
   recent: Size = 0,
   pub readonly size: Int = 0,
@@ -25,54 +25,24 @@ pub type LockStore {
   claim every key: Key {
     @modes.get(key) == @mode_in(group_key(key), slot_of(key.span))
   }
-  claim every group: Key, slot: Size {
-    if @mode_in(group, slot) is not none { is_slot_of(group.span, slot) }
+  claim every group: GroupKey, slot: Size {
+    if @mode_in(group, slot) is not none { group.stretch.has_slot(slot) }
   }
-  claim every key: Key { @index.has(key.owner, key.span) == @groups.has(key) }
+  claim every group: GroupKey { @index.has(group.owner, group.stretch) == @groups.has(group) }
 
 spec fn mode_at(group: [Mode?], slot: Int) -> Mode? { group.get(slot) else none }
 
-spec fn LockStore.mode_in(self, group: Key, slot: Int) -> Mode? {
+spec fn LockStore.mode_in(self, group: GroupKey, slot: Int) -> Mode? {
   mode_at(try @groups.get(group), slot)
-}
-
-// Whether some span has this slot in this group.
-spec fn is_slot_of(group: Span, slot: Int) -> Bool {
-  :row(first) = group else return slot == 0
-  number = first.number + slot
-  group_of(group) == group
-    and number <= first.page.last
-    and number / group_rows == first.number / group_rows
 }
 
 pub spec fn LockStore.holds(self, lock: Lock) -> Bool { @modes.get(lock.key()) == lock.mode }
 
-// A group of rows goes by its first. A page or a table is a group by itself.
-fn group_of(span: Span) -> Span {
-  if span is :row(row) { row_group(row.page, row.number / group_rows) } else { span }
-}
-
-fn row_group(page: Page, nth: RowNumber) -> Span {
-  require Int(nth) * group_rows <= page.last and page.first <= page.last
-
-  :row(Row { page, number: max(nth * group_rows, page.first) })
-}
-
-fn slot_of(span: Span) -> Size {
-  :row(row) = span else return 0
-  row.number - max(row.number / group_rows * group_rows, row.page.first)
-}
-
-fn span_at(group: Span, slot: Size) -> Span {
-  :row(first) = group else return group
-  :row(Row { page: first.page, number: u32(first.number + slot) })
-}
-
-fn group_key(key: Key) -> Key { Key { owner: key.owner, span: group_of(key.span) } }
+fn group_key(key: Key) -> GroupKey { GroupKey { owner: key.owner, stretch: Stretch.of(key.span) } }
 
 pub fn LockStore.new() -> LockStore { LockStore {} }
 
-fn LockStore.position(self, group: Key) -> Size? {
+fn LockStore.position(self, group: GroupKey) -> Size? {
   claim (result is none) == not @groups.has(group)
   claim if result is some(at) { at < @groups.size and @groups.key_at(at) == group }
 
@@ -86,18 +56,18 @@ pub fn LockStore.get(self, key: Key) -> Mode? {
   try @groups.value_at(try @position(group_key(key))).get(slot_of(key.span))
 }
 
-// Those who may have a lock on just this span.
+// Those who have a lock in this span's stretch, and so may have one on the span itself.
 pub fn LockStore.owners_near(self, span: Span) -> [TransactionId] {
   claim every owner: TransactionId {
     if @modes.has(Key { owner, span }) { result.has(owner) }
   }
 
-  @index.owners_of(group_of(span))
+  @index.owners_of(Stretch.of(span))
 }
 
-fn push_locks(edit found: List<Lock>, key: Key, group: Group) {
+fn push_locks(edit found: List<Lock>, key: GroupKey, group: Group) {
   proved require every slot: Size {
-    if mode_at(group, slot) is not none { is_slot_of(key.span, slot) }
+    if mode_at(group, slot) is not none { key.stretch.has_slot(slot) }
   }
 
   claim every lock: Lock {
@@ -108,11 +78,11 @@ fn push_locks(edit found: List<Lock>, key: Key, group: Group) {
 
   for slot, held in group {
     mode = held else continue
-    found.push(Lock { owner: key.owner, span: span_at(key.span, slot), mode })
+    found.push(Lock { owner: key.owner, span: key.stretch.span_at(slot), mode })
   }
 }
 
-fn LockStore.in_groups(self, keys: [Key]) -> List<Lock> {
+fn LockStore.locks_in(self, keys: [GroupKey]) -> List<Lock> {
   claim every lock: Lock {
     result.has(lock) == (@holds(lock) and keys.has(group_key(lock.key())))
   }
@@ -132,19 +102,21 @@ fn LockStore.in_groups(self, keys: [Key]) -> List<Lock> {
 pub fn LockStore.list(self) -> List<Lock> {
   claim every lock: Lock { result.has(lock) == @holds(lock) }
 
-  @in_groups(@groups.keys())
+  @locks_in(@groups.keys())
 }
 
 pub fn LockStore.held_by(self, owner: TransactionId) -> List<Lock> {
   claim every lock: Lock { result.has(lock) == (@holds(lock) and lock.owner == owner) }
 
-  @in_groups(@index.spans_of(owner).map(span => Key { owner, span }))
+  @locks_in(@index.stretches_of(owner).map(stretch => GroupKey { owner, stretch }))
 }
 
-fn LockStore.groups_at(self, span: Span) -> List<Key> {
-  claim every key: Key { result.has(key) == (@groups.has(key) and key.span == span) }
+fn LockStore.groups_in(self, stretch: Stretch) -> List<GroupKey> {
+  claim every key: GroupKey {
+    result.has(key) == (@groups.has(key) and key.stretch == stretch)
+  }
 
-  @index.owners_of(span).map(owner => Key { owner, span })
+  @index.owners_of(stretch).map(owner => GroupKey { owner, stretch })
 }
 
 // Every transaction's lock on just this page or table.
@@ -153,24 +125,24 @@ pub fn LockStore.held_on(self, broad: Span) -> List<Lock> {
     every lock: Lock { result.has(lock) == (@holds(lock) and lock.span == broad) }
   }
 
-  @in_groups(@groups_at(broad))
+  @locks_in(@groups_in(Stretch.of(broad)))
 }
 
-fn LockStore.groups_in_page(self, page: Page) -> List<Key> {
-  claim every key in result { Span.page(page).contains(key.span) }
+fn LockStore.groups_in_page(self, page: Page) -> List<GroupKey> {
+  claim every key in result { Span.page(page).contains(key.stretch.first) }
   claim every key: Key {
     if @modes.has(key) and Span.page(page).contains(key.span) { result.has(group_key(key)) }
   }
 
-  var keys = @groups_at(:page(page))
-  for nth in page.first / group_rows..page.last / group_rows + 1 {
+  var keys = @groups_in(Stretch.of(:page(page)))
+  for nth in page.first / stretch_rows..page.last / stretch_rows + 1 {
     invariant every key: Key {
       if @modes.has(key) and Span.page(page).contains(key.span) {
-        keys.has(group_key(key)) or (key.span is :row(row) and row.number / group_rows >= nth)
+        keys.has(group_key(key)) or (key.span is :row(row) and row.number / stretch_rows >= nth)
       }
     }
 
-    keys.append(@groups_at(row_group(page, nth)))
+    keys.append(@groups_in(Stretch.of_rows(page, nth)))
   }
 
   keys
@@ -185,8 +157,8 @@ pub fn LockStore.inside(self, broad: Span) -> List<Lock> {
   }
 
   // It's quicker to look up a page's groups than to read them all.
-  if broad is :page(page) and page.size() / group_rows < @groups.size {
-    return @in_groups(@groups_in_page(page))
+  if broad is :page(page) and page.size() / stretch_rows < @groups.size {
+    return @locks_in(@groups_in_page(page))
   }
 
   var found = List<Lock>()
@@ -194,23 +166,23 @@ pub fn LockStore.inside(self, broad: Span) -> List<Lock> {
     invariant every lock: Lock {
       found.has(lock)
         == (@holds(lock)
-          and broad.contains(group_of(lock.span))
+          and broad.contains(Stretch.of(lock.span).first)
           and not _rest.has(group_key(lock.key())))
     }
 
-    if broad.contains(key.span) { push_locks(edit found, key, group) }
+    if broad.contains(key.stretch.first) { push_locks(edit found, key, group) }
   }
 
   found
 }
 
-fn LockStore.add_group(edit self, key: Key) -> Size {
+fn LockStore.add_group(edit self, key: GroupKey) -> Size {
   proved require not @groups.has(key)
 
   claim identical(@modes, old @modes)
   claim result < @groups.size and @groups.key_at(result) == key
 
-  @index.add(key.owner, key.span)
+  @index.add(key.owner, key.stretch)
   @groups[key] = []
   @groups.size - 1
 }
@@ -266,6 +238,6 @@ pub fn LockStore.remove(edit self, key: Key) {
   @modes = proof_only(@modes.without(key))
   if is_last {
     @groups.swap_remove(in_group)
-    @index.remove(in_group.owner, in_group.span)
+    @index.remove(in_group.owner, in_group.stretch)
   }
 }

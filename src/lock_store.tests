@@ -1,6 +1,7 @@
 import random
+import ./spans { Row }
 
-// Rows lie on both sides of the ends of groups and of pages.
+// Rows lie on both sides of the ends of stretches and of pages.
 fn random_lock(edit rng: random.Rng) -> Lock {
   table_id = u32(rng.below(2))
   number = [u32(1), 2, 255, 256, 257, 600, 601, 767, 768, 1200][rng.below(10)]
