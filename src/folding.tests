@@ -5,7 +5,7 @@ import ./fixtures { page_lock, reads, table_lock, writes }
 fn candidates(held: [Access], request: Access, waiting: [Access]) -> List<Lock> {
   var locks = LockTable(99), census = Census()
   for access in held {
-    expect locks.grant(access)
+    expect locks.ensure_protected(access)
     census.note_change(:row(access.row))
   }
 
@@ -113,7 +113,7 @@ test "a census ranks the folds as a count of every lock would" (seed: u64) {
       for lock in (locks.fold(broad) else []) + [broad] { census.note_change(lock.span) }
     }
 
-    expect locks.grant(request)
+    expect locks.ensure_protected(request)
     census.note_change(:row(request.row))
   }
 }

@@ -121,7 +121,7 @@ pub fn LockManager.acquire(
     return none
   }
 
-  if @locks.lock_row(access) {
+  if @locks.add_row_lock(access) {
     @note_new_lock(access.row_lock())
     @stop_waiting(access.owner)
     return none
@@ -135,7 +135,7 @@ pub fn LockManager.acquire(
 
   if @locks.blockers(access).is_empty() and not @can_fit(access) { @make_room(access, report) }
 
-  if not @locks.grant(access) {
+  if not @locks.ensure_protected(access) {
     wait = Wait { access, blockers: @find_blockers(access, of, edit record) }
     @start_waiting(wait, of, edit record)
     return wait
@@ -186,7 +186,7 @@ pub fn LockManager.release_all(edit self, owner: TransactionId) {
 
   for _, edit waiter in @waits {
     if waiter.obstacle is :broad_locks
-        and not @locks.blockers_from(owner, waiter.access).is_empty() {
+        and not @locks.blockers_held_by(owner, waiter.access).is_empty() {
       waiter.is_stale = true
     }
   }
@@ -327,7 +327,7 @@ pub fn LockManager.catch_up(edit self, tables: [Table], edit record: TouchRecord
     for at in 0..@waits.size {
       access = @waits.value_at(at).access
       if access.row.page.table_id != table_id { continue }
-      for lock in @locks.blockers_from(owner, access) {
+      for lock in @locks.blockers_held_by(owner, access) {
         if not @graph.waiters[access.owner].has(owner)
             and @blame(lock, access, of, edit record) is none {
           @graph.add_rival(access.owner, owner)

@@ -105,7 +105,7 @@ fn LockTable.overlapping(self, span: Span) -> List<Lock> {
 }
 
 // The locks on just this span that stand in the way of the access, in the order of `owners`.
-fn LockTable.blockers_on(self, span: Span, access: Access) -> List<Lock> {
+fn LockTable.blockers_on_span(self, span: Span, access: Access) -> List<Lock> {
   proved require span.has(access.row)
 
   claim every lock: Lock {
@@ -146,11 +146,13 @@ pub fn LockTable.blockers(self, access: Access) -> List<Lock> {
 
   if @owners.size == 1 and @owners.key_at(0) == access.owner { return [] }
   [row, page, whole] = access.row.spans()
-  @blockers_on(row, access) + @blockers_on(page, access) + @blockers_on(whole, access)
+  @blockers_on_span(row, access)
+    + @blockers_on_span(page, access)
+    + @blockers_on_span(whole, access)
 }
 
-// Those of them that are this transaction's.
-pub fn LockTable.blockers_from(self, owner: TransactionId, access: Access) -> List<Lock> {
+// The locks of this one transaction that stand in the way of the access.
+pub fn LockTable.blockers_held_by(self, owner: TransactionId, access: Access) -> List<Lock> {
   access.row.spans().filter_map(span => {
     lock = Lock { owner, span, mode: try @locks.get(Key { owner, span }) }
     if lock.conflicts_with(access.row_lock()) { lock } else { none }
@@ -169,7 +171,7 @@ spec fn LockTable.is_clear_for(self, access: Access) -> Bool {
 }
 
 // Locks the row, unless it's protected already. Returns false if it's blocked or there's no room.
-pub fn LockTable.grant(edit self, access: Access) -> Bool {
+pub fn LockTable.ensure_protected(edit self, access: Access) -> Bool {
   claim result == @protects(access)
   claim if (old self).has_room_for(access) and (old self).is_clear_for(access) { result }
   claim every other: Access {
@@ -178,11 +180,11 @@ pub fn LockTable.grant(edit self, access: Access) -> Bool {
 
   claim @budget == old @budget
 
-  @protects(access) or @lock_row(access)
+  @protects(access) or @add_row_lock(access)
 }
 
-// Like `grant`, for a caller who has just found that the row isn't protected.
-pub fn LockTable.lock_row(edit self, access: Access) -> Bool {
+// Locks a row that isn't protected yet. Returns false if it's blocked or there's no room.
+pub fn LockTable.add_row_lock(edit self, access: Access) -> Bool {
   proved require not @protects(access)
 
   claim result == @protects(access)

@@ -18,7 +18,7 @@ test "a split is only said to be too large if no plan fits" (seed: u64) {
     row = of.row(u32([1, 490, 1060][rng.below(3)] + rng.below(40)))
     access = Access { owner: 1, row, mode: if rng.below(4) == 0 { :writing } else { :reading } }
     if not locks.protects(access) {
-      expect locks.grant(access)
+      expect locks.ensure_protected(access)
       sizes.note_new_lock(access.row_lock())
     }
 

@@ -3,7 +3,7 @@ import ./fixtures { page, page_lock, reads, table_lock, writes }
 // Grants the touches, folds them into `broad`, and then splits that again.
 fn fold_and_split(touches: [Access], broad: Lock, detail: Detail) -> Set<Lock> {
   var locks = LockTable(9), plan = Plan(broad, detail)
-  for touch in touches { expect locks.grant(touch) }
+  for touch in touches { expect locks.ensure_protected(touch) }
   expect locks.fold(broad) is not none
 
   for touch in touches { plan.add(locks, touch) }
@@ -31,7 +31,7 @@ test "a coarse split has row locks on just one page" {
 test "a row that another lock protects needs no piece" {
   var locks = LockTable(9), plan = Plan(table_lock(1, :reading), :every_row)
   touches = [writes(1, 1), reads(1, 2), reads(1, 5)]
-  for touch in touches { expect locks.grant(touch) }
+  for touch in touches { expect locks.ensure_protected(touch) }
   expect locks.fold(page_lock(1, 1, :writing)) is not none
   expect locks.fold(table_lock(1, :reading)) is not none
 
