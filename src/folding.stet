@@ -9,21 +9,23 @@ data Tally { reads: Int = 0, writes: Int = 0 }
 // The tallies of those who have any there. `writers` is how many have an exclusive one.
 data Tallies { by_owner: Map<TransactionId, Tally> = Map(), writers: Int = 0 }
 
-// A broad lock that would cover two or more. It's opposed if another's lock inside it conflicts.
-pub data Candidate { broad: Lock, covered: Int, is_opposed: Bool }
+// A fold that would put one broad lock in the place of two or more. It's opposed if another
+// transaction's lock inside it conflicts, and the lock table would then refuse it.
+pub data Fold { broad: Lock, covered: Int, is_opposed: Bool }
 
 // Counts the locks inside each page and table. Only the pages whose locks have changed are counted
 // again, so choosing a fold doesn't read every lock.
 pub type Census {
-  // For each page, the locks on it and on its rows. For each table, just those on the whole of it.
-  parts: Map<Span, Tallies> = Map(),
-  // For each table, the sum of its parts.
-  tables: Map<Span, Tallies> = Map(),
-  // The unopposed candidates of each page that has any.
-  page_savers: Map<Span, List<Candidate>> = Map(),
-  // Those of the tables. They're kept from when a waiter needs them until any lock changes.
-  table_savers: List<Candidate>? = none,
+  // Each lock is counted under one span: a row lock under its page, and any other under its own.
+  counted_under: Map<Span, Tallies> = Map(),
+  // For each table, the sum of what's counted under it and under its pages.
+  table_totals: Map<Span, Tallies> = Map(),
+  // The spans whose counts are out of date.
   changed: Set<Span> = Set(),
+  // For each page that has any.
+  unopposed_by_page: Map<Span, List<Fold>> = Map(),
+  // These are kept from when a waiter needs them until any lock changes.
+  unopposed_table_folds: List<Fold>? = none,
 }
 
 fn Tally.of(mode: Mode) -> Tally {
@@ -53,176 +55,174 @@ fn Tallies.add(edit self, owner: TransactionId, more: Tally) {
   if after == Tally {} { @by_owner.swap_remove(owner) } else { @by_owner[owner] = after }
 }
 
-// The owner's candidates for the span that these tallies are of, if it had `more` locks there.
-fn Tallies.candidates_of(self, span: Span, owner: TransactionId, more: Tally) -> List<Candidate> {
+// One owner's folds of the span that these tallies are of, if it had `more` locks there.
+fn Tallies.folds_for_owner(self, span: Span, owner: TransactionId, more: Tally) -> List<Fold> {
   own = @by_owner.get(owner) else Tally {}
   Tally { reads, writes } = own.plus(more)
-  var found = List<Candidate>()
+  var found = List<Fold>()
   if reads >= 2 {
     is_opposed = @writers > own.writes.sign()
-    found.push(Candidate {
-      broad: Lock { owner, span, mode: :reading },
-      covered: reads,
-      is_opposed,
-    })
+    found.push(Fold { broad: Lock { owner, span, mode: :reading }, covered: reads, is_opposed })
   }
 
   // An exclusive lock that covered no more than a shared one would only keep readers out.
   if writes >= 1 and reads + writes >= 2 {
     is_opposed = @by_owner.size > (own.reads + own.writes).sign()
     broad = Lock { owner, span, mode: :writing }
-    found.push(Candidate { broad, covered: reads + writes, is_opposed })
+    found.push(Fold { broad, covered: reads + writes, is_opposed })
   }
 
   found
 }
 
-fn Tallies.candidates(self, span: Span) -> List<Candidate> {
-  var found = List<Candidate>()
-  for owner, _ in @by_owner { found.append(@candidates_of(span, owner, Tally {})) }
+fn Tallies.folds_for_every_owner(self, span: Span) -> List<Fold> {
+  var found = List<Fold>()
+  for owner, _ in @by_owner { found.append(@folds_for_owner(span, owner, Tally {})) }
   found
 }
+
+fn Fold.blocks(self, access: Access) -> Bool { @broad.conflicts_with(access.row_lock()) }
+
+fn Fold.blocks_any(self, waiting: [Access]) -> Bool { waiting.any(access => @blocks(access)) }
+
+fn unopposed(folds: [Fold]) -> List<Fold> { folds.filter(fold => not fold.is_opposed) }
 
 pub fn Census.new() -> Census { Census {} }
 
 // Call this for each lock that's added or removed.
 pub fn Census.note_change(edit self, span: Span) {
-  part = if span is :row(row) { Span.page(row.page) } else { span }
+  under = if span is :row(row) { Span.page(row.page) } else { span }
 
   // A sweep stays on one page for many rows, and this is quicker than adding it again.
-  if @changed.is_empty() or @changed.key_at(@changed.size - 1) != part { @changed.add(part) }
+  if @changed.is_empty() or @changed.key_at(@changed.size - 1) != under { @changed.add(under) }
 }
 
-// Keeps the list of changes from growing while no fold is needed.
-pub fn Census.tidy(edit self, locks: LockTable) {
-  if @changed.size > locks.used() { @update(locks) }
+// Keeps the list of changes from outgrowing the locks while no fold is needed.
+pub fn Census.recount_if_far_behind(edit self, locks: LockTable) {
+  if @changed.size > locks.used() { @recount_changed(locks) }
 }
 
-fn Census.update(edit self, locks: LockTable) {
+fn Census.recount_changed(edit self, locks: LockTable) {
   if @changed.is_empty() { return }
-  for part in replace(edit @changed, Set()) { @recount(part, locks) }
-  @table_savers = none
+  for span in replace(edit @changed, Set()) { @recount_under(span, locks) }
+  @unopposed_table_folds = none
 }
 
-fn Census.recount(edit self, part: Span, locks: LockTable) {
-  tallies = Tallies.of(if part is :page(_) { locks.inside(part) } else { locks.held_on(part) })
+fn Census.recount_under(edit self, span: Span, locks: LockTable) {
+  tallies = Tallies.of(if span is :page(_) { locks.inside(span) } else { locks.held_on(span) })
 
-  edit total = @tables.get_or_insert(:whole(part.table_id()), Tallies {})
+  edit total = @table_totals.get_or_insert(:whole(span.table_id()), Tallies {})
   for owner, tally in tallies.by_owner { total.add(owner, tally) }
-  if @parts.swap_remove(part) is some(before) {
+  if @counted_under.swap_remove(span) is some(before) {
     for owner, tally in before.by_owner { total.add(owner, tally.negated()) }
   }
 
-  if total.by_owner.is_empty() { @tables.swap_remove(:whole(part.table_id())) }
-  if part is :page(_) {
-    savers = unopposed(tallies.candidates(part))
-    if savers.is_empty() { @page_savers.swap_remove(part) } else { @page_savers[part] = savers }
+  if total.by_owner.is_empty() { @table_totals.swap_remove(:whole(span.table_id())) }
+  if span is :page(_) {
+    folds = unopposed(tallies.folds_for_every_owner(span))
+    if folds.is_empty() {
+      @unopposed_by_page.swap_remove(span)
+    } else {
+      @unopposed_by_page[span] = folds
+    }
   }
 
-  if not tallies.by_owner.is_empty() { @parts[part] = tallies }
+  if not tallies.by_owner.is_empty() { @counted_under[span] = tallies }
 }
 
-fn unopposed(candidates: [Candidate]) -> List<Candidate> {
-  candidates.filter(candidate => not candidate.is_opposed)
-}
-
-fn Census.page_candidates(self) -> List<Candidate> {
-  var found = List<Candidate>()
-  for _, savers in @page_savers { found.extend(savers) }
+fn Census.unopposed_page_folds(self) -> List<Fold> {
+  var found = List<Fold>()
+  for _, folds in @unopposed_by_page { found.extend(folds) }
   found
 }
 
-fn Census.table_candidates(self) -> List<Candidate> {
-  var found = List<Candidate>()
-  for span, tallies in @tables { found.append(tallies.candidates(span)) }
+fn Census.all_table_folds(self) -> List<Fold> {
+  var found = List<Fold>()
+  for span, tallies in @table_totals { found.append(tallies.folds_for_every_owner(span)) }
   found
 }
 
-// The request counts as a lock, since a fold that covers it saves the memory that it would take.
-fn Census.own_candidates(self, span: Span, request: Access) -> List<Candidate> {
+// The requester's own folds of the page or table that has its row. The request counts as a lock,
+// since a fold that covers it saves the memory that it would take.
+fn Census.folds_for_requester(self, span: Span, request: Access) -> List<Fold> {
   more = Tally.of(request.mode)
   if span is :page(_) {
-    return @parts.get(span)?.candidates_of(span, request.owner, more) else []
+    return @counted_under.get(span)?.folds_for_owner(span, request.owner, more) else []
   }
 
-  @tables.get(span)?.candidates_of(span, request.owner, more) else []
+  @table_totals.get(span)?.folds_for_owner(span, request.owner, more) else []
 }
 
-// Counts the request under the span, which has its row, and leaves out those that would block it.
-fn Census.for_request(
+// Leaves out the folds that would block the request, and counts it in its owner's folds of `span`.
+fn Census.adjust_for_request(
   self,
-  take held: List<Candidate>,
+  take folds: List<Fold>,
   span: Span,
   request: Access,
-) -> List<Candidate> {
-  held.retain(candidate => {
-    not candidate.blocks(request)
-      and (candidate.broad.owner != request.owner or candidate.broad.span != span)
+) -> List<Fold> {
+  folds.retain(fold => {
+    not fold.blocks(request) and (fold.broad.owner != request.owner or fold.broad.span != span)
   })
 
-  held + @own_candidates(span, request)
+  folds + @folds_for_requester(span, request)
 }
 
-fn Candidate.blocks(self, access: Access) -> Bool { @broad.conflicts_with(access.row_lock()) }
-
-// If this is false, each of the request's `candidates` is opposed.
+// Whether any fold that `rank_for_request` would return is unopposed. It's quicker than that.
 pub fn Census.may_help(edit self, locks: LockTable, request: Access) -> Bool {
-  @update(locks)
-  if @table_savers is none { @table_savers = unopposed(@table_candidates()) }
-  table_savers = @table_savers else panic("they were just found")
+  @recount_changed(locks)
+  if @unopposed_table_folds is none { @unopposed_table_folds = unopposed(@all_table_folds()) }
+  table_folds = @unopposed_table_folds else panic("they were just found")
 
-  table_savers.any(saver => not saver.blocks(request))
-    or @page_savers.any((_, savers) => savers.any(saver => not saver.blocks(request)))
+  table_folds.any(fold => not fold.blocks(request))
+    or @unopposed_by_page.any((_, folds) => folds.any(fold => not fold.blocks(request)))
     or request.row.spans()[1..].any(span => {
-      @own_candidates(span, request).any(candidate => not candidate.is_opposed)
+      @folds_for_requester(span, request).any(fold => not fold.is_opposed)
     })
 }
 
-// Returns the broad locks that would help `request` fit, best first.
-pub fn Census.candidates(
+// Returns the folds that would help `request` fit, best first.
+pub fn Census.rank_for_request(
   edit self,
   locks: LockTable,
   request: Access,
   waiting: [Access],
-) -> List<Candidate> {
-  @update(locks)
+) -> List<Fold> {
+  @recount_changed(locks)
   [_, page, whole] = request.row.spans()
-  pages = unopposed(@for_request(@page_candidates(), page, request))
+  pages = unopposed(@adjust_for_request(@unopposed_page_folds(), page, request))
 
   // The tables would all come after these pages, the first of which makes room.
-  if not pages.is_empty() and not pages.any(candidate => candidate.blocks_any(waiting)) {
+  if not pages.is_empty() and not pages.any(fold => fold.blocks_any(waiting)) {
     return rank(pages, [])
   }
 
   // An opposed table keeps its place, since the folding stops there once the request fits.
-  rank(pages + @for_request(@table_candidates(), whole, request), waiting)
+  rank(pages + @adjust_for_request(@all_table_folds(), whole, request), waiting)
 }
 
-// Returns the table locks, or else the page locks, that would save memory, best first.
-pub fn Census.savers(
-  edit self,
-  locks: LockTable,
-  of_tables: Bool,
-  waiting: [Access],
-) -> List<Candidate> {
-  @update(locks)
-  rank(if of_tables { unopposed(@table_candidates()) } else { @page_candidates() }, waiting)
+// Returns the unopposed folds of pages, best first, for when there's no request to make room for.
+pub fn Census.rank_pages(edit self, locks: LockTable, waiting: [Access]) -> List<Fold> {
+  @recount_changed(locks)
+  rank(@unopposed_page_folds(), waiting)
 }
 
-fn Candidate.blocks_any(self, waiting: [Access]) -> Bool { waiting.any(access => @blocks(access)) }
+// The same for the folds of tables.
+pub fn Census.rank_tables(edit self, locks: LockTable, waiting: [Access]) -> List<Fold> {
+  @recount_changed(locks)
+  rank(unopposed(@all_table_folds()), waiting)
+}
 
-// Returns the candidates in this order:
+// Returns the folds in this order:
 // 1. those that don't stand in the way of a transaction that's waiting,
 // 2. then pages before tables,
 // 3. then those that save the most memory,
 // 4. then those of the oldest transaction, on the earliest rows.
-fn rank(candidates: [Candidate], waiting: [Access]) -> List<Candidate> {
-  var ranked = candidates.map(candidate => {
-    Lock { owner, span, .. } = candidate.broad
-    blocks_a_waiter = candidate.blocks_any(waiting)
-    (candidate, (blocks_a_waiter, span is :whole(_), -candidate.covered, owner, span.position()))
+fn rank(folds: [Fold], waiting: [Access]) -> List<Fold> {
+  var ranked = folds.map(fold => {
+    Lock { owner, span, .. } = fold.broad
+    (fold, (fold.blocks_any(waiting), span is :whole(_), -fold.covered, owner, span.position()))
   })
 
   ranked.sort_by(((_, order)) => order)
-  ranked.map(((candidate, _)) => candidate)
+  ranked.map(((fold, _)) => fold)
 }

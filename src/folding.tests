@@ -1,46 +1,46 @@
 import random
 import ./fixtures { page_lock, reads, table_lock, writes }
 
-// The candidates for the request, once these rows have been locked.
-fn candidates(held: [Access], request: Access, waiting: [Access]) -> List<Lock> {
+// The broad locks that are proposed for the request, once these rows have been locked.
+fn proposed(held: [Access], request: Access, waiting: [Access]) -> List<Lock> {
   var locks = LockTable(99), census = Census()
   for access in held {
     expect locks.ensure_protected(access)
     census.note_change(:row(access.row))
   }
 
-  census.candidates(locks, request, waiting).map(candidate => candidate.broad)
+  census.rank_for_request(locks, request, waiting).map(fold => fold.broad)
 }
 
 // Transaction 1 has two rows of page 1, and transaction 2 has three of page 2.
 const two_owners = [writes(1, 1), writes(1, 2), reads(2, 5), reads(2, 6), reads(2, 7)]
 
 test "the fullest page comes first, whoever holds it, and tables come last" {
-  expect candidates(two_owners, reads(3, 9), [])
+  expect proposed(two_owners, reads(3, 9), [])
     == [page_lock(2, 2, :reading), page_lock(1, 1, :writing)]
-  expect candidates(two_owners, reads(3, 9), [writes(4, 1), writes(4, 5)])
+  expect proposed(two_owners, reads(3, 9), [writes(4, 1), writes(4, 5)])
     == [page_lock(2, 2, :reading), page_lock(1, 1, :writing), table_lock(2, :reading)]
 }
 
 test "a fold that would block a waiting transaction is a last resort" {
-  expect candidates(two_owners, reads(3, 9), [writes(4, 8)]).first() == page_lock(1, 1, :writing)
+  expect proposed(two_owners, reads(3, 9), [writes(4, 8)]).first() == page_lock(1, 1, :writing)
 }
 
 test "no fold may block the request that it makes room for" {
-  expect candidates(two_owners, writes(3, 8), []) == [page_lock(1, 1, :writing)]
+  expect proposed(two_owners, writes(3, 8), []) == [page_lock(1, 1, :writing)]
 }
 
 test "a lone lock is only worth widening if it then covers the request" {
   held = [reads(1, 1)]
-  expect candidates(held, reads(2, 2), []) == []
-  expect candidates(held, writes(1, 2), []) == [page_lock(1, 1, :writing)]
-  expect candidates(held, writes(1, 5), []) == [table_lock(1, :writing)]
-  expect candidates(held, reads(1, 5), []) == [table_lock(1, :reading)]
+  expect proposed(held, reads(2, 2), []) == []
+  expect proposed(held, writes(1, 2), []) == [page_lock(1, 1, :writing)]
+  expect proposed(held, writes(1, 5), []) == [table_lock(1, :writing)]
+  expect proposed(held, reads(1, 5), []) == [table_lock(1, :reading)]
 }
 
 test "reads can be folded apart from the writes among them" {
   held = [reads(1, 1), reads(1, 2), writes(1, 3)]
-  expect candidates(held, reads(2, 9), [])[..2]
+  expect proposed(held, reads(2, 9), [])[..2]
     == [page_lock(1, 1, :writing), page_lock(1, 1, :reading)]
 }
 
@@ -50,7 +50,7 @@ fn random_access(edit rng: random.Rng) -> Access {
 }
 
 // Ranks every fold from a count of every lock. This is the slow model of a census.
-fn plain_candidates(held: [Lock], request: Access, waiting: [Access]) -> List<Lock> {
+fn plain_ranking(held: [Lock], request: Access, waiting: [Access]) -> List<Lock> {
   var covered = Map<Lock, Int>()
   for lock in held + [request.row_lock()] {
     broader: List<Span> = match lock.span {
@@ -92,17 +92,17 @@ test "a census ranks the folds as a count of every lock would" (seed: u64) {
     if rng.below(10) == 0 {
       for lock in locks.held_by(request.owner) { census.note_change(lock.span) }
       locks.release_all(request.owner)
-      census.tidy(locks)
+      census.recount_if_far_behind(locks)
     }
 
     if locks.protects(request) or not locks.blockers(request).is_empty() { continue }
 
     waiting = List.filled_by(rng.below(3), _ => random_access(edit rng))
-    expected = plain_candidates(locks.list(), request, waiting)
+    expected = plain_ranking(locks.list(), request, waiting)
       .filter(broad => broad.span is :whole(_) or can_fold(locks, broad))
-    ranked = census.candidates(locks, request, waiting)
-    expect ranked.map(candidate => candidate.broad) == expected.first_items(ranked.size)
-    expect ranked.all(candidate => candidate.is_opposed != can_fold(locks, candidate.broad))
+    ranked = census.rank_for_request(locks, request, waiting)
+    expect ranked.map(fold => fold.broad) == expected.first_items(ranked.size)
+    expect ranked.all(fold => fold.is_opposed != can_fold(locks, fold.broad))
     expect census.may_help(locks, request) == expected.any(broad => can_fold(locks, broad))
 
     // Only tables are left out, and only after a page that makes room.

@@ -1,6 +1,6 @@
 // Gets a transaction the lock for a row, trading other locks if it has to, or else makes it wait.
 import ./deadlock
-import ./folding { Candidate, Census }
+import ./folding { Census, Fold }
 import ./lock_table { Budget, LockTable }
 import ./locks { Access, Lock, TransactionId }
 import ./spans { TableId }
@@ -195,7 +195,7 @@ pub fn LockManager.release_all(edit self, owner: TransactionId) {
   for lock in @locks.held_by(owner) { @note_lock_gone(lock) }
   @locks.release_all(owner)
   @split_sizes.forget(owner)
-  @census.tidy(@locks)
+  @census.recount_if_far_behind(@locks)
   @stop_waiting(owner)
 }
 
@@ -233,14 +233,28 @@ fn LockManager.fold_down_to(edit self, budget: Budget) -> List<Trade> {
 
   waiting = @waits.map((_, wait) => wait.access)
   var trades = List<Trade>()
-  for of_tables in [false, true] {
-    for saver in @census.savers(@locks, of_tables, waiting) {
-      if @locks.used() <= budget { return trades }
-      if @fold(saver.broad) is some(trade) { trades.push(trade) }
-    }
+  @fold_until_within(budget, @census.rank_pages(@locks, waiting), edit trades)
+  if @locks.used() > budget {
+    @fold_until_within(budget, @census.rank_tables(@locks, waiting), edit trades)
   }
 
   trades
+}
+
+fn LockManager.fold_until_within(
+  edit self,
+  budget: Budget,
+  folds: [Fold],
+  edit trades: List<Trade>,
+) {
+  claim every access: Access {
+    if (old @locks).protects(access) { @locks.protects(access) }
+  }
+
+  for next in folds {
+    if @locks.used() <= budget { return }
+    if @fold(next.broad) is some(trade) { trades.push(trade) }
+  }
 }
 
 fn LockManager.note_new_lock(edit self, lock: Lock) {
@@ -385,8 +399,8 @@ fn LockManager.make_room(edit self, access: Access, report: fn(Trade)) {
   }
 
   waiting = @waits.map((_, wait) => wait.access)
-  for candidate in @census.candidates(@locks, access, waiting) {
-    Candidate { broad, is_opposed, .. } = candidate
+  for next in @census.rank_for_request(@locks, access, waiting) {
+    Fold { broad, is_opposed, .. } = next
     has_spare = @locks.free() >= @locks.budget / spare_fraction
     if @can_fit(access) and (has_spare or broad.span is :whole(_)) { return }
 
