@@ -53,7 +53,7 @@ fn read_frame(log: io.File, position: Size) -> Frame? {
 // commit, so a bad frame with a later commit after it means that the file was damaged.
 fn count_committed_frames(log: io.File) -> Size {
   var committed: Size = 0, commits = 0, is_torn = false
-  for position in 0..log.size() / (frame_bytes + seal_bytes) {
+  for position in 0..sealed.count(log, frame_bytes) {
     frame = read_frame(log, position) else {
       is_torn = true
       continue
@@ -66,17 +66,24 @@ fn count_committed_frames(log: io.File) -> Size {
   committed
 }
 
-// Fails if the log has lost a commit that the blocks depend on. It changes no file.
+// How many frames the blocks depend on, given how many are `whole`. Fails if the log has lost any.
+fn frames_needed(folder: Folder, whole: Size, log_length: Size?) -> Size {
+  needed = log_length else whole
+  if whole < needed { fail folder.damaged(:log) }
+  needed
+}
+
+// Fails if `open` would find the log damaged. It changes no file.
 pub fn check_log(folder: Folder) {
   whole = if folder.peek(:log) is some(log) { count_committed_frames(log) } else { 0 }
   length = if folder.peek(:log_length) is some(file) { read_log_length(file) } else { none }
-  if length is some(needed) and whole < needed { fail folder.damaged(:log) }
+  _ = frames_needed(folder, whole, length)
 }
 
 // Whether the log has a change to any block after the first `in_use`.
 pub fn is_logged_after(folder: Folder, in_use: Size) -> Bool {
   log = folder.peek(:log) else return false
-  for position in 0..log.size() / (frame_bytes + seal_bytes) {
+  for position in 0..sealed.count(log, frame_bytes) {
     if read_frame(log, position) is some(frame) and frame.block >= in_use { return true }
   }
 
@@ -86,7 +93,7 @@ pub fn is_logged_after(folder: Folder, in_use: Size) -> Bool {
 // Whether any undamaged block after the first `in_use` passes the test.
 pub fn has_block_after(folder: Folder, in_use: Size, is_wanted: fn([u8]) -> Bool) -> Bool {
   blocks = folder.peek(:blocks) else return false
-  for block in in_use..blocks.size() / (block_bytes + seal_bytes) {
+  for block in in_use..sealed.count(blocks, block_bytes) {
     if sealed.read(blocks, block, block_bytes) is some(found) and is_wanted(found) { return true }
   }
 
@@ -125,9 +132,7 @@ fn BlockStore.save_log_length(self, frames: Size) {
 }
 
 fn BlockStore.recover(edit self, log_length: Size?) {
-  whole = count_committed_frames(@log)
-  committed = log_length else whole
-  if whole < committed { fail Damaged { file: @log.name } }
+  committed = frames_needed(@folder, count_committed_frames(@log), log_length)
 
   // A length is only saved once its frames are on disk, so recovery normally takes no more room.
   // Without one, they may read back although their sync failed, and another sync wouldn't save
@@ -141,7 +146,7 @@ fn BlockStore.recover(edit self, log_length: Size?) {
 fn BlockStore.restart_log(edit self, kept_frames: Size) {
   @folder.save_with(
     :log,
-    add => @log.read_with(max_bytes: kept_frames * (frame_bytes + seal_bytes), add),
+    add => @log.read_with(max_bytes: kept_frames * sealed.record_bytes(frame_bytes), add),
   )
   @log = @folder.open_to_write(:log)
 }
@@ -174,7 +179,7 @@ pub fn BlockStore.read(self, block: BlockNumber) -> List<u8> {
 
 // Frees whatever an interrupted `extend` left after the first `in_use` blocks.
 pub fn BlockStore.trim(self, in_use: Size) {
-  size = in_use * (block_bytes + seal_bytes)
+  size = in_use * sealed.record_bytes(block_bytes)
   if @blocks.size() > size { @blocks.resize(size) }
   @blocks.sync()
 }

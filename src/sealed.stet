@@ -24,15 +24,21 @@ pub fn unseal(take record: List<u8>, label: Size) -> List<u8>? {
   if checksum == xxh.xxh64(record, u64(label)) { record } else { none }
 }
 
-// Reads from a file of sealed records whose contents are all `size` bytes. Returns none if the
-// record is missing or damaged, or was written with another label. By default, that's its position.
+// How many bytes contents of this size take once they're sealed.
+pub fn record_bytes(size: Size) -> Int { size + seal_bytes }
+
+// How many records there are in a file of sealed records whose contents are all `size` bytes.
+pub fn count(file: io.File, size: Size) -> Int { file.size() / record_bytes(size) }
+
+// Reads from such a file. Returns none if the record is missing or damaged, or was written with
+// another label. By default, that's its position.
 pub fn read(file: io.File, position: Size, size: Size, label: Size? = none) -> List<u8>? {
-  record_bytes = size + seal_bytes
-  unseal(try file.read_exact(position * record_bytes, record_bytes), label else position)
+  record = try file.read_exact(position * record_bytes(size), record_bytes(size))
+  unseal(record, label else position)
 }
 
 pub fn write(file: io.File, position: Size, contents: [u8], label: Size? = none) {
-  file.write_at(position * (contents.size + seal_bytes), seal(contents, label else position))
+  file.write_at(position * record_bytes(contents.size), seal(contents, label else position))
 }
 
 test "any change to a record is caught" {
