@@ -21,8 +21,8 @@ pub type BlockNumber = Size
 // frames this one has.
 data Frame { commit: Size, left: Size, block: BlockNumber, contents: List<u8> }
 
+// The methods that take a folder need the one that the store was opened in.
 pub type BlockStore {
-  pub folder: Folder,
   blocks: io.File,
   log: io.File,
   // How many of the log's frames the blocks depend on.
@@ -103,20 +103,19 @@ pub fn has_block_after(folder: Folder, in_use: Size, is_wanted: fn([u8]) -> Bool
 // Opens the store, and finishes any commits that a crash interrupted. The log is emptied whenever
 // it reaches `checkpoint_frames` blocks.
 pub fn open(
-  take folder: Folder,
+  edit folder: Folder,
   checkpoint_frames: Size = default_checkpoint_frames,
 ) -> BlockStore {
   var store = BlockStore {
     blocks: folder.open_to_write(:blocks),
     log: folder.open_to_write(:log),
     log_length: folder.open_to_write(:log_length),
-    folder,
     checkpoint_frames,
   }
 
-  store.folder.check_unchanged()
+  folder.check_unchanged()
   length = read_log_length(store.log_length)
-  if store.log.size() > 0 or length != 0 { store.recover(length) }
+  if store.log.size() > 0 or length != 0 { store.recover(edit folder, length) }
   store
 }
 
@@ -131,24 +130,24 @@ fn BlockStore.save_log_length(self, frames: Size) {
   @log_length.sync()
 }
 
-fn BlockStore.recover(edit self, log_length: Size?) {
-  committed = frames_needed(@folder, count_committed_frames(@log), log_length)
+fn BlockStore.recover(edit self, edit folder: Folder, log_length: Size?) {
+  committed = frames_needed(folder, count_committed_frames(@log), log_length)
 
   // A length is only saved once its frames are on disk, so recovery normally takes no more room.
   // Without one, they may read back although their sync failed, and another sync wouldn't save
   // them. Only a new copy is then safe to rely on.
-  if log_length is none { @restart_log(committed) }
+  if log_length is none { @restart_log(edit folder, committed) }
   @redo(0, committed)
-  @checkpoint()
+  @checkpoint(edit folder)
 }
 
 // Replaces the log with a new file that has just its first frames.
-fn BlockStore.restart_log(edit self, kept_frames: Size) {
-  @folder.save_with(
+fn BlockStore.restart_log(edit self, edit folder: Folder, kept_frames: Size) {
+  folder.save_with(
     :log,
     add => @log.read_with(max_bytes: kept_frames * sealed.record_bytes(frame_bytes), add),
   )
-  @log = @folder.open_to_write(:log)
+  @log = folder.open_to_write(:log)
 }
 
 // Writes these frames in place. They have to be on disk already.
@@ -160,17 +159,17 @@ fn BlockStore.redo(self, from: Size, to: Size) {
   }
 }
 
-fn BlockStore.checkpoint(edit self) {
+fn BlockStore.checkpoint(edit self, edit folder: Folder) {
   @blocks.sync()
-  @folder.check_unchanged()
+  folder.check_unchanged()
   @save_log_length(0)
-  @restart_log(0)
+  @restart_log(edit folder, 0)
   (@frames, @commits) = (0, 0)
 }
 
 // Leaves the next run nothing to recover. Commits are safe without it.
-pub fn BlockStore.close(take self) {
-  if @frames > 0 { @checkpoint() }
+pub fn BlockStore.close(take self, edit folder: Folder) {
+  if @frames > 0 { @checkpoint(edit folder) }
 }
 
 pub fn BlockStore.read(self, block: BlockNumber) -> List<u8> {
@@ -197,13 +196,14 @@ pub fn BlockStore.extend(self, in_use: Size, count: Size, contents: [u8]) {
 // opening the store again will tell which, so don't go on using this one.
 pub fn BlockStore.commit<E>(
   edit self,
+  edit folder: Folder,
   blocks: [BlockNumber],
   change: fn(BlockNumber, edit [u8]) fails E | io.Error | Damaged,
 ) {
   if blocks.is_empty() { return }
-  if @frames >= @checkpoint_frames { @checkpoint() }
+  if @frames >= @checkpoint_frames { @checkpoint(edit folder) }
 
-  @folder.check_unchanged()
+  folder.check_unchanged()
   for at, block in blocks {
     var contents = @read(block)
     change(block, edit contents)
@@ -217,5 +217,5 @@ pub fn BlockStore.commit<E>(
   @commits += 1
 
   // It's only saved if these are still the folder's files.
-  @folder.check_unchanged()
+  folder.check_unchanged()
 }

@@ -2,19 +2,25 @@ import system { FakeDisk }
 
 with Fs, Disk, FileInfo, FileControl = FakeDisk.new()
 
+type OpenStore { folder: Folder, store: BlockStore }
+
 // A store of three blocks, which are all zeros.
-fn new_store(checkpoint_frames: Size = 99) -> BlockStore {
-  store = open(folders.open_or_create("db"), checkpoint_frames)
+fn new_store(checkpoint_frames: Size = 99) -> OpenStore {
+  var folder = folders.open_or_create("db")
+  store = open(edit folder, checkpoint_frames)
   store.extend(0, 3, List.filled(block_bytes, u8(0)))
-  store
+  OpenStore { folder, store }
 }
 
-fn BlockStore.fill(edit self, blocks: [BlockNumber], byte: u8) {
-  @commit(blocks, (_, edit contents) => contents.fill(byte))
+fn OpenStore.fill(edit self, blocks: [BlockNumber], byte: u8) {
+  @store.commit(edit @folder, blocks, (_, edit contents) => contents.fill(byte))
 }
+
+fn OpenStore.close(take self) { (take @store).close(edit @folder) }
 
 fn first_bytes() -> List<u8> {
-  store = open(folders.open("db"))
+  var folder = folders.open("db")
+  store = open(edit folder)
   List.filled_by(3, block => store.read(block)[0])
 }
 

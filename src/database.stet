@@ -21,6 +21,7 @@ data CachedBlock { number: BlockNumber, values: List<u8> }
 
 pub type Database {
   lock: io.Lock,
+  pub readonly folder: Folder,
   store: BlockStore,
   pub readonly tables: List<Table> = [],
   last_read: CachedBlock? = none,
@@ -115,7 +116,8 @@ pub fn open_or_create<E>(
 }
 
 fn open_locked(take lock: io.Lock, take folder: Folder, catalog: Catalog) -> Database {
-  var database = Database { lock, store: block_store.open(folder) }
+  store = block_store.open(edit folder)
+  var database = Database { lock, folder, store }
   for definition in catalog.definitions { database.tables.push(database.next_table(definition)) }
   database
 }
@@ -123,13 +125,11 @@ fn open_locked(take lock: io.Lock, take folder: Folder, catalog: Catalog) -> Dat
 // The blocks go first, since they'd make the catalog look out of date once the rest is done.
 fn Database.drop_unfinished_table(self) {
   @store.trim(@blocks_in_use())
-  if @store.folder.has(:next_catalog) { @store.folder.remove(:next_catalog) }
-  if not @store.folder.has(:uses_next_catalog) { @store.folder.make_empty(:uses_next_catalog) }
+  if @folder.has(:next_catalog) { @folder.remove(:next_catalog) }
+  if not @folder.has(:uses_next_catalog) { @folder.make_empty(:uses_next_catalog) }
 }
 
-pub fn Database.folder(self) -> read Folder { @store.folder }
-
-pub fn Database.close(take self) { (take @store).close() }
+pub fn Database.close(take self) { (take @store).close(edit @folder) }
 
 pub fn Database.blocks_in_use(self) -> Size { @tables.last()?.end_block() else 0 }
 
@@ -160,10 +160,10 @@ pub fn Database.create(edit self, definition: Definition, value: Int) -> ignorab
 
   created = @next_table(definition)
   next = Catalog { definitions: @tables.map(each => each.definition) + [definition] }
-  @store.folder.check_unchanged()
-  @store.folder.stage(:catalog, next.encode(), at: :next_catalog)
+  @folder.check_unchanged()
+  @folder.stage(:catalog, next.encode(), at: :next_catalog)
   @store.extend(created.first_block, created.blocks(), filled_block(value))
-  @store.folder.rename(:next_catalog, :catalog)
+  @folder.rename(:next_catalog, :catalog)
 
   @tables.push(created)
   created
@@ -188,5 +188,5 @@ pub fn Database.commit(
   change: fn(BlockNumber, edit [u8]) fails io.Error | Damaged,
 ) {
   @last_read = none
-  @store.commit(blocks, change)
+  @store.commit(edit @folder, blocks, change)
 }

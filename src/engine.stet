@@ -149,7 +149,7 @@ pub fn run(folder: Path, source: [u8], budget: Budget, retry_limit: RetryLimit) 
 fn Engine.new(take opened: Database, budget: Budget, retry_limit: RetryLimit) -> Engine {
   Engine {
     transcript: Transcript(budget, retry_limit, opened.tables),
-    record: touches.open(opened.folder()),
+    record: touches.open(opened.folder),
     database: opened,
     manager: LockManager(budget),
     retry_limit,
