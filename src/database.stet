@@ -19,6 +19,10 @@ Catalog is Bytes { is_saved = true }
 
 data CachedBlock { number: BlockNumber, values: List<u8> }
 
+// A folder that this run has locked and inspected, and hasn't changed yet. It has no catalog if
+// there's no database in it.
+type Inspected { lock: io.Lock, folder: Folder, catalog: Catalog? }
+
 pub type Database {
   lock: io.Lock,
   pub readonly folder: Folder,
@@ -42,7 +46,7 @@ fn read_catalog(file: io.File) -> Catalog? {
 // Reads the catalog, and makes sure that the rest of the folder can be used with it. It changes no
 // file.
 fn inspect(edit folder: Folder) -> Catalog {
-  catalog = read_catalog(folder.open(:catalog)) else fail folder.damaged(:catalog)
+  catalog = read_catalog(folder.open_and_watch(:catalog)) else fail folder.damaged(:catalog)
   if catalog.is_out_of_date(folder) { fail folder.damaged(:catalog) }
   block_store.check_log(folder)
   catalog
@@ -50,27 +54,37 @@ fn inspect(edit folder: Folder) -> Catalog {
 
 // Whether the folder has rows after these tables' that aren't those of an unfinished `create`.
 fn Catalog.is_out_of_date(self, folder: Folder) -> Bool {
-  if folder.peek(:next_catalog) is some(file)
-      and read_catalog(file) is some(next)
-      and next.definitions is [.., _]
-      and next.definitions[..next.definitions.size - 1] == @definitions {
-    return false
-  }
+  if @has_unfinished_create(folder) { return false }
 
   in_use = @definitions.sum(definition => definition.blocks())
   if folder.has(:uses_next_catalog) {
-    return block_store.has_block_after(folder, in_use, _ => true)
+    block_store.has_block_after(folder, in_use, _ => true)
+  } else {
+    not could_be_old_style_create(folder, in_use)
   }
+}
 
-  // An earlier version left no word of its `create`, which wrote one value to every row and logged
-  // nothing.
-  var unfinished: [u8; block_bytes]? = none
-  block_store.is_logged_after(folder, in_use)
-    or block_store.has_block_after(folder, in_use, values => {
-      expected = unfinished else filled_block(load_value(values, 0))
-      unfinished = expected
-      values != expected
-    })
+// Whether `next_catalog` is this catalog with one more table.
+fn Catalog.has_unfinished_create(self, folder: Folder) -> Bool {
+  folder.peek(:next_catalog) is some(file)
+    and read_catalog(file) is some(next)
+    and next.definitions is [.., _]
+    and next.definitions[..next.definitions.size - 1] == @definitions
+}
+
+// Whether an earlier version's unfinished `create` could have left whatever blocks come after the
+// first `in_use`. It saved no `next_catalog`, wrote one value to every row, and logged nothing.
+fn could_be_old_style_create(folder: Folder, in_use: Size) -> Bool {
+  if block_store.is_logged_after(folder, in_use) { return false }
+
+  var first: [u8; block_bytes]? = none
+  has_other_value = block_store.has_block_after(folder, in_use, values => {
+    expected = first else filled_block(load_value(values, 0))
+    first = expected
+    values != expected
+  })
+
+  not has_other_value
 }
 
 fn filled_block(value: Int) -> [u8; block_bytes] {
@@ -81,6 +95,7 @@ fn filled_block(value: Int) -> [u8; block_bytes] {
 
 // Waits until no other run is using the folder.
 pub fn open(path: Path) -> Database {
+  // With the slash, an error names it as a folder, as in `"db/": no such file or folder`.
   var folder = folders.open("{path}/")
   lock = folder.lock()
   catalog = inspect(edit folder)
@@ -92,27 +107,46 @@ pub fn open_or_create<E>(
   path: Path,
   check: fn([Definition]) fails E | io.Error | Damaged,
 ) -> Database {
-  was_missing = not io.exists(path)
-  if was_missing { check([]) }
+  // A missing folder can't be locked, and isn't made until the check has passed.
+  var found = if io.exists(path) { Inspected(path) } else { none }
+  loop {
+    checked = found?.definitions() else []
+    check(checked)
+    inspected = found.take() else Inspected(path)
+    if inspected.definitions() == checked { return inspected.open_to_run() }
 
+    // Another run made tables before this one had the lock, so those have to be checked.
+    found = inspected
+  }
+}
+
+// Makes the folder if it's missing, and waits until no other run is using it.
+fn Inspected.new(path: Path) -> Inspected {
   var folder = folders.open_or_create(path)
   lock = folder.lock()
 
   // The catalog is the first file to be made. If one of the others is there without it, the
   // catalog was lost or the files are somebody else's, and they mustn't be written over.
-  is_new = not FileName.all.any(file => file is not :uses_next_catalog and folder.has(file))
-  catalog = if is_new { Catalog {} } else { inspect(edit folder) }
+  has_files = FileName.all.any(file => file is not :uses_next_catalog and folder.has(file))
+  catalog = if has_files { inspect(edit folder) } else { none }
+  Inspected { lock, folder, catalog }
+}
 
-  // Another run may have made the database since it was found missing.
-  if not (was_missing and is_new) { check(catalog.definitions) }
-  if is_new {
-    folder.save_with(:catalog, add => add(catalog.encode()))
-    _ = folder.open(:catalog)
-  }
+fn Inspected.definitions(self) -> List<Definition> { @catalog?.definitions else [] }
 
-  database = open_locked(lock, folder, catalog)
+// Makes the database if there's none, and clears up after a run that was interrupted.
+fn Inspected.open_to_run(take self) -> Database {
+  catalog = @catalog.take() else save_empty_catalog(edit @folder)
+  database = open_locked(take @lock, take @folder, catalog)
   database.drop_unfinished_table()
   database
+}
+
+fn save_empty_catalog(edit folder: Folder) -> Catalog {
+  catalog = Catalog {}
+  folder.save_with(:catalog, add => add(catalog.encode()))
+  folder.watch(:catalog)
+  catalog
 }
 
 fn open_locked(take lock: io.Lock, take folder: Folder, catalog: Catalog) -> Database {

@@ -32,6 +32,20 @@ test "tables and commits are there when the database is opened again" {
   expect again.get("b", 1) == 9 and again.find("c") is none
 }
 
+test "the tables are checked once, and again only if another run makes some meanwhile" {
+  (exists, is_overtaken) = each((true, false), (false, false), (false, true))
+  if exists { create_two_tables() }
+
+  var checked = List<Int>()
+  database = open_or_create("db", definitions => {
+    if is_overtaken and checked.is_empty() { create_two_tables() }
+    checked.push(definitions.size)
+  })
+
+  expected: List<Int> = if is_overtaken { [0, 2] } else if exists { [2] } else { [0] }
+  expect checked == expected and database.tables.size == expected.last()
+}
+
 test "a damaged catalog is reported" {
   create_two_tables()
   Fs.files["db/catalog"][3] ^= 1

@@ -18,9 +18,10 @@ pub type Folder {
   opened: io.Folder,
   // Where the files that are links lead, inside the folder.
   targets: Map<FileName, Text>,
-  // The files that have been opened to write, and those that have only been read.
+  // How the files looked when they were opened, for `check_unchanged`. Those that this run writes
+  // mustn't be replaced, and those that it watches mustn't change at all.
   written: Map<FileName, io.Stat> = Map(),
-  was_read: Map<FileName, io.Stat> = Map(),
+  watched: Map<FileName, io.Stat> = Map(),
 }
 
 pub fn open(path: Path) -> Folder {
@@ -58,11 +59,15 @@ pub fn Folder.damaged(self, file: FileName) -> Damaged {
   Damaged { file: @opened.name_of(file.name) }
 }
 
-pub fn Folder.open(edit self, file: FileName) -> io.File {
+// Opens a file to read. From now on, `check_unchanged` fails if anybody changes it.
+pub fn Folder.open_and_watch(edit self, file: FileName) -> io.File {
   opened = @opened.open(@path_of(file))
-  @was_read[file] = opened.stat()
+  @watched[file] = opened.stat()
   opened
 }
+
+// The same, for a file that needn't be read.
+pub fn Folder.watch(edit self, file: FileName) { _ = @open_and_watch(file) }
 
 // Makes the file if it's missing.
 pub fn Folder.open_to_write(edit self, file: FileName) -> io.File {
@@ -78,21 +83,22 @@ pub fn Folder.open_scratch(self, file: FileName) -> io.File {
   opened
 }
 
-// Fails if another file has taken the place of one that was opened, or if one that was only read
+// Fails if another file has taken the place of one that was opened, or if one that's watched
 // has been written over. The folder may then hold some other database.
 pub fn Folder.check_unchanged(self) {
   for file, before in @written {
     if @opened.stat(@path_of(file))?.is_same_file(before) != true { fail @changed(file) }
   }
 
-  for file, before in @was_read {
+  for file, before in @watched {
     if @opened.stat(@path_of(file)) != before { fail @changed(file) }
   }
 }
 
 fn Folder.changed(self, file: FileName) -> io.Error { @opened.error(file.name, :changed) }
 
-// Replaces a file, whole or not at all, with the bytes that `fill` passes on. Open it again next.
+// Replaces a file, whole or not at all, with the bytes that `fill` passes on. It's a new file, so
+// open or watch it next.
 pub fn Folder.save_with(self, file: FileName, fill: fn(fn([u8]) fails io.Error) fails io.Error) {
   @opened.save_with(@path_of(file), add => {
     fill(add)
@@ -105,10 +111,11 @@ pub fn Folder.stage(self, file: FileName, contents: [u8], at: FileName) {
   @opened.stage(@path_of(file), contents, at: @path_of(at))
 }
 
+// The file that's then named `to` is watched.
 pub fn Folder.rename(edit self, from: FileName, to: FileName) {
   @check_unchanged()
   @opened.rename(@path_of(from), @path_of(to))
-  _ = @open(to)
+  @watch(to)
 }
 
 pub fn Folder.remove(self, file: FileName) { @opened.remove(@path_of(file)) }
