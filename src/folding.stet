@@ -1,6 +1,6 @@
 // Chooses whose locks to fold when memory is full. It only proposes, and the lock table decides.
 import ./lock_table { LockTable }
-import ./locks { Access, Lock, TransactionId }
+import ./locks { Access, Change, Lock, TransactionId }
 import ./spans { Mode, Span }
 
 // How many locks a transaction has inside some span.
@@ -89,17 +89,36 @@ fn unopposed(folds: [Fold]) -> List<Fold> { folds.filter(fold => not fold.is_opp
 
 pub fn Census.new() -> Census { Census {} }
 
-// Call this for each lock that's added or removed.
-pub fn Census.note_change(edit self, span: Span) {
+// Call this after each change to the locks.
+pub fn Census.note(edit self, change: Change, locks: LockTable) {
+  match change {
+    :granted(lock) => @mark_changed(lock.span)
+    :folded(broad, replaced) => {
+      // All that a page lock replaces was counted under that page.
+      if broad.span is :whole(_) {
+        for lock in replaced { @mark_changed(lock.span) }
+      }
+
+      @mark_changed(broad.span)
+    }
+    :split(broad, pieces) => {
+      @mark_changed(broad.span)
+      for piece in pieces { @mark_changed(piece.span) }
+    }
+    :released(_, held) => {
+      for lock in held { @mark_changed(lock.span) }
+
+      // While no fold is needed, the list of changes would otherwise grow without end.
+      if @changed.size > locks.used() { @recount_changed(locks) }
+    }
+  }
+}
+
+fn Census.mark_changed(edit self, span: Span) {
   under = if span is :row(row) { Span.page(row.page) } else { span }
 
   // A sweep stays on one page for many rows, and this is quicker than adding it again.
   if @changed.is_empty() or @changed.key_at(@changed.size - 1) != under { @changed.add(under) }
-}
-
-// Keeps the list of changes from outgrowing the locks while no fold is needed.
-pub fn Census.recount_if_far_behind(edit self, locks: LockTable) {
-  if @changed.size > locks.used() { @recount_changed(locks) }
 }
 
 fn Census.recount_changed(edit self, locks: LockTable) {

@@ -6,7 +6,7 @@ fn proposed(held: [Access], request: Access, waiting: [Access]) -> List<Lock> {
   var locks = LockTable(99), census = Census()
   for access in held {
     expect locks.ensure_protected(access)
-    census.note_change(:row(access.row))
+    census.note(:granted(access.row_lock()), locks)
   }
 
   census.rank_for_request(locks, request, waiting).map(fold => fold.broad)
@@ -90,9 +90,8 @@ test "a census ranks the folds as a count of every lock would" (seed: u64) {
   for _ in 0..30 {
     request = random_access(edit rng)
     if rng.below(10) == 0 {
-      for lock in locks.held_by(request.owner) { census.note_change(lock.span) }
-      locks.release_all(request.owner)
-      census.recount_if_far_behind(locks)
+      held = locks.release_all(request.owner)
+      census.note(:released(request.owner, held), locks)
     }
 
     if locks.protects(request) or not locks.blockers(request).is_empty() { continue }
@@ -110,10 +109,10 @@ test "a census ranks the folds as a count of every lock would" (seed: u64) {
     expect left_out.all(broad => broad.span is :whole(_) and expected[0].span is :page(_))
 
     if rng.below(4) == 0 and rng.choice(expected) is some(broad) {
-      for lock in (locks.fold(broad) else []) + [broad] { census.note_change(lock.span) }
+      if locks.fold(broad) is some(replaced) { census.note(:folded(broad, replaced), locks) }
     }
 
     expect locks.ensure_protected(request)
-    census.note_change(:row(request.row))
+    census.note(:granted(request.row_lock()), locks)
   }
 }

@@ -2,7 +2,7 @@
 import ./deadlock
 import ./folding { Census, Fold }
 import ./lock_table { Budget, LockTable }
-import ./locks { Access, Lock, TransactionId }
+import ./locks { Access, Change, Lock, TransactionId }
 import ./spans { TableId }
 import ./split_sizes { SplitSizes }
 import ./splitting { Detail, Plan }
@@ -122,7 +122,7 @@ pub fn LockManager.acquire(
   }
 
   if @locks.add_row_lock(access) {
-    @note_new_lock(access.row_lock())
+    @note(:granted(access.row_lock()))
     @stop_waiting(access.owner)
     return none
   }
@@ -141,7 +141,7 @@ pub fn LockManager.acquire(
     return wait
   }
 
-  @note_new_lock(access.row_lock())
+  @note(:granted(access.row_lock()))
   @stop_waiting(access.owner)
   none
 }
@@ -184,19 +184,9 @@ pub fn LockManager.release_all(edit self, owner: TransactionId) {
     @locks.protects(access) == ((old @locks).protects(access) and access.owner != owner)
   }
 
-  for _, edit waiter in @waits {
-    if waiter.obstacle is :broad_locks
-        and not @locks.blockers_held_by(owner, waiter.access).is_empty() {
-      waiter.is_stale = true
-    }
-  }
-
-  @graph.note_end(owner)
-  for lock in @locks.held_by(owner) { @note_lock_gone(lock) }
-  @locks.release_all(owner)
-  @split_sizes.forget(owner)
-  @census.recount_if_far_behind(@locks)
-  @stop_waiting(owner)
+  held = @locks.release_all(owner)
+  @note(:released(owner, held))
+  @forget_origins(held)
 }
 
 // Folds the locks in memory until they fit. Returns false, and changes nothing, if they can't.
@@ -257,16 +247,45 @@ fn LockManager.fold_until_within(
   }
 }
 
-fn LockManager.note_new_lock(edit self, lock: Lock) {
+// Every change to the locks is followed by a call of this, which tells all that depends on them.
+fn LockManager.note(edit self, change: Change) {
   @peak = max(@peak, @locks.used())
-  @split_sizes.note_new_lock(lock)
-  @census.note_change(lock.span)
-  @note_active(lock.owner, lock.span.table_id())
+  @census.note(change, @locks)
+  @split_sizes.note(change)
+  @tell_waiters(change)
 }
 
-fn LockManager.note_lock_gone(edit self, lock: Lock) {
-  if lock.span is not :row(_) { @origins.swap_remove(lock) }
-  @census.note_change(lock.span)
+fn LockManager.forget_origins(edit self, gone: [Lock]) {
+  for lock in gone {
+    if lock.span is not :row(_) { @origins.swap_remove(lock) }
+  }
+}
+
+fn LockManager.tell_waiters(edit self, change: Change) {
+  if @waits.is_empty() { return }
+  match change {
+    :granted(lock) => @note_active(lock.owner, lock.span.table_id())
+    :folded(broad, _) | :split(broad, _) => {
+      @note_active(broad.owner, broad.span.table_id())
+      @note_trade(broad)
+    }
+    :released(owner, held) => @note_end(owner, held)
+  }
+}
+
+// A needless wait names the locks in its way, so it changes when one of them goes.
+fn LockManager.note_end(edit self, ended: TransactionId, held: [Lock]) {
+  broad = Map.of(held.filter(lock => lock.span is not :row(_)), lock => (lock.span, lock.mode))
+  for _, edit waiter in @waits {
+    Access { row, mode, .. } = waiter.access
+    if waiter.obstacle is :broad_locks
+        and row.spans().any(span => broad.get(span)?.conflicts_with(mode) == true) {
+      waiter.is_stale = true
+    }
+  }
+
+  @graph.note_end(ended)
+  @stop_waiting(ended)
 }
 
 fn LockManager.note_active(edit self, owner: TransactionId, table_id: TableId) {
@@ -411,14 +430,9 @@ fn LockManager.make_room(edit self, access: Access, report: fn(Trade)) {
 // Returns none if the lock table refuses.
 fn LockManager.fold(edit self, broad: Lock) -> Trade? {
   replaced = try @locks.fold(broad)
+  @note(:folded(broad, replaced))
   @folds += 1
-  @note_trade(broad)
-  for lock in replaced {
-    // A page's rows are counted with the page.
-    if lock.span is not :row(_) or broad.span is :whole(_) { @note_lock_gone(lock) }
-  }
-
-  @note_new_lock(broad)
+  @forget_origins(replaced)
   @origins[broad] = @folds
   :fold(@folds, broad, replaced.size, @locks.used())
 }
@@ -468,13 +482,11 @@ fn LockManager.split(edit self, plan: Plan) -> Trade {
   }
 
   plan.carry_out(edit @locks)
-  @splits += 1
-  @note_trade(plan.broad)
-
-  origin = @origins.get(plan.broad) else panic("every broad lock came from a fold")
   pieces = plan.locks()
-  @note_lock_gone(plan.broad)
-  for piece in pieces { @note_new_lock(piece) }
+  @note(:split(plan.broad, pieces))
+  @splits += 1
+
+  origin = @origins.swap_remove(plan.broad) else panic("every broad lock came from a fold")
   pages = pieces.filter(piece => piece.span is :page(_))
   for piece in pages { @origins[piece] = origin }
   :split(origin, plan.broad, plan.size() - pages.size, pages.size, @locks.used())

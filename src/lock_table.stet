@@ -292,7 +292,8 @@ fn add_all(edit locks: LockStore, added: [Lock]) {
   for lock in added { locks.add(lock) }
 }
 
-pub fn LockTable.release_all(edit self, owner: TransactionId) {
+// Returns the locks that the owner had.
+pub fn LockTable.release_all(edit self, owner: TransactionId) -> ignorable List<Lock> {
   claim every lock: Lock {
     @holds(lock) == ((old self).holds(lock) and lock.owner != owner)
   }
@@ -302,4 +303,5 @@ pub fn LockTable.release_all(edit self, owner: TransactionId) {
   held = @held_by(owner)
   remove_all(edit @locks, held)
   @owners.swap_remove(owner)
+  held
 }

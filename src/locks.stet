@@ -12,6 +12,13 @@ pub data Key { owner: TransactionId, span: Span }
 // One transaction's need to read or write one row.
 pub data Access { owner: TransactionId, row: Row, mode: Mode }
 
+// Something that has just happened to the locks in memory.
+pub type Change =
+  | granted(Lock)  // a row's lock, new or made stronger
+  | folded(broad: Lock, replaced: [Lock])
+  | split(broad: Lock, pieces: [Lock])
+  | released(owner: TransactionId, held: [Lock])
+
 pub fn Lock.key(self) -> Key { Key { owner: @owner, span: @span } }
 
 pub fn Access.row_lock(self) -> Lock { Lock { owner: @owner, span: :row(@row), mode: @mode } }

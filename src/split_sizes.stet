@@ -3,7 +3,7 @@
 // What it knows are lower bounds. More touches only need more pieces, so those hold until the owner
 // gets another lock in that table.
 import ./lock_table { LockTable }
-import ./locks { Lock, TransactionId }
+import ./locks { Change, Lock, TransactionId }
 import ./spans { Page, RowNumber, Span }
 import ./splitting { needs_piece }
 import ./tables { Table }
@@ -24,7 +24,17 @@ fn Known.least(self, contested: Page) -> Int {
 
 pub fn SplitSizes.new() -> SplitSizes { SplitSizes {} }
 
-pub fn SplitSizes.note_new_lock(edit self, lock: Lock) {
+// Call this after each change to the locks.
+pub fn SplitSizes.note(edit self, change: Change) {
+  match change {
+    :granted(lock) | :folded(lock, _) => @allow_for(lock)
+    :split(_, pieces) => for piece in pieces { @allow_for(piece) }
+    :released(owner, _) => _ = @known.swap_remove(owner)
+  }
+}
+
+// Lowers the bounds that this new lock may have made too high.
+fn SplitSizes.allow_for(edit self, lock: Lock) {
   edit own = @known.get(lock.owner) else return
   page = match lock.span {
     :row(row) => row.page
@@ -42,8 +52,6 @@ pub fn SplitSizes.note_new_lock(edit self, lock: Lock) {
     known.rows.swap_remove(page)
   }
 }
-
-pub fn SplitSizes.forget(edit self, owner: TransactionId) { @known.swap_remove(owner) }
 
 // Returns a number of pieces that no split of the lock for this page's sake can do without. It's
 // more than `room` just when none fits.

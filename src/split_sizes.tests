@@ -19,14 +19,16 @@ test "a split is only said to be too large if no plan fits" (seed: u64) {
     access = Access { owner: 1, row, mode: if rng.below(4) == 0 { :writing } else { :reading } }
     if not locks.protects(access) {
       expect locks.ensure_protected(access)
-      sizes.note_new_lock(access.row_lock())
+      sizes.note(:granted(access.row_lock()))
     }
 
     _ = record.note_read(1, of.place(row.number))
     if access.mode is :writing { record.note_write(1, of.place(row.number), 0) }
 
     folded = Lock { owner: 1, span: row.spans()[1 + rng.below(2)], mode: Mode.all[rng.below(2)] }
-    if rng.below(8) == 0 and locks.fold(folded) is not none { sizes.note_new_lock(folded) }
+    if rng.below(8) == 0 and locks.fold(folded) is some(replaced) {
+      sizes.note(:folded(folded, replaced))
+    }
 
     for broad in locks.list().filter(lock => lock.span is not :row(_) and lock.span.has(row)) {
       var plan = Plan(broad, if broad.span is :whole(_) { :rows_of(row.page) } else { :every_row })
