@@ -5,7 +5,7 @@ import ./lock_table { Budget, LockTable }
 import ./locks { Access, Change, Lock, TransactionId }
 import ./spans { TableId }
 import ./split_sizes { SplitSizes }
-import ./splitting { Detail, Plan }
+import ./splitting { Detail, Plan, room_for_pieces }
 import ./tables { Table }
 import ./touches { TouchRecord }
 import ./wait_graph { WaitGraph }
@@ -337,9 +337,7 @@ fn LockManager.watch_for_split(
   claim identical(@locks, old @locks) and record.has_touches_of(old record)
 
   if lock.span is :row(_) { return }
-  room = @room_to_split_for(blocked)
-  pieces = @split_sizes.least(lock, blocked.row.page, room, @locks, of, edit record)
-  needed = pieces - (room - @locks.free())
+  needed = @split_sizes.least_memory(lock, blocked, @locks, of, edit record)
   edit waiter = @waits[blocked.owner]
   waiter.split_needs[lock] = needed
   waiter.least_free = min(waiter.least_free else needed, needed)
@@ -437,12 +435,6 @@ fn LockManager.fold(edit self, broad: Lock) -> Trade? {
   :fold(@folds, broad, replaced.size, @locks.used())
 }
 
-// The broad lock's own memory is left for the blocked access, unless that has a row lock already.
-fn LockManager.room_to_split_for(self, blocked: Access) -> Int {
-  is_upgrade = @locks.holds(Lock { ..blocked.row_lock(), mode: :reading })
-  @locks.free() + if is_upgrade { 1 } else { 0 }
-}
-
 // Reads the owner's touches back from the disk, and returns the narrowest locks for them that fit
 // in memory beside one for `blocked`.
 fn LockManager.plan_split(
@@ -463,11 +455,11 @@ fn LockManager.plan_split(
     :whole(_) => [Detail.every_row, :rows_of(blocked.row.page)].list()
   }
 
-  room = @room_to_split_for(blocked)
-  if @split_sizes.least(broad, blocked.row.page, room, @locks, of, edit record) > room {
+  if @split_sizes.least_memory(broad, blocked, @locks, of, edit record) > @locks.free() {
     return none
   }
 
+  room = room_for_pieces(@locks, blocked)
   for detail in details {
     var plan = Plan(broad, detail)
     if plan.add_recorded(@locks, of, edit record, room) { return plan }

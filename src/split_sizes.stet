@@ -3,9 +3,9 @@
 // What it knows are lower bounds. More touches only need more pieces, so those hold until the owner
 // gets another lock in that table.
 import ./lock_table { LockTable }
-import ./locks { Change, Lock, TransactionId }
+import ./locks { Access, Change, Lock, TransactionId }
 import ./spans { Page, RowNumber, Span }
-import ./splitting { needs_piece }
+import ./splitting { memory_left_over, needs_piece, room_for_pieces }
 import ./tables { Table }
 import ./touches { TouchRecord }
 
@@ -53,9 +53,26 @@ fn SplitSizes.allow_for(edit self, lock: Lock) {
   }
 }
 
+// Returns an amount of free memory that no split of the lock for `blocked` can do without. It's
+// more than is free just when none fits.
+pub fn SplitSizes.least_memory(
+  edit self,
+  broad: Lock,
+  blocked: Access,
+  locks: LockTable,
+  of: Table,
+  edit record: TouchRecord,
+) -> Int {
+  claim record.has_touches_of(old record)
+
+  room = room_for_pieces(locks, blocked)
+  pieces = @least_pieces(broad, blocked.row.page, room, locks, of, edit record)
+  pieces - memory_left_over(locks, blocked)
+}
+
 // Returns a number of pieces that no split of the lock for this page's sake can do without. It's
 // more than `room` just when none fits.
-pub fn SplitSizes.least(
+fn SplitSizes.least_pieces(
   edit self,
   broad: Lock,
   contested: Page,

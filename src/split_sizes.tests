@@ -34,7 +34,7 @@ test "a split is only said to be too large if no plan fits" (seed: u64) {
       var plan = Plan(broad, if broad.span is :whole(_) { :rows_of(row.page) } else { :every_row })
       is_planned = plan.add_recorded(locks, of, edit record, 999)
       room = max(plan.size() - rng.below(4), 0)
-      least = sizes.least(broad, row.page, room, locks, of, edit record)
+      least = sizes.least_pieces(broad, row.page, room, locks, of, edit record)
       expect is_planned and least <= plan.size() and (least > room) == (plan.size() > room)
     }
   }

@@ -51,6 +51,17 @@ pub fn needs_piece(broad: Lock, locks: LockTable, touch: Access) -> Bool {
   broad.covers(touch.row_lock()) and not locks.protects_without(broad, touch)
 }
 
+// A split gives back the broad lock's own memory. That goes to the blocked access, unless it only
+// has to make a row lock stronger. Returns how much of it is left for the pieces.
+pub fn memory_left_over(locks: LockTable, blocked: Access) -> Int {
+  if locks.holds(Lock { ..blocked.row_lock(), mode: :reading }) { 1 } else { 0 }
+}
+
+// How many pieces fit in memory beside a lock for the blocked access.
+pub fn room_for_pieces(locks: LockTable, blocked: Access) -> Int {
+  locks.free() + memory_left_over(locks, blocked)
+}
+
 pub fn Plan.add(edit self, locks: LockTable, touch: Access) {
   claim @keeps(locks, touch)
   claim every earlier: Access {
