@@ -1,18 +1,15 @@
 // Finds the transactions that can never go on, and chooses one to roll back.
 import ./locks { TransactionId }
-
-// Those who have touched the row that a waiter wants in a conflicting way. They all have to end
-// first. A waiter with no rivals needs memory, which can come from any one holder of locks, so it's
-// only stuck if all of them are.
-pub type Rivals = Set<TransactionId>
+import ./waits { Rivals, Wait }
 
 // Transactions that aren't keys here are running, and will end.
-pub type Waiters = Map<TransactionId, Rivals>
+pub type Waits = Map<TransactionId, Wait>
 
 // The transactions that hold locks.
 pub type Holders = Set<TransactionId>
 
-// Whether a waiter with these rivals can't go on until a member of the group has ended.
+// Whether a waiter with these rivals can't go on until a member of the group has ended. One with
+// no rivals needs memory, which can come from any one holder of locks.
 pub spec fn depends_on(rivals: Rivals, group: Set<TransactionId>, holders: Holders) -> Bool {
   if rivals.is_empty() {
     every id in holders { group.has(id) }
@@ -22,25 +19,25 @@ pub spec fn depends_on(rivals: Rivals, group: Set<TransactionId>, holders: Holde
 }
 
 // Whether no member of the group can be the first to go on.
-pub spec fn is_stuck(group: Set<TransactionId>, waiters: Waiters, holders: Holders) -> Bool {
+pub spec fn is_stuck(group: Set<TransactionId>, waits: Waits, holders: Holders) -> Bool {
   every id in group {
-    waiters.get(id) is some(rivals) and depends_on(rivals, group, holders)
+    waits.get(id) is some(wait) and depends_on(wait.rivals, group, holders)
   }
 }
 
-fn find_stuck(waiters: Waiters, holders: Holders) -> Set<TransactionId> {
-  claim is_stuck(result, waiters, holders)
+fn find_stuck(waits: Waits, holders: Holders) -> Set<TransactionId> {
+  claim is_stuck(result, waits, holders)
   claim every group: Set<TransactionId> {
-    if is_stuck(group, waiters, holders) {
+    if is_stuck(group, waits, holders) {
       every id in group { result.has(id) }
     }
   }
 
-  var stuck = Set.of(waiters.keys())
+  var stuck = Set.of(waits.keys())
   loop {
-    invariant every id in stuck { waiters.has(id) }
+    invariant every id in stuck { waits.has(id) }
     invariant every group: Set<TransactionId> {
-      if is_stuck(group, waiters, holders) {
+      if is_stuck(group, waits, holders) {
         every id in group { stuck.has(id) }
       }
     }
@@ -48,25 +45,25 @@ fn find_stuck(waiters: Waiters, holders: Holders) -> Set<TransactionId> {
     before = stuck.size
     spec start = stuck
     can_free_memory = holders.any(id => not stuck.has(id))
-    for id, rivals in waiters {
-      invariant every member in stuck { waiters.has(member) }
+    for id, wait in waits {
+      invariant every member in stuck { waits.has(member) }
       invariant every group: Set<TransactionId> {
-        if is_stuck(group, waiters, holders) {
+        if is_stuck(group, waits, holders) {
           every member in group { stuck.has(member) }
         }
       }
 
       invariant stuck.size <= before
       invariant if stuck.size == before {
-        identical(stuck, start) and every member, its in waiters {
-          if start.has(member) and not _rest.has(member) { depends_on(its, start, holders) }
+        identical(stuck, start) and every member, its in waits {
+          if start.has(member) and not _rest.has(member) { depends_on(its.rivals, start, holders) }
         }
       }
 
-      can_go_on = if rivals.is_empty() {
+      can_go_on = if wait.rivals.is_empty() {
         can_free_memory
       } else {
-        rivals.all(rival => not stuck.has(rival))
+        wait.rivals.all(rival => not stuck.has(rival))
       }
 
       if can_go_on { stuck.swap_remove(id) }
@@ -77,16 +74,11 @@ fn find_stuck(waiters: Waiters, holders: Holders) -> Set<TransactionId> {
 }
 
 // Counts `start`, and the stuck transactions that it waits for, directly or not.
-fn reach(
-  start: TransactionId,
-  waiters: Waiters,
-  holders: Holders,
-  stuck: Set<TransactionId>,
-) -> Int {
+fn reach(start: TransactionId, waits: Waits, holders: Holders, stuck: Set<TransactionId>) -> Int {
   var reached = Set.of([start]), pending: List<TransactionId> = [start]
   while pending.pop() is some(id) {
     // A wait for memory reaches every holder, and only holders are waited for.
-    rivals = waiters[id]
+    rivals = waits[id].rivals
     if rivals.is_empty() {
       return holders.size + if holders.has(start) { 0 } else { 1 }
     }
@@ -101,17 +93,17 @@ fn reach(
 
 // Returns the youngest member of a deadlock, or none if everybody can still finish. A transaction
 // that merely waits behind a deadlock reaches more than the members do, so it's never chosen.
-pub fn victim(waiters: Waiters, holders: Holders) -> TransactionId? {
+pub fn victim(waits: Waits, holders: Holders) -> TransactionId? {
   claim if result is some(id) {
-    any group: Set<TransactionId> { is_stuck(group, waiters, holders) and group.has(id) }
+    any group: Set<TransactionId> { is_stuck(group, waits, holders) and group.has(id) }
   }
 
   claim if result is none {
     every group: Set<TransactionId> {
-      if is_stuck(group, waiters, holders) { group.is_empty() }
+      if is_stuck(group, waits, holders) { group.is_empty() }
     }
   }
 
-  stuck = find_stuck(waiters, holders)
-  stuck.keys().min_by(id => (reach(id, waiters, holders, stuck), -id))
+  stuck = find_stuck(waits, holders)
+  stuck.keys().min_by(id => (reach(id, waits, holders, stuck), -id))
 }

@@ -1,9 +1,11 @@
+import ./fixtures { wait_behind }
+
 // Each waiter comes with its rivals, and has none if it waits for memory.
 fn victim_of(
-  waits: [(TransactionId, List<TransactionId>)],
+  waiters: [(TransactionId, List<TransactionId>)],
   holders: [TransactionId],
 ) -> TransactionId? {
-  victim(Map.of(waits, ((id, rivals)) => (id, Set.of(rivals))), Set.of(holders))
+  victim(Map.of(waiters, ((id, rivals)) => (id, wait_behind(id, rivals))), Set.of(holders))
 }
 
 test "a chain that ends at a running transaction is no deadlock" {

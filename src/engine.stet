@@ -313,12 +313,12 @@ fn Engine.sweep(edit self, edit session: Session, id: TransactionId, sweep: Swee
   proved require @open.has(id)
 
   of = copy @database.tables[sweep.table_id]
-  var was_waiting = @manager.waits.has(id)
+  var was_waiting = @manager.waiters.has(id)
   while sweep.row_after(session.totals.rows) is some(number) {
     access = Access { owner: id, row: of.row(number), mode: sweep.action.mode() }
-    wait = @manager.acquire(access, of, edit @record, trade => @transcript.traded(trade))
-    if wait is some(blocked) {
-      @transcript.waited(blocked)
+    blocked = @manager.acquire(access, of, edit @record, trade => @transcript.traded(trade))
+    if blocked is some(blockers) {
+      @transcript.waited(@manager.wait_of(id), blockers)
       return :waiting
     }
 
@@ -421,10 +421,10 @@ fn Engine.settle(edit self) {
   claim if succeeds { has_settled() and LockManager.deadlock_victim returned none }
 
   loop {
-    @manager.catch_up(@database.tables, edit @record)
+    @manager.catch_up(edit @record)
 
     // After any change it starts again from the longest wait, so that one gets the first chance.
-    if @manager.waits.keys().any(id => @try_again(id)) { continue }
+    if @manager.waiters.waits.keys().any(id => @try_again(id)) { continue }
     victim = @manager.deadlock_victim() else return
     @break_deadlock(victim)
   }
@@ -432,7 +432,7 @@ fn Engine.settle(edit self) {
 
 // Returns whether that changed anything. It does nothing if it's sure to be in vain.
 fn Engine.try_again(edit self, id: TransactionId) -> Bool {
-  if not @manager.should_try_again(id, @database.tables, edit @record) { return false }
+  if not @manager.should_try_again(id, edit @record) { return false }
 
   before = (@rows_touched, @manager.folds, @manager.splits)
   @advance(copy @open[id])
@@ -486,7 +486,7 @@ fn Engine.roll_back_unfinished(edit self) {
   claim before Engine.begin(_, _) { has_settled() }
 
   while not @open.is_empty() {
-    id = @open.keys().filter(open => not @manager.waits.has(open)).min()
+    id = @open.keys().filter(open => not @manager.waiters.has(open)).min()
       else panic("if every transaction waited, that would be a deadlock")
     @transcript.line = none
     @with_session(

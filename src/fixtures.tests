@@ -3,6 +3,7 @@ import io
 import ./locks { Access, Lock }
 import ./spans { Mode, Page, Row }
 import ./tables { Definition, Table }
+import ./waits { Blocker, Wait }
 
 // Its pages have four rows each, and it has four blocks.
 pub const numbers = Table {
@@ -30,6 +31,12 @@ pub fn page_lock(owner: Int, number: u32, mode: Mode) -> Lock {
 }
 
 pub fn table_lock(owner: Int, mode: Mode) -> Lock { Lock { owner, span: :whole(0), mode } }
+
+// A wait that's in real conflict with these transactions, or is for memory if there are none.
+pub fn wait_behind(owner: Int, rivals: [Int]) -> Wait {
+  blockers = rivals.map(rival => Blocker { lock: reads(rival, 1).row_lock(), blamed: none })
+  Wait(writes(owner, 1), numbers, blockers)
+}
 
 // The names and contents of the files in a folder.
 pub fn files_in(folder: Str) -> Map<Text, List<u8>> {

@@ -7,9 +7,10 @@ with Fs, Disk, FileInfo, FileControl = FakeDisk.new()
 
 type Bench { manager: LockManager, record: TouchRecord, trades: List<Trade> = [] }
 
-fn Bench.touch(edit self, access: Access) -> Wait? {
-  wait = @manager.acquire(access, numbers, edit @record, trade => @trades.push(trade))
-  if wait is not none { return wait }
+// Returns the locks in its way, if it has to wait.
+fn Bench.touch(edit self, access: Access) -> List<Blocker>? {
+  blockers = @manager.acquire(access, numbers, edit @record, trade => @trades.push(trade))
+  if blockers is not none { return blockers }
 
   place = numbers.place(access.row.number)
   match access.mode {
@@ -20,6 +21,12 @@ fn Bench.touch(edit self, access: Access) -> Wait? {
   none
 }
 
+// Returns none if it doesn't have to wait.
+fn Bench.waits_needlessly(edit self, access: Access) -> Bool? {
+  _ = try @touch(access)
+  @manager.wait_of(access.owner).is_needless()
+}
+
 fn Bench.set_budget(edit self, budget: Budget) -> Bool {
   @manager.set_budget(budget, trade => @trades.push(trade))
 }
@@ -28,8 +35,8 @@ fn bench_with(budget: Budget, accesses: [Access]) -> Bench {
   folder = folders.open_or_create("db")
   var bench = Bench { manager: LockManager(budget), record: touches.open(folder) }
   for access in accesses {
-    wait = bench.touch(access)
-    expect wait is none
+    blockers = bench.touch(access)
+    expect blockers is none
   }
 
   bench
@@ -37,13 +44,12 @@ fn bench_with(budget: Budget, accesses: [Access]) -> Bench {
 
 test "a writer waits until the row's holder ends" {
   var bench = bench_with(9, [reads(1, 1)])
-  expect bench.touch(writes(2, 1))?.blockers
-    == [Blocker { lock: reads(1, 1).row_lock(), blamed: none }]
+  expect bench.touch(writes(2, 1)) == [Blocker { lock: reads(1, 1).row_lock(), blamed: none }]
   expect bench.manager.deadlock_victim() is none
 
   bench.manager.release_all(1)
   expect bench.touch(writes(2, 1)) is none
-  expect bench.manager.waits.is_empty() and bench.trades.is_empty()
+  expect bench.manager.waiters.waits.is_empty() and bench.trades.is_empty()
 }
 
 test "a full table folds somebody else's locks, if they save the most" {
@@ -64,7 +70,7 @@ test "a large budget frees a sixteenth of itself at once" {
 
 test "a transaction waits for memory if another's row lock rules out every fold" {
   var bench = bench_with(3, [writes(1, 1), writes(1, 2), reads(2, 3)])
-  expect bench.touch(writes(1, 4))?.blockers == []
+  expect bench.touch(writes(1, 4)) == []
   expect bench.manager.deadlock_victim() is none
 
   expect bench.touch(reads(2, 1)) is not none
@@ -73,7 +79,7 @@ test "a transaction waits for memory if another's row lock rules out every fold"
 
 test "a waiter gets the fold that has become possible since it last tried" {
   var bench = bench_with(3, [writes(1, 1), writes(1, 2), reads(2, 3)])
-  for _ in 0..2 { expect bench.touch(writes(1, 4))?.blockers == [] }
+  for _ in 0..2 { expect bench.touch(writes(1, 4)) == [] }
 
   bench.manager.release_all(2)
   expect bench.touch(reads(3, 9)) is none
@@ -84,10 +90,10 @@ test "a waiter gets the fold that has become possible since it last tried" {
 test "a needless wait ends with a split, as soon as the row locks and one more fit" {
   var bench = bench_with(4, [writes(1, 1), writes(1, 2), reads(2, 9), reads(3, 13), reads(4, 17)])
   broad = page_lock(1, 1, :writing)
-  expect bench.touch(reads(5, 3))?.blockers == [Blocker { lock: broad, blamed: 1 }]
+  expect bench.touch(reads(5, 3)) == [Blocker { lock: broad, blamed: 1 }]
 
   bench.manager.release_all(2)
-  expect bench.touch(reads(5, 3))?.is_needless() == true
+  expect bench.waits_needlessly(reads(5, 3)) == true
 
   bench.manager.release_all(3)
   expect bench.touch(reads(5, 3)) is none
@@ -103,11 +109,10 @@ test "a row that was touched under the broad lock gets a row lock too, and still
     reads(2, 17),
     writes(1, 3),
   ])
-  expect bench.touch(reads(3, 3))?.is_needless() == false
+  expect bench.waits_needlessly(reads(3, 3)) == false
 
   bench.manager.release_all(2)
-  expect bench.touch(reads(3, 3))?.blockers
-    == [Blocker { lock: writes(1, 3).row_lock(), blamed: none }]
+  expect bench.touch(reads(3, 3)) == [Blocker { lock: writes(1, 3).row_lock(), blamed: none }]
 }
 
 test "a table lock whose row locks don't fit splits into pages, which keep the fold's blame" {
@@ -118,8 +123,7 @@ test "a table lock whose row locks don't fit splits into pages, which keep the f
 
   expect bench.touch(writes(5, 6)) is none
   expect bench.trades[1..] == [:split(1, table_lock(1, :reading), 1, 1, 3)]
-  expect bench.touch(writes(5, 4))?.blockers
-    == [Blocker { lock: page_lock(1, 1, :reading), blamed: 1 }]
+  expect bench.touch(writes(5, 4)) == [Blocker { lock: page_lock(1, 1, :reading), blamed: 1 }]
 }
 
 test "a wait ends if somebody else's fold covers the row" {
@@ -130,13 +134,13 @@ test "a wait ends if somebody else's fold covers the row" {
   expect bench.trades == [:fold(1, page_lock(1, 1, :writing), 2, 3)]
 
   expect bench.touch(writes(1, 3)) is none
-  expect bench.manager.waits.is_empty()
+  expect bench.manager.waiters.waits.is_empty()
 }
 
 test "a split that didn't fit is tried again once its owner needs fewer pieces" {
   var bench = bench_with(4, [reads(1, 1), reads(1, 2), reads(2, 9), reads(3, 13), reads(4, 17)])
   bench.manager.release_all(2)
-  expect bench.touch(writes(5, 3))?.is_needless() == true
+  expect bench.waits_needlessly(writes(5, 3)) == true
 
   // Row 1 gets its own lock, and there's as much room as before.
   expect bench.touch(writes(1, 1)) is none
@@ -157,8 +161,8 @@ test "a table lock's split finds the touched rows in every block" {
 
 test "a needless wait is no deadlock while another holder could still end" {
   var bench = bench_with(4, [writes(1, 1), writes(1, 2), writes(2, 9), reads(3, 13), reads(4, 17)])
-  expect bench.touch(reads(2, 3))?.is_needless() == true
-  expect bench.touch(reads(1, 9))?.is_needless() == false
+  expect bench.waits_needlessly(reads(2, 3)) == true
+  expect bench.waits_needlessly(reads(1, 9)) == false
   expect bench.manager.deadlock_victim() is none
 
   // It's one only once the last of the others is stuck too.
@@ -180,7 +184,7 @@ test "a split that didn't fit for one page is still tried for another" {
   for number in [2, 3] { expect bench.touch(reads(1, u32(number))) is none }
   for owner in [2, 3] { bench.manager.release_all(owner) }
 
-  expect bench.touch(writes(5, 4))?.is_needless() == true
+  expect bench.waits_needlessly(writes(5, 4)) == true
   expect bench.touch(writes(6, 6)) is none
 }
 
@@ -193,23 +197,23 @@ test "the fold that would block a waiter is passed over" {
 
 test "a waiter awaits those who touched its row, and not those whose broad locks only cover it" {
   var bench = bench_with(4, [reads(1, 1), reads(1, 2), reads(3, 3), reads(2, 3), reads(4, 9)])
-  expect bench.touch(writes(4, 3))?.blockers.size == 3
+  expect bench.touch(writes(4, 3))?.size == 3
   expect bench.manager.awaited_by(4) == [2, 3]
 }
 
 test "a holder with two locks in the way is awaited once" {
   var bench = bench_with(3, [reads(1, 1), reads(1, 2), reads(1, 3), reads(1, 4), writes(1, 2)])
   expect bench.touch(reads(2, 9)) is none
-  expect bench.touch(writes(2, 2))?.blockers.size == 2
+  expect bench.touch(writes(2, 2))?.size == 2
   expect bench.manager.awaited_by(2) == [1]
 }
 
 test "a needless wait, or a wait for memory, awaits all the other holders" {
   var bench = bench_with(4, [reads(4, 17), writes(1, 1), writes(1, 2), reads(3, 13), reads(2, 9)])
-  expect bench.touch(reads(2, 3))?.is_needless() == true
+  expect bench.waits_needlessly(reads(2, 3)) == true
   expect bench.manager.awaited_by(2) == [1, 3, 4]
 
-  expect bench.touch(reads(5, 21))?.blockers == []
+  expect bench.touch(reads(5, 21)) == []
   expect bench.manager.awaited_by(5) == [1, 2, 3, 4]
 }
 

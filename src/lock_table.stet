@@ -164,6 +164,11 @@ pub fn LockTable.has_room_for(self, access: Access) -> Bool {
   @locks.size < @budget or @locks.get(access.row_lock().key()) is not none
 }
 
+// The same, or that the row needs no lock of its own.
+pub fn LockTable.can_fit(self, access: Access) -> Bool {
+  @has_room_for(access) or @protects(access)
+}
+
 spec fn LockTable.is_clear_for(self, access: Access) -> Bool {
   every lock: Lock {
     if @holds(lock) { not lock.conflicts_with(access.row_lock()) }

@@ -1,12 +1,13 @@
 // Prints what happens in a run, and counts the waits that each fold causes.
 import io
 import system { Stdout }
-import ./lock_manager { Blocker, FoldNumber, LockManager, Trade, Wait }
+import ./lock_manager { LockManager, Trade }
 import ./lock_table { LockTable }
 import ./locks { Lock, TransactionId }
 import ./script { Sweep }
 import ./spans { Row, Span }
 import ./tables { Table }
+import ./waits { Blocker, Cause, FoldNumber, Wait }
 
 // A retry names no more than this many of the transactions that it comes after.
 const max_names = 3
@@ -21,8 +22,6 @@ pub type Reason =
 
 // What a sweep has done so far. `sum` is of the values that it has left in its rows.
 pub data Totals { rows: Int = 0, sum: i128 = 0 }
-
-type Cause = conflict | memory | folds(List<FoldNumber>)
 
 // A wait is printed again when its cause changes, but it's only counted once against each fold.
 data OpenWait { cause: Cause? = none, blamed: Set<FoldNumber> = Set() }
@@ -129,12 +128,6 @@ pub fn Transcript.traded(self, trade: Trade) {
   })
 }
 
-fn cause_of(wait: Wait) -> Cause {
-  if wait.blockers.is_empty() { return :memory }
-  if not wait.is_needless() { return :conflict }
-  :folds(Set.of(wait.blockers.filter_map(blocker => blocker.blamed)).keys().sorted())
-}
-
 fn Transcript.blockers_text(self, blockers: [Blocker]) -> Text {
   blockers
     .sorted_by(blocker => blocker.lock.owner)
@@ -145,16 +138,16 @@ fn Transcript.blockers_text(self, blockers: [Blocker]) -> Text {
     .join(" and ")
 }
 
-// Call this after each try that fails.
-pub fn Transcript.waited(edit self, wait: Wait) {
+// Call this after each try that fails, with the locks that were in its way.
+pub fn Transcript.waited(edit self, wait: Wait, blockers: [Blocker]) {
   id = wait.access.owner
   if not @open_waits.has(id) { @waits += 1 }
   edit open = @open_waits.get_or_insert(id, OpenWait {})
-  cause = cause_of(wait)
+  cause = wait.cause
   if open.cause == cause { return }
   open.cause = cause
 
-  if cause is :folds(numbers) {
+  if cause is :broad_locks(numbers) {
     if open.blamed.is_empty() { @needless_waits += 1 }
     for number in numbers {
       if open.blamed.add(number) { @waits_by_fold.increment(number) }
@@ -165,8 +158,8 @@ pub fn Transcript.waited(edit self, wait: Wait) {
   goal = "to {verb} {@span_text(:row(wait.access.row))}"
   @print(match cause {
     :memory => "{@names[id]} waits {goal}: lock memory is full, and nothing can be folded"
-    :conflict => "{@names[id]} waits {goal}: blocked by {@blockers_text(wait.blockers)}"
-    :folds(_) => "{@names[id]} waits NEEDLESSLY {goal}: blocked by {@blockers_text(wait.blockers)}"
+    :conflict => "{@names[id]} waits {goal}: blocked by {@blockers_text(blockers)}"
+    :broad_locks(_) => "{@names[id]} waits NEEDLESSLY {goal}: blocked by {@blockers_text(blockers)}"
   })
 }
 

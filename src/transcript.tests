@@ -1,12 +1,10 @@
 import system { FakeStdout }
-import ./fixtures { page_lock, table_lock, writes }
-import ./tables { Definition }
+import ./fixtures { numbers, page_lock, table_lock, writes }
 
 with Stdout = FakeStdout.new()
 
 fn three_sessions() -> Transcript {
-  definition = Definition { name: "t", rows: 40, page_rows: 4 }
-  var transcript = Transcript(5, 0, [Table { id: 0, definition, first_block: 0 }])
+  var transcript = Transcript(5, 0, [numbers])
   for at, name in ["ann", "bob", "cy"] { transcript.began(at + 1, name, 0) }
   transcript.line = 7
   transcript
@@ -35,7 +33,10 @@ test "a wait is printed when its cause changes, and counts once against each fol
     [bob, ann],
     [],
   ]
-  for blockers in tries { transcript.waited(Wait { access: writes(3, 6), blockers }) }
+  for blockers in tries {
+    transcript.waited(Wait(writes(3, 6), numbers, blockers), blockers)
+  }
+
   transcript.summarize(LockManager(5))
 
   expect printed()[..4] == [
