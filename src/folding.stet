@@ -90,7 +90,7 @@ fn unopposed(folds: [Fold]) -> List<Fold> { folds.filter(fold => not fold.is_opp
 pub fn Census.new() -> Census { Census {} }
 
 // Call this after each change to the locks.
-pub fn Census.note(edit self, change: Change, locks: LockTable) {
+pub inline fn Census.note(edit self, change: Change, locks: LockTable) {
   match change {
     :granted(lock) => @mark_changed(lock.span)
     :folded(broad, replaced) => {
@@ -114,7 +114,7 @@ pub fn Census.note(edit self, change: Change, locks: LockTable) {
   }
 }
 
-fn Census.mark_changed(edit self, span: Span) {
+inline fn Census.mark_changed(edit self, span: Span) {
   under = if span is :row(row) { Span.page(row.page) } else { span }
 
   // A sweep stays on one page for many rows, and this is quicker than adding it again.

@@ -56,7 +56,7 @@ pub fn GroupIndex.remove(edit self, owner: TransactionId, stretch: Stretch) {
 }
 
 test "an index keeps nothing of the groups that have gone" {
-  (first, second) = (Stretch.of(:whole(0)), Stretch.of(:whole(7)))
+  (first, second) = (Stretch.whole(0), Stretch.whole(7))
   var index = GroupIndex()
   for owner in [1, 2] { index.add(owner, first) }
   index.add(1, second)

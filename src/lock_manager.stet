@@ -233,7 +233,8 @@ fn LockManager.fold_until_within(
 }
 
 // Every change to the locks is followed by a call of this, which tells all that depends on them.
-fn LockManager.note(edit self, change: Change) {
+// It runs for each row, so it and the methods that it calls are inlined.
+inline fn LockManager.note(edit self, change: Change) {
   @peak = max(@peak, @locks.used())
   @census.note(change, @locks)
   @split_sizes.note(change)

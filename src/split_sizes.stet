@@ -25,7 +25,7 @@ fn Known.least(self, contested: Page) -> Int {
 pub fn SplitSizes.new() -> SplitSizes { SplitSizes {} }
 
 // Call this after each change to the locks.
-pub fn SplitSizes.note(edit self, change: Change) {
+pub inline fn SplitSizes.note(edit self, change: Change) {
   match change {
     :granted(lock) | :folded(lock, _) => @allow_for(lock)
     :split(_, pieces) => for piece in pieces { @allow_for(piece) }

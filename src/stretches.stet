@@ -2,25 +2,27 @@
 //
 // A page's rows are cut at each multiple of `stretch_rows`, and each row has a slot in its stretch.
 // The page itself is a stretch with one slot, and so is a table.
-import ./spans { Page, Row, RowNumber, Span }
+import ./spans { Page, Row, RowNumber, Span, TableId }
 
 // The most rows that one stretch has. More would mean fewer stretches to index, but finding a row's
 // locks asks each transaction that has a lock anywhere in its stretch.
 pub const stretch_rows = 256
 
-// A stretch goes by the span in its first slot.
-pub data Stretch { first: Span }
+pub type Stretch = rows(first: Row) | page(Page) | whole(TableId)
 
 pub fn Stretch.of(span: Span) -> Stretch {
-  :row(row) = span else return Stretch { first: span }
-  Stretch.of_rows(row.page, row.number / stretch_rows)
+  match span {
+    :row(row) => Stretch.of_rows(row.page, row.number / stretch_rows)
+    :page(page) => :page(page)
+    :whole(table_id) => :whole(table_id)
+  }
 }
 
 // The page's rows that are in the table's `nth` run of `stretch_rows`, counting from 0.
 pub fn Stretch.of_rows(page: Page, nth: RowNumber) -> Stretch {
   require Int(nth) * stretch_rows <= page.last and page.first <= page.last
 
-  Stretch { first: :row(Row { page, number: max(nth * stretch_rows, page.first) }) }
+  :rows(Row { page, number: max(nth * stretch_rows, page.first) })
 }
 
 pub fn slot_of(span: Span) -> Size {
@@ -29,15 +31,18 @@ pub fn slot_of(span: Span) -> Size {
 }
 
 pub fn Stretch.span_at(self, slot: Size) -> Span {
-  :row(first) = @first else return @first
-  :row(Row { page: first.page, number: u32(first.number + slot) })
+  match self {
+    :rows(first) => :row(Row { page: first.page, number: u32(first.number + slot) })
+    :page(page) => :page(page)
+    :whole(table_id) => :whole(table_id)
+  }
 }
 
 // Whether some span has this slot in this stretch.
 pub spec fn Stretch.has_slot(self, slot: Int) -> Bool {
-  :row(first) = @first else return slot == 0
+  :rows(first) = self else return slot == 0
   number = first.number + slot
-  Stretch.of(@first) == self
+  Stretch.of(:row(first)) == self
     and number <= first.page.last
     and number / stretch_rows == first.number / stretch_rows
 }

@@ -85,7 +85,7 @@ pub fn Waiters.remove(edit self, id: TransactionId) {
 }
 
 // Call this after each change to the locks.
-pub fn Waiters.note(edit self, change: Change) {
+pub inline fn Waiters.note(edit self, change: Change) {
   if @waits.is_empty() { return }
   match change {
     :granted(lock) => @active.add((lock.owner, lock.span.table_id()))
