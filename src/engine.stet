@@ -15,6 +15,8 @@ import ./sidelines { RetryLimit, Sidelines }
 import ./tables { Place, Table }
 import ./touches { TouchRecord }
 import ./transcript { Reason, Totals, Transcript }
+import ./waiters { Waiters }
+import ./waits { Wait }
 
 data Queued { line: Int, statement: Statement }
 
@@ -137,6 +139,8 @@ pub fn run(folder: Path, source: [u8], budget: Budget, retry_limit: RetryLimit) 
   claim never uses Transcript.rolled_back except [Engine.roll_back]
   claim never uses Sidelines.note_end except [Engine.end]
   claim never uses Transcript.budget_set except [Engine.set_budget]
+  claim never uses Waiters.put except [LockManager.acquire]
+  claim never uses Wait.add_rival except [LockManager.catch_up]
 
   var lines = List<Line>()
   opened = database.open_or_create(folder, existing => lines = script.parse(source, existing))

@@ -8,7 +8,7 @@ import ./splitting { Detail, Plan, room_for_pieces }
 import ./tables { Table }
 import ./touches { TouchRecord }
 import ./waiters { Waiters }
-import ./waits { Blocker, FoldNumber, Wait, has_conflicting_touch, is_real_conflict }
+import ./waits { Blocker, FoldNumber, Wait, has_conflicting_touch, is_real_conflict, is_rival }
 
 // Ranking the folds reads every page that could be folded. Freeing this fraction of the budget at
 // once, where page locks can, keeps that from happening every few rows.
@@ -43,6 +43,14 @@ spec fn keeps_touched(before: LockTable, after: LockTable, of: Table, record: To
   }
 }
 
+spec fn LockManager.has_wait(self, access: Access, blockers: [Blocker]) -> Bool {
+  @waiters.waits.get(access.owner) is some(wait) and wait.access == access and wait.is_for(blockers)
+}
+
+spec fn LockManager.is_needless(self, id: TransactionId) -> Bool {
+  @waiters.waits.get(id) is some(wait) and wait.is_needless()
+}
+
 // Returns none once the row is protected, and the caller then has to note its touch in `record`.
 // Otherwise the transaction waits, and this returns the locks in its way, if any. After a wait, ask
 // again for the same access. `of` is the row's table.
@@ -62,10 +70,7 @@ pub fn LockManager.acquire(
   claim if record.is_intact { keeps_touched(old @locks, @locks, of, record) }
 
   // A wait is only called needless if nobody in its way has touched the row in a conflicting way.
-  claim if succeeds
-      and result is not none
-      and @wait_of(access.owner).is_needless()
-      and record.is_intact {
+  claim if succeeds and result is not none and record.is_intact and @is_needless(access.owner) {
     every lock: Lock {
       if @locks.holds(lock) and lock.conflicts_with(access.row_lock()) {
         not has_conflicting_touch(lock.owner, access, of, record)
@@ -73,9 +78,14 @@ pub fn LockManager.acquire(
     }
   }
 
+  // Its wait is on record, and goes with the blockers that are returned.
+  claim if succeeds and result is some(blockers) { @has_wait(access, blockers) }
+
   // The deadlock search is told of just those whose locks are in real conflict with it.
-  claim if succeeds and result is some(blockers) {
-    @wait_of(access.owner).has_rivals_among(blockers)
+  claim if succeeds and result is not none and record.is_intact {
+    @waiters.waits.get(access.owner) is some(wait) and every id: TransactionId {
+      wait.rivals.has(id) == is_rival(id, access, of, @locks, record)
+    }
   }
 
   // A wait can end here too, if a fold for somebody else has widened one of the waiter's locks.
@@ -112,6 +122,17 @@ pub fn LockManager.acquire(
   none
 }
 
+// A fold is blamed just if the lock's owner hasn't touched the row in a conflicting way.
+spec fn is_blamed_rightly(
+  blocker: Blocker,
+  access: Access,
+  of: Table,
+  record: TouchRecord,
+) -> Bool {
+  Lock { owner, span, .. } = blocker.lock
+  (blocker.blamed is none) == (span is :row(_) or has_conflicting_touch(owner, access, of, record))
+}
+
 fn LockManager.find_blockers(
   self,
   access: Access,
@@ -121,22 +142,24 @@ fn LockManager.find_blockers(
   proved require of.has(access.row)
 
   claim record.has_touches_of(old record)
-  claim if succeeds and record.is_intact and result.all(blocker => blocker.blamed is not none) {
+  claim if succeeds {
     every lock: Lock {
-      if @locks.holds(lock) and lock.conflicts_with(access.row_lock()) {
-        not has_conflicting_touch(lock.owner, access, of, record)
-      }
+      (@locks.holds(lock) and lock.conflicts_with(access.row_lock()))
+        == any blocker in result { blocker.lock == lock }
     }
+  }
+
+  claim if succeeds and record.is_intact {
+    every blocker in result { is_blamed_rightly(blocker, access, of, record) }
   }
 
   blocking = @locks.blockers(access)
   var blockers = List<Blocker>()
   for at, lock in blocking {
     invariant blockers.size == at
-    invariant every done in 0..at {
-      if record.is_intact and blockers[done].blamed is not none {
-        not has_conflicting_touch(blocking[done].owner, access, of, record)
-      }
+    invariant every done in 0..at { blockers[done].lock == blocking[done] }
+    invariant if record.is_intact {
+      every blocker in blockers { is_blamed_rightly(blocker, access, of, record) }
     }
 
     blamed = if is_real_conflict(lock, access, of, edit record) { none } else { @origins[lock] }
@@ -153,8 +176,10 @@ fn LockManager.start_waiting(
   blockers: [Blocker],
   edit record: TouchRecord,
 ) {
+  proved require of.has(access.row)
+
   claim identical(@locks, old @locks) and record.has_touches_of(old record)
-  claim if succeeds { @wait_of(access.owner).has_rivals_among(blockers) }
+  claim if succeeds { @has_wait(access, blockers) }
 
   var wait = Wait(access, of, blockers)
   for blocker in blockers {
@@ -326,6 +351,11 @@ pub fn LockManager.wait_of(self, id: TransactionId) -> read Wait { @waiters.wait
 // Tells each waiter of what has come into its way since the last call.
 pub fn LockManager.catch_up(edit self, edit record: TouchRecord) {
   claim identical(@locks, old @locks) and record.has_touches_of(old record)
+
+  // The deadlock search is only told of those whose locks are in real conflict with a waiter.
+  claim if record.is_intact {
+    @waiters.has_gained_real_rivals_only(old @waiters, @locks, old record)
+  }
 
   @waiters.catch_up(@locks, edit @split_sizes, edit record)
 }

@@ -201,6 +201,17 @@ test "a waiter awaits those who touched its row, and not those whose broad locks
   expect bench.manager.awaited_by(4) == [2, 3]
 }
 
+test "between tries, a waiter only gains a rival who has touched its row in a conflicting way" {
+  var bench = bench_with(4, [writes(1, 1), writes(1, 2), reads(2, 9), reads(3, 13), reads(4, 17)])
+  expect bench.waits_needlessly(reads(5, 3)) == true
+
+  (touch, is_conflict) = each((writes(1, 4), false), (reads(1, 3), false), (writes(1, 3), true))
+  expect bench.touch(touch) is none
+  bench.manager.catch_up(edit bench.record)
+  expect bench.manager.wait_of(5).rivals.has(1) == is_conflict
+  expect bench.manager.should_try_again(5, edit bench.record) == is_conflict
+}
+
 test "a holder with two locks in the way is awaited once" {
   var bench = bench_with(3, [reads(1, 1), reads(1, 2), reads(1, 3), reads(1, 4), writes(1, 2)])
   expect bench.touch(reads(2, 9)) is none

@@ -129,7 +129,7 @@ pub fn LockStore.held_on(self, broad: Span) -> List<Lock> {
 }
 
 fn LockStore.groups_in_page(self, page: Page) -> List<GroupKey> {
-  claim every key in result { Span.page(page).contains(key.stretch.span_at(0)) }
+  claim every key in result { Span.page(page).contains(key.stretch.first_span()) }
   claim every key: Key {
     if @modes.has(key) and Span.page(page).contains(key.span) { result.has(group_key(key)) }
   }
@@ -166,11 +166,11 @@ pub fn LockStore.inside(self, broad: Span) -> List<Lock> {
     invariant every lock: Lock {
       found.has(lock)
         == (@holds(lock)
-          and broad.contains(Stretch.of(lock.span).span_at(0))
+          and broad.contains(Stretch.of(lock.span).first_span())
           and not _rest.has(group_key(lock.key())))
     }
 
-    if broad.contains(key.stretch.span_at(0)) { push_locks(edit found, key, group) }
+    if broad.contains(key.stretch.first_span()) { push_locks(edit found, key, group) }
   }
 
   found

@@ -153,6 +153,10 @@ pub fn LockTable.blockers(self, access: Access) -> List<Lock> {
 
 // The locks of this one transaction that stand in the way of the access.
 pub fn LockTable.blockers_held_by(self, owner: TransactionId, access: Access) -> List<Lock> {
+  claim every lock in result {
+    @holds(lock) and lock.owner == owner and lock.conflicts_with(access.row_lock())
+  }
+
   access.row.spans().filter_map(span => {
     lock = Lock { owner, span, mode: try @locks.get(Key { owner, span }) }
     if lock.conflicts_with(access.row_lock()) { lock } else { none }

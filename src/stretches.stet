@@ -30,12 +30,17 @@ pub fn slot_of(span: Span) -> Size {
   row.number - max(row.number / stretch_rows * stretch_rows, row.page.first)
 }
 
-pub fn Stretch.span_at(self, slot: Size) -> Span {
+pub fn Stretch.first_span(self) -> Span {
   match self {
-    :rows(first) => :row(Row { page: first.page, number: u32(first.number + slot) })
+    :rows(first) => :row(first)
     :page(page) => :page(page)
     :whole(table_id) => :whole(table_id)
   }
+}
+
+pub fn Stretch.span_at(self, slot: Size) -> Span {
+  :rows(first) = self else return @first_span()
+  :row(Row { page: first.page, number: u32(first.number + slot) })
 }
 
 // Whether some span has this slot in this stretch.

@@ -3,11 +3,11 @@
 import ./deadlock { Holders, Waits, is_stuck }
 import ./folding { Census }
 import ./lock_table { LockTable }
-import ./locks { Access, Change, TransactionId }
+import ./locks { Access, Change, Lock, TransactionId }
 import ./spans { TableId }
 import ./split_sizes { SplitSizes }
 import ./touches { TouchRecord }
-import ./waits { Wait, is_real_conflict }
+import ./waits { Wait, is_real_conflict, is_rival, same_touches_same_rivals }
 
 pub type Waiters {
   // In the order that they began.
@@ -106,6 +106,20 @@ pub fn Waiters.note_touch(edit self, access: Access) {
   if not @waits.is_empty() { @active.add((access.owner, access.row.page.table_id)) }
 }
 
+// Whether each wait is one from `before`, and any rival that it has gained is in real conflict.
+pub spec fn Waiters.has_gained_real_rivals_only(
+  self,
+  before: Waiters,
+  locks: LockTable,
+  record: TouchRecord,
+) -> Bool {
+  every id: TransactionId {
+    if @waits.get(id) is some(wait) {
+      before.waits.get(id) is some(was) and wait.has_gained_real_rivals_only(was, locks, record)
+    }
+  }
+}
+
 // Tells each waiter of what has come into its way. Only those who have been active are looked at.
 pub fn Waiters.catch_up(
   edit self,
@@ -114,21 +128,52 @@ pub fn Waiters.catch_up(
   edit record: TouchRecord,
 ) {
   claim record.has_touches_of(old record)
+  claim if record.is_intact { @has_gained_real_rivals_only(old self, locks, old record) }
 
   for (holder, table_id) in replace(edit @active, Set()) {
+    invariant if record.is_intact { @has_gained_real_rivals_only(old self, locks, old record) }
+
     for at in 0..@waits.size {
+      invariant if record.is_intact { @has_gained_real_rivals_only(old self, locks, old record) }
+
       access = @waits.value_at(at).access
       if access.row.page.table_id != table_id { continue }
       for lock in locks.blockers_held_by(holder, access) {
-        wait = @waits.value_at(at)
-        if not wait.rivals.has(holder) and is_real_conflict(lock, access, wait.of, edit record) {
-          @add_rival(@waits.key_at(at), holder)
-        }
+        invariant if record.is_intact { @has_gained_real_rivals_only(old self, locks, old record) }
+        invariant at < @waits.size and @waits.value_at(at).access == access
 
-        @waits.value_at(at).watch_for_split(lock, locks, edit sizes, edit record)
+        proof same_touches_same_rivals(record, old record, locks)
+        @note_blocker(at, lock, locks, edit sizes, edit record)
       }
     }
   }
+}
+
+// Tells the waiter at this position of a lock that's in its way.
+fn Waiters.note_blocker(
+  edit self,
+  at: Size,
+  lock: Lock,
+  locks: LockTable,
+  edit sizes: SplitSizes,
+  edit record: TouchRecord,
+) {
+  proved require at < @waits.size and locks.holds(lock)
+  proved require lock.conflicts_with(@waits.value_at(at).access.row_lock())
+
+  claim record.has_touches_of(old record)
+  claim if record.is_intact { @has_gained_real_rivals_only(old self, locks, old record) }
+
+  wait = @waits.value_at(at)
+  if not wait.rivals.has(lock.owner) and is_real_conflict(lock, wait.access, wait.of, edit record) {
+    prove if record.is_intact {
+      is_rival(lock.owner, wait.access, wait.of, locks, old record)
+    }
+
+    @add_rival(@waits.key_at(at), lock.owner)
+  }
+
+  @waits.value_at(at).watch_for_split(lock, locks, edit sizes, edit record)
 }
 
 fn Waiters.add_rival(edit self, id: TransactionId, rival: TransactionId) {

@@ -35,6 +35,7 @@ pub type Wait {
   // Whether its own locks on the row have changed since that try, or those that it's blaming.
   is_stale: Bool = false,
 }
+  claim @of.has(@access.row)
 
 pub spec fn has_conflicting_touch(
   holder: TransactionId,
@@ -45,6 +46,38 @@ pub spec fn has_conflicting_touch(
   record.has(of, Access { owner: holder, row: access.row, mode: :writing })
     or (access.mode is :writing
       and record.has(of, Access { owner: holder, row: access.row, mode: :reading }))
+}
+
+// Whether the holder has a lock in the way of the access, and has either locked that very row or
+// touched it in a conflicting way.
+pub spec fn is_rival(
+  holder: TransactionId,
+  access: Access,
+  of: Table,
+  locks: LockTable,
+  record: TouchRecord,
+) -> Bool {
+  row = access.row
+  holds_against(holder, :row(row), access, locks)
+    or (has_conflicting_touch(holder, access, of, record)
+      and (holds_against(holder, :page(row.page), access, locks)
+        or holds_against(holder, :whole(row.page.table_id), access, locks)))
+}
+
+// Whether the holder has a lock on just this span that conflicts with the access.
+spec fn holds_against(holder: TransactionId, span: Span, access: Access, locks: LockTable) -> Bool {
+  holder != access.owner
+    and (locks.holds(Lock { owner: holder, span, mode: :writing })
+      or (access.mode is :writing and locks.holds(Lock { owner: holder, span, mode: :reading })))
+}
+
+// Reading the record moves its sheets about, but makes nobody a rival.
+pub proof fn same_touches_same_rivals(record: TouchRecord, before: TouchRecord, locks: LockTable) {
+  claim if record.is_intact and record.has_touches_of(before) {
+    every holder: TransactionId, access: Access, of: Table {
+      is_rival(holder, access, of, locks, record) == is_rival(holder, access, of, locks, before)
+    }
+  }
 }
 
 // Whether this lock in the way of `blocked` would still be there if it were split into row locks.
@@ -61,6 +94,10 @@ pub fn is_real_conflict(lock: Lock, blocked: Access, of: Table, edit record: Tou
 
 // Begins a wait, after a try that found these locks in its way.
 pub fn Wait.new(access: Access, take of: Table, blockers: [Blocker]) -> Wait {
+  proved require of.has(access.row)
+
+  claim result.access == access and result.is_for(blockers)
+
   conflicts = blockers.filter(blocker => blocker.blamed is none)
   cause = if blockers.is_empty() {
     Cause.memory
@@ -75,10 +112,26 @@ pub fn Wait.new(access: Access, take of: Table, blockers: [Blocker]) -> Wait {
 
 pub fn Wait.is_needless(self) -> Bool { @cause is :broad_locks(_) }
 
-pub spec fn Wait.has_rivals_among(self, blockers: [Blocker]) -> Bool {
-  every id: TransactionId {
-    @rivals.has(id)
-      == any blocker in blockers { blocker.blamed is none and blocker.lock.owner == id }
+// Whether its cause and its rivals are those that these blockers give.
+pub spec fn Wait.is_for(self, blockers: [Blocker]) -> Bool {
+  @is_needless() == (blockers.size > 0 and every blocker in blockers { blocker.blamed is not none })
+    and every id: TransactionId {
+      @rivals.has(id)
+        == any blocker in blockers { blocker.blamed is none and blocker.lock.owner == id }
+    }
+}
+
+// Whether this is the wait `before`, and any rival that it has gained is in real conflict with it.
+pub spec fn Wait.has_gained_real_rivals_only(
+  self,
+  before: Wait,
+  locks: LockTable,
+  record: TouchRecord,
+) -> Bool {
+  @access == before.access and identical(@of, before.of) and every id: TransactionId {
+    if @rivals.has(id) {
+      before.rivals.has(id) or is_rival(id, @access, @of, locks, record)
+    }
   }
 }
 
