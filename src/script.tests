@@ -30,6 +30,11 @@ test "a budget line belongs to no session, though a session may have that name" 
   ]
 }
 
+test "a byte-order mark is refused, and CR alone doesn't end a line" {
+  expect problem_in("\u{feff}# setup") == :bad_command
+  expect parse("# setup\rlocks\r", existing) == []
+}
+
 test sweep_in {
   "a: scan t 7"                  => Sweep { table_id: 0, first: 7, last: 7, stride: 1, action: :scan }
   "a: scan t by 3"               => Sweep { table_id: 0, first: 1, last: 20, stride: 3, action: :scan }

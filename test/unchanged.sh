@@ -1,7 +1,7 @@
 #!/bin/sh
-# The engine skips work that it knows to be in vain, and that mustn't show. These random scripts have
-# to print just what they would if every fold ranked every lock, and every waiter tried again after
-# every line. They're larger than the model's in src/engine.tests, and so are their budgets.
+# The engine skips work that it knows to be in vain, and that mustn't show. These random scripts
+# have to print just what they would if every fold ranked every lock, and every waiter tried again
+# after every line. They're larger than the model's in src/engine.tests, and so are their budgets.
 #
 # unchanged.sums has each script's seed, and the checksum and size of its transcript.
 set -e
