@@ -95,8 +95,8 @@ None.
 - If a crash leaves commits in the log, and the log is then damaged, cut short or removed, each run
   and dump says that it's damaged, and exits with 1. Removing both `log` and `log_length` accepts
   the rows as they are, where a commit may be missing or half saved.
-- If the disk loses or damages a write to `touched`, the run stops when it reads that part back, says
-  that the file is damaged, and exits with 1. Its open transactions leave nothing behind.
+- If the disk loses or damages a write to `touched`, the run stops when it reads that part back,
+  says that the file is damaged, and exits with 1. Its open transactions leave nothing behind.
 - If the disk fills up, the run stops and exits with 1. A dump still works. The next run gives back
   the space that an unfinished transaction or `create` took.
 - A run or a dump waits while another is using the folder. It keeps to the folder that it opened,

@@ -1,19 +1,38 @@
 # Row Locks on a Budget
 
-A table engine with room for only so many locks. It runs scripted scans and updates over logged
-tables. When lock memory fills, it folds somebody's row locks into a page or table lock. When that
-lock blocks someone and memory allows, it rebuilds the narrow locks from a disk record of touched
-rows. The transcript shows each trade, and the needless waits that it caused.
+This is a small table engine that shows what a database can do when it runs out of memory for locks.
+You give it a script in which several sessions scan and update rows, and a *budget*, which is how
+many locks fit in memory. It runs the script on tables that it keeps in a folder, and prints a
+transcript of who got to do what, and who had to wait.
+
+A transaction normally takes one lock for each row that it touches. When the budget is used up, the
+engine *folds* many of one transaction's row locks into a single *broad* lock, on a page of rows or
+on the whole table. That saves memory, but a broad lock also covers rows that its owner never
+touched. If another transaction has to wait for it, though nobody in its way has touched the row in
+a conflicting way, the wait is *needless*. So when a broad lock blocks someone and memory allows,
+the engine *splits* it back into narrow locks, from a record of touched rows that it keeps on disk.
+Folds and splits are both called *trades*. The transcript shows each trade, and the needless waits
+that it caused.
 
 ## Running it
 
+These commands build the program, run an example in a new database, and print the rows that it
+saved:
+
     stet build
+    rm -rf tmp/db
     tmp/main run tmp/db examples/payday.txt --budget 6
     tmp/main dump tmp/db
 
-`run FOLDER SCRIPT` makes the database if it's missing, and reads standard input if SCRIPT is `-`.
-`--budget` is the budget that the run starts with, 1,000 locks by default. `--retries` is 0.
-`dump FOLDER` prints each committed row as `TABLE ROW VALUE`.
+The database stays in its folder from one run to the next, and the example creates a table, so a
+second run there is refused because the table exists. Removing the folder, as above, starts afresh.
+
+- `run FOLDER SCRIPT` runs a script, and makes the database if it's missing. It reads standard input
+  if SCRIPT is `-`.
+- `--budget N` sets the budget that the run starts with, which is 1,000 locks by default.
+- `--retries N` sets how many times a deadlock's victim may be retried, which is 0 by default.
+- `dump FOLDER` prints each committed row as `TABLE ROW VALUE`.
+
 The exit code is 2 for a mistake in the script or the options, and 1 if a file can't be used.
 
 This is the example's script:
@@ -30,7 +49,8 @@ This is the example's script:
     teller: commit
 
 In its transcript, each event begins with the number of the script line that it belongs to. S is a
-shared lock, and X an exclusive one. A split has the number of the fold that it undoes.
+shared lock, and X an exclusive one. The brackets give the locks in memory and the budget. A split
+has the number of the fold that it undoes.
 
        2  created accounts: 16 rows in 2 pages
        3  payday updated 4 rows of accounts, sum 600 [4/6 locks]
@@ -61,9 +81,12 @@ shared lock, and X an exclusive one. A split has the number of the fold that it 
 
 ## Scripts
 
+A script has one command on each line, and `#` begins a comment. NAME is a session, which runs one
+transaction after another.
+
 | Line | What it does |
 |-|-|
-| `create TABLE rows N page N value N` | Makes a table, with that many rows, rows to a page, and first value. Rows are numbered from 1, and each holds a 64-bit integer. |
+| `create TABLE rows N page N value N` | Makes a table, with that many rows, rows to a page, and first value. It's a mistake if the table exists. Rows are numbered from 1, and each holds a 64-bit integer. |
 | `NAME: scan TABLE [FIRST..LAST] [by N]` | Reads every Nth row of the range, and prints their sum. The range can be one number, and is the whole table by default. |
 | `NAME: update TABLE [FIRST..LAST] [by N] add N` | Adds to those rows, and prints their new sum. `set N` replaces them instead. |
 | `NAME: commit`, `NAME: abort` | Ends the session's transaction. Its next line begins another. |
@@ -107,7 +130,7 @@ rows as they now are, and it keeps its age. This is examples/retry.txt:
     ann: update stock 2 add 5    # and ann for bob, who is younger
     ann: commit
 
-And this is its transcript:
+And this is what `tmp/main run tmp/db examples/retry.txt --retries 3` prints:
 
        2  created stock: 4 rows in 2 pages
        3  ann updated 1 row of stock, sum 95 [1/1000 locks]
@@ -129,8 +152,8 @@ And this is its transcript:
     trades: 0 folds, 0 splits
     waits: 2, of which 0 needless
 
-`transactions:` counts each one once, by how it finally ended. Trades and waits count every try. A
-transaction that overflows, or whose own locks fill the budget, isn't retried.
+The summary counts each transaction once, by how it finally ended, and counts the trades and waits
+of every try. A transaction that overflows, or whose own locks fill the budget, isn't retried.
 
 ## How it trades
 
@@ -141,25 +164,37 @@ free. If other transactions' locks rule out every fold, the transaction waits fo
 
 **Splitting.** A broad lock that blocks someone goes back to one lock for each touched row, if those
 fit. Failing that, a table lock goes back to row locks on the contested page and page locks
-elsewhere. Otherwise the wait goes on until memory is freed or the holder ends. It's *needless* if
-no holder has touched the row in a conflicting way.
+elsewhere. Otherwise the wait goes on until memory is freed or the holder ends.
 
 **Files.** The folder has a `catalog`, the tables' `blocks`, a redo `log` with its `log_length`, and
 `touched`, which holds open transactions' touched rows and uncommitted values. All are checksummed.
 While a table is being made there's also a `next_catalog`, which is how the rows of an unfinished
 `create` are told from those of a table that an out-of-date catalog leaves out. The empty file
 `uses_next_catalog` says that this folder keeps to that.
-Besides the locks, memory holds the script and an index entry for each 511-row block that an open
-transaction has touched. For a waiter, it holds who is in its way. For a retry, it holds the
-transaction's lines and whom it stands aside for, and nothing for each row.
-Updating ten million rows within 1,000 locks takes about a second and under 15 MB.
+
+**Memory.** Besides the locks, memory holds the script and an index entry for each 511-row block
+that an open transaction has touched. For a waiter, it holds who is in its way. For a retry, it
+holds the transaction's lines and whom it stands aside for, and nothing for each row. Updating ten
+million rows within 1,000 locks takes about a second and under 15 MB.
 
 ## Limits
 
-- The victim is always the youngest, even if its rollback doesn't end the deadlock. So one tangle can
-  roll back two transactions where one would do.
-- An out-of-date copy of the rows isn't noticed. If `blocks` is replaced by an older copy, or the disk
-  loses a write that it said was synced, the old rows are read without a warning.
+### Scripts
+- A script that begins with a byte-order mark is refused, even if its first line is a comment.
+- A line ends at LF or CR LF, and not at CR alone. So in a script whose lines end in CR, a comment
+  swallows all that follows it. If it begins with one, nothing runs, and the exit code is 0.
+
+### Deadlocks
+- Two transactions that share no row can deadlock through their broad locks, if there isn't the
+  memory to split either. One of them is then rolled back.
+- The victim is always the youngest, even if its rollback doesn't end the deadlock. So one tangle
+  can roll back two transactions where one would do.
+
+### Files
+- A database's file can't be a link that leads out of its folder. Runs and dumps are then refused.
+- `dump` refuses a folder that's written as `db/.`, though it takes `db` and `db/`.
+- An out-of-date copy of the rows isn't noticed. If `blocks` is replaced by an older copy, or the
+  disk loses a write that it said was synced, the old rows are read without a warning.
 - A database from an earlier version has no `uses_next_catalog` until a script has run on it. Until
   then, an old catalog isn't noticed if all the rows that it leaves out hold one value, as in a
   table that was never updated. A dump leaves those out, and a run erases them as an unfinished
@@ -169,8 +204,11 @@ Updating ten million rows within 1,000 locks takes about a second and under 15 M
   that check and the rename of a new `catalog` or `log`, which then replaces the one that was put
   there. Copying over the files in place, as `cp backup/* db` does, is only noticed once `catalog`
   has been copied, and a save that's under way by then still writes into them.
-- Thousands of waiters take seconds, since each is looked at after every line. 2,000 take a second
-  or two, and 5,000 take 2 to 10. 900 writers behind 900 readers take 1 to 5.
+
+### Time and memory
+- Thousands of waiters take seconds, since each is looked at after every line. A run with 2,000
+  takes a second or two, and one with 5,000 takes 2 to 10. One with 900 writers behind 900 readers
+  takes 1 to 5.
 - A needless wait is printed again, with all who are still in its way, each time one of them ends.
   With 200 writers behind 200 readers' table locks, that's 185 MB of transcript and 3 seconds. Twice
   as many of each print eight times as much.
@@ -187,7 +225,9 @@ Updating ten million rows within 1,000 locks takes about a second and under 15 M
 
 ## What's proved, and what's tested
 
-Proved, for all inputs:
+`stet prove` checks the proofs, and `stet test --scripts` runs the tests.
+
+These rules are proved, for all inputs:
 - The lock table never holds more locks than its budget, however that's changed.
 - A `budget` line either sets the budget, or is refused and changes neither it nor any lock. It's
   never refused if the locks fit already, and a refused one is never reported as set.
@@ -198,9 +238,12 @@ Proved, for all inputs:
   change of budget, until that transaction ends. Ending one frees only its own locks.
 - A split reads back just the rows that were recorded as touched. No two rows share a place on disk.
 - A wait is only found needless if nobody in its way has touched the row in a conflicting way.
+- A waiter's *rivals* are those with a lock in its way who have locked that very row, or touched it
+  in a conflicting way. Each try puts just those on record, and anybody who is added between tries
+  is one too.
 - The deadlock search picks a victim whenever some waiters are stuck, and only picks one who is.
-  Waiters are stuck if each needs one of them to end first. In a needless wait, or a wait for memory,
-  a waiter is only stuck if every holder of locks is.
+  Waiters are stuck if each needs one of them to end first. In a needless wait, or a wait for
+  memory, a waiter is only stuck if every holder of locks is.
 - Once a transaction has freed its locks, no new one or retry begins until that search has found no
   deadlock. After a `budget` line the same holds, and the next line waits for that search too.
 - A transaction only gives up to end a deadlock if it has no retry left, and only stands aside if it
@@ -213,17 +256,16 @@ Proved, for all inputs:
   are only freed after its commit or rollback has been reported.
 - The line that reports a commit or a new table is written out at once, and not left in a buffer.
 
-Where the proofs stop:
+This is where the proofs stop:
 - Reading the script and the options is only tested, so the same goes for whether the engine uses
   the rows, the budget and the number of retries that you asked for.
-- Those about touched rows, needless waits and what a try begins with assume that the `touched` file
-  gives back what was last written to it, or else an error.
-- The deadlock search goes by whom each waiter is on record as waiting for. That record matches its
-  wait whenever it has just tried. Keeping it up to date between tries is only tested, and so is
-  that a waiter tries again whenever that could help, longest wait first, and so gets the memory
-  that's freed or added.
-- One who merely waits behind a deadlock is stuck too. That the victim is in the deadlock itself, and
-  is its youngest member, is only tested.
+- Those about touched rows, needless waits, rivals and what a try begins with assume that the
+  `touched` file gives back what was last written to it, or else an error.
+- The deadlock search goes by the rivals that are on record. It's only tested that no new rival is
+  missed between tries, and that one who ends is taken off. So is that a waiter tries again whenever
+  that could help, longest wait first, and so gets the memory that's freed or added.
+- One who merely waits behind a deadlock is stuck too. That the victim is in the deadlock itself,
+  and is its youngest member, is only tested.
 - Those about retries go by the engine's own ids and counts. That just the victim's lines are run
   again, that its retries are counted rightly, and that its retry does come, is only tested.
 - They don't cover the rows' values, the redo log or the transcript's words, so that a commit really
@@ -231,7 +273,7 @@ Where the proofs stop:
 - They'd all hold if nothing were ever folded or split, and every budget that needs a fold were
   refused. That trades are made is only tested.
 
-Checked at run time:
+These rules are checked as the program runs:
 - A retry only begins when it awaits nobody, and a session's lines only run in an open transaction.
 - The lock that a split replaces is held, and its pieces fit in the budget.
 - All that's read from the database's files matches its checksum. In `touched`, that also catches a
@@ -239,7 +281,7 @@ Checked at run time:
 - The log still has every commit that the tables depend on, before any of them is redone. If
   `log_length` is missing or damaged too, commits lost from the log's end aren't noticed.
 
-Only tested:
+The rest is only tested:
 - Random scripts are compared with a model. They scan, add, set and overflow, on small tables and
   across the blocks of larger ones.
   - Commits give the same answers as if they ran one at a time, and the transcript lists a lock for
@@ -256,9 +298,9 @@ Only tested:
   - With `budget` lines, the brackets and the summary show the right budget, and added memory goes
     to the longest wait first. A line is refused just when no folds could make the locks fit, and
     its folds stop as soon as they do.
-- Which fold is chosen, against a ranking of every lock, and that a split is only passed over if it
-  wouldn't fit.
-- 400 larger random scripts print just what they did before the engine learned to skip work.
+- The choice of a fold is compared with a ranking of every lock, and a split is only passed over if
+  it wouldn't fit.
+- The transcripts of 400 larger random scripts are compared with checksums that are on file.
 - Through simulated kills, power cuts and failing disks, a reported commit is kept, and no commit or
   new table is half saved. Two runs on one folder take turns.
 - Wherever a run was killed, an older catalog is refused, and so is a wrong script, with no file
@@ -266,8 +308,8 @@ Only tested:
 - Whenever its folder is replaced, a run saves all that it reports in the one that it opened.
 - Damage to the log, its length or the blocks after a crash is reported, or costs nothing. A full
   disk leaves the tables readable.
-- The scripts in test/many_sessions.sh and test/behind_*.sh, where up to 5,000 sessions wait for rows,
-  splits or lock memory, finish in seconds. So do those in test/folds_among_many_locks.sh, which fold
-  thousands of times beside up to 200,000 other locks.
-- With enough retries, 600 transfers among 20 tellers are each saved once, at budgets of 1,000 and 6.
+- Runs finish in seconds when up to 5,000 sessions wait for rows, splits or lock memory. So do runs
+  that fold thousands of times beside up to 200,000 other locks.
+- With enough retries, 600 transfers among 20 tellers are each saved once, at budgets of 1,000 and
+  6.
 - Half a million row locks are folded to fit a lower budget, and split again under a higher one.
