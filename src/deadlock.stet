@@ -2,8 +2,9 @@
 import ./locks { TransactionId }
 import ./waits { Rivals, Wait }
 
-// Transactions that aren't keys here are running, and will end.
-pub type Waits = Map<TransactionId, Wait>
+// Transactions that aren't keys here are running, and will end. The waits are boxed because ending
+// one moves all those after it.
+pub type Waits = Map<TransactionId, Box<Wait>>
 
 // The transactions that hold locks.
 pub type Holders = Set<TransactionId>

@@ -5,7 +5,7 @@ fn victim_of(
   waiters: [(TransactionId, List<TransactionId>)],
   holders: [TransactionId],
 ) -> TransactionId? {
-  victim(Map.of(waiters, ((id, rivals)) => (id, wait_behind(id, rivals))), Set.of(holders))
+  victim(Map.of(waiters, ((id, rivals)) => (id, Box.of(wait_behind(id, rivals)))), Set.of(holders))
 }
 
 test "a chain that ends at a running transaction is no deadlock" {

@@ -4,7 +4,7 @@ import ./folding { Census, Fold }
 import ./lock_table { Budget, LockTable }
 import ./locks { Access, Change, Lock, TransactionId }
 import ./split_sizes { SplitSizes }
-import ./splitting { Detail, Plan, room_for_pieces }
+import ./splitting { Detail, Plan, memory_left_over }
 import ./tables { Table }
 import ./touches { TouchRecord }
 import ./waiters { Waiters }
@@ -321,7 +321,7 @@ fn LockManager.plan_split(
     return none
   }
 
-  room = room_for_pieces(@locks, blocked)
+  room = @locks.free() + memory_left_over(@locks, blocked)
   for detail in details {
     var plan = Plan(broad, detail)
     if plan.add_recorded(@locks, of, edit record, room) { return plan }

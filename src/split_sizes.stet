@@ -5,7 +5,7 @@
 import ./lock_table { LockTable }
 import ./locks { Access, Change, Lock, TransactionId }
 import ./spans { Page, RowNumber, Span }
-import ./splitting { memory_left_over, needs_piece, room_for_pieces }
+import ./splitting { memory_left_over, needs_piece }
 import ./tables { Table }
 import ./touches { TouchRecord }
 
@@ -65,9 +65,9 @@ pub fn SplitSizes.least_memory(
 ) -> Int {
   claim record.has_touches_of(old record)
 
-  room = room_for_pieces(locks, blocked)
-  pieces = @least_pieces(broad, blocked.row.page, room, locks, of, edit record)
-  pieces - memory_left_over(locks, blocked)
+  left_over = memory_left_over(locks, blocked)
+  room = locks.free() + left_over
+  @least_pieces(broad, blocked.row.page, room, locks, of, edit record) - left_over
 }
 
 // Returns a number of pieces that no split of the lock for this page's sake can do without. It's

@@ -57,11 +57,6 @@ pub fn memory_left_over(locks: LockTable, blocked: Access) -> Int {
   if locks.holds(Lock { ..blocked.row_lock(), mode: :reading }) { 1 } else { 0 }
 }
 
-// How many pieces fit in memory beside a lock for the blocked access.
-pub fn room_for_pieces(locks: LockTable, blocked: Access) -> Int {
-  locks.free() + memory_left_over(locks, blocked)
-}
-
 pub fn Plan.add(edit self, locks: LockTable, touch: Access) {
   claim @keeps(locks, touch)
   claim every earlier: Access {

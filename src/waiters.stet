@@ -48,7 +48,7 @@ pub fn Waiters.put(edit self, take wait: Wait) {
   }
 
   spec before = @waits
-  @waits[id] = wait
+  @waits[id] = Box.of(wait)
   prove every group: Set<TransactionId> {
     if not @may_have_cycle and is_knot(group, @waits) { group.is_empty() }
   } by {
@@ -80,8 +80,9 @@ proof fn rest_of_knot(group: Set<TransactionId>, id: TransactionId, before: Wait
   }
 }
 
-pub fn Waiters.remove(edit self, id: TransactionId) {
-  if @has(id) { @waits.retain((waiter, _) => waiter != id) }
+pub inline fn Waiters.remove(edit self, id: TransactionId) {
+  // This runs for each row, and there's usually nobody waiting.
+  if not @waits.is_empty() and @has(id) { @waits.retain((waiter, _) => waiter != id) }
 }
 
 // Call this after each change to the locks.
@@ -95,10 +96,14 @@ pub inline fn Waiters.note(edit self, change: Change) {
     }
     :released(owner, held) => {
       @remove(owner)
-      broad = Map.of(held.filter(lock => lock.span is not :row(_)), lock => (lock.span, lock.mode))
-      for _, edit wait in @waits { wait.note_end(owner, broad) }
+      @note_end(owner, held)
     }
   }
+}
+
+fn Waiters.note_end(edit self, ended: TransactionId, held: [Lock]) {
+  broad = Map.of(held.filter(lock => lock.span is not :row(_)), lock => (lock.span, lock.mode))
+  for _, edit wait in @waits { wait.note_end(ended, broad) }
 }
 
 // Call this for an access that needs no new lock. It may turn a needless wait into a real one.
