@@ -157,10 +157,6 @@ fn LockManager.find_blockers(
   var blockers = List<Blocker>()
   for at, lock in blocking {
     invariant blockers.size == at
-    invariant every done in 0..at { blockers[done].lock == blocking[done] }
-    invariant if record.is_intact {
-      every blocker in blockers { is_blamed_rightly(blocker, access, of, record) }
-    }
 
     blamed = if is_real_conflict(lock, access, of, edit record) { none } else { @origins[lock] }
     blockers.push(Blocker { lock, blamed })

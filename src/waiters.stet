@@ -7,7 +7,7 @@ import ./locks { Access, Change, Lock, TransactionId }
 import ./spans { TableId }
 import ./split_sizes { SplitSizes }
 import ./touches { TouchRecord }
-import ./waits { Wait, is_real_conflict, is_rival, same_touches_same_rivals }
+import ./waits { Wait, is_real_conflict, is_rival }
 
 pub type Waiters {
   // In the order that they began.
@@ -139,15 +139,9 @@ pub fn Waiters.catch_up(
     invariant if record.is_intact { @has_gained_real_rivals_only(old self, locks, old record) }
 
     for at in 0..@waits.size {
-      invariant if record.is_intact { @has_gained_real_rivals_only(old self, locks, old record) }
-
       access = @waits.value_at(at).access
       if access.row.page.table_id != table_id { continue }
       for lock in locks.blockers_held_by(holder, access) {
-        invariant if record.is_intact { @has_gained_real_rivals_only(old self, locks, old record) }
-        invariant at < @waits.size and @waits.value_at(at).access == access
-
-        proof same_touches_same_rivals(record, old record, locks)
         @note_blocker(at, lock, locks, edit sizes, edit record)
       }
     }

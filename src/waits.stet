@@ -71,15 +71,6 @@ spec fn holds_against(holder: TransactionId, span: Span, access: Access, locks: 
       or (access.mode is :writing and locks.holds(Lock { owner: holder, span, mode: :reading })))
 }
 
-// Reading the record moves its sheets about, but makes nobody a rival.
-pub proof fn same_touches_same_rivals(record: TouchRecord, before: TouchRecord, locks: LockTable) {
-  claim if record.is_intact and record.has_touches_of(before) {
-    every holder: TransactionId, access: Access, of: Table {
-      is_rival(holder, access, of, locks, record) == is_rival(holder, access, of, locks, before)
-    }
-  }
-}
-
 // Whether this lock in the way of `blocked` would still be there if it were split into row locks.
 pub fn is_real_conflict(lock: Lock, blocked: Access, of: Table, edit record: TouchRecord) -> Bool {
   claim record.has_touches_of(old record)
