@@ -239,8 +239,8 @@ These rules are proved, for all inputs:
 - A split reads back just the rows that were recorded as touched. No two rows share a place on disk.
 - A wait is only found needless if nobody in its way has touched the row in a conflicting way.
 - A waiter's *rivals* are those with a lock in its way who have locked that very row, or touched it
-  in a conflicting way. Each try puts just those on record, and anybody who is added between tries
-  is one too.
+  in a conflicting way. A try that ends in a wait puts just those on record, and anybody who is
+  added between tries is a rival too.
 - The deadlock search picks a victim whenever some waiters are stuck, and only picks one who is.
   Waiters are stuck if each needs one of them to end first. In a needless wait, or a wait for
   memory, a waiter is only stuck if every holder of locks is.
